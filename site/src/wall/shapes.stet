@@ -1,0 +1,36 @@
+// The places on a wall. Rows count down from the top, and columns from the left.
+
+pub const longest_brick = 4
+
+pub data Square { row: Int, column: Int }
+
+// The upright line on the left of a square, which is where a joint can go.
+pub data Seam { row: Int, column: Int }
+
+// Some squares that are side by side, from `start` up to but not including `end`.
+pub data Span { row: Int, start: Int, end: Int }
+
+// A parcel is known by the position of its slip in the puzzle.
+pub data Brick { span: Span, parcel: Int }
+
+pub fn Square.span(self) -> Span { Span { row: @row, start: @column, end: @column + 1 } }
+
+pub fn Span.length(self) -> Int { @end - @start }
+
+pub fn Span.left(self) -> Seam { Seam { row: @row, column: @start } }
+
+pub fn Span.right(self) -> Seam { Seam { row: @row, column: @end } }
+
+pub fn Span.covers(self, square: Square) -> Bool {
+  @row == square.row and @start <= square.column < @end
+}
+
+pub fn Span.overlaps(self, other: Span) -> Bool {
+  @row == other.row and @start < other.end and other.start < @end
+}
+
+// Two spans touch if they share some of an edge. Meeting at a corner isn't enough.
+pub fn Span.touches(self, other: Span) -> Bool {
+  if @row == other.row { return @end == other.start or other.end == @start }
+  (@row == other.row + 1 or other.row == @row + 1) and @start < other.end and other.start < @end
+}
