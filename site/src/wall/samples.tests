@@ -1,5 +1,11 @@
 // Small walls for the other tests.
-import ./shapes { Brick, Span }
+import ./puzzle { Puzzle }
+import ./shapes { Brick, Seam, Span, Square }
+import ./sheet { Sheet, marks_for }
+
+pub fn square(row: Int, column: Int) -> Square { Square { row, column } }
+
+pub fn seam(row: Int, column: Int) -> Seam { Seam { row, column } }
 
 pub fn span(row: Int, start: Int, end: Int) -> Span { Span { row, start, end } }
 
@@ -17,4 +23,13 @@ pub fn bricks_in(drawing: Str) -> List<Brick> {
   }
 
   bricks
+}
+
+pub fn sheet_with(puzzle: Puzzle, drawing: Str) -> Sheet {
+  var sheet = Sheet(puzzle)
+  for brick in bricks_in(drawing) {
+    for mark in marks_for(puzzle.plan, brick) { sheet.add(mark) }
+  }
+
+  sheet
 }

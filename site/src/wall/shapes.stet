@@ -21,6 +21,20 @@ pub fn Span.left(self) -> Seam { Seam { row: @row, column: @start } }
 
 pub fn Span.right(self) -> Seam { Seam { row: @row, column: @end } }
 
+pub fn Span.squares(self) -> List<Square> {
+  var squares = List<Square>()
+  for column in @start..@end { squares.push(Square { row: @row, column }) }
+
+  squares
+}
+
+pub fn Span.inner_seams(self) -> List<Seam> {
+  var seams = List<Seam>()
+  for column in (@start + 1)..@end { seams.push(Seam { row: @row, column }) }
+
+  seams
+}
+
 pub fn Span.covers(self, square: Square) -> Bool {
   @row == square.row and @start <= square.column < @end
 }

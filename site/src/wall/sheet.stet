@@ -1,0 +1,134 @@
+// The marks that have been made on a wall's plan, and the bricks that they add up to.
+import ./puzzle { Plan, Puzzle }
+import ./shapes { Brick, Seam, Span, Square }
+
+// A tie says that there's no joint, so the squares on both sides are one brick.
+pub type Line = open | joint | tie
+
+pub type Mark = joint(Seam) | tie(Seam) | paint(square: Square, parcel: Int)
+
+type Cell { left: Line = :open, parcel: Int? = none }
+
+pub type Sheet { rows: List<List<Cell>> }
+
+// A new sheet has only its stamps painted.
+pub fn Sheet.new(puzzle: Puzzle) -> Sheet {
+  var sheet = Sheet { rows: puzzle.plan.rows.map(tiles => List.filled(tiles.size, Cell {})) }
+  for parcel, slip in puzzle.slips { sheet.set_paint(slip.stamp, parcel) }
+
+  sheet
+}
+
+fn Sheet.has_cell(self, row: Int, column: Int) -> Bool {
+  0 <= row < @rows.size and 0 <= column < @rows[row].size
+}
+
+pub fn Sheet.line(self, seam: Seam) -> Line {
+  if @has_cell(seam.row, seam.column) { @rows[seam.row][seam.column].left } else { :open }
+}
+
+pub fn Sheet.paint(self, square: Square) -> Int? {
+  if @has_cell(square.row, square.column) { @rows[square.row][square.column].parcel } else { none }
+}
+
+pub fn Sheet.set_line(edit self, seam: Seam, line: Line) {
+  @rows[seam.row][seam.column].left = line
+}
+
+pub fn Sheet.set_paint(edit self, square: Square, parcel: Int?) {
+  @rows[square.row][square.column].parcel = parcel
+}
+
+pub fn Sheet.add(edit self, mark: Mark) {
+  match mark {
+    :joint(seam) => @set_line(seam, :joint)
+    :tie(seam) => @set_line(seam, :tie)
+    :paint(square, parcel) => @set_paint(square, parcel)
+  }
+}
+
+pub fn Sheet.has(self, mark: Mark) -> Bool {
+  match mark {
+    :joint(seam) => @line(seam) == :joint
+    :tie(seam) => @line(seam) == :tie
+    :paint(square, parcel) => @paint(square) == parcel
+  }
+}
+
+pub fn Sheet.contradicts(self, mark: Mark) -> Bool {
+  match mark {
+    :joint(seam) => @line(seam) == :tie
+    :tie(seam) => @line(seam) == :joint
+    :paint(square, parcel) => @paint(square) is some(other) and other != parcel
+  }
+}
+
+pub fn Sheet.marks(self) -> List<Mark> {
+  var marks = List<Mark>()
+  for row, cells in @rows {
+    for column, cell in cells {
+      if cell.left == :joint { marks.push(:joint(Seam { row, column })) }
+      if cell.left == :tie { marks.push(:tie(Seam { row, column })) }
+      if cell.parcel is some(parcel) { marks.push(:paint(Square { row, column }, parcel)) }
+    }
+  }
+
+  marks
+}
+
+// The parcels whose colors are on a span, each listed once.
+pub fn Sheet.paints(self, span: Span) -> List<Int> {
+  var parcels = List<Int>()
+  for column in span.start..span.end {
+    if @paint(Square { row: span.row, column }) is some(parcel) { parcels.push_unique(parcel) }
+  }
+
+  parcels
+}
+
+// The parcel whose color is on the whole of a span.
+pub fn Sheet.owner(self, span: Span) -> Int? {
+  parcel = try @paint(Square { row: span.row, column: span.start })
+  if span.squares().all(square => @paint(square) == parcel) { parcel } else { none }
+}
+
+// A run is a stretch of a row that's closed at each end by a joint, a gap or the wall's edge.
+pub fn Sheet.runs(self, plan: Plan) -> List<Span> {
+  var runs = List<Span>()
+  for row, tiles in plan.rows {
+    var start = 0
+    for column, tile in tiles {
+      seam = Seam { row, column: column + 1 }
+      if plan.is_inner(seam) and @line(seam) != :joint { continue }
+      if tile == :wall { runs.push(Span { row, start, end: seam.column }) }
+      start = seam.column
+    }
+  }
+
+  runs
+}
+
+pub fn Sheet.is_tied(self, span: Span) -> Bool {
+  span.inner_seams().all(seam => @line(seam) == :tie)
+}
+
+// The runs that are all one color. These are what a finished wall is judged by, so ties are
+// optional.
+pub fn Sheet.painted_runs(self, plan: Plan) -> List<Brick> {
+  @runs(plan).filter_map(span => Brick { span, parcel: try @owner(span) })
+}
+
+// A brick is laid once it's closed at both ends, tied throughout and painted.
+pub fn Sheet.laid_bricks(self, plan: Plan) -> List<Brick> {
+  @painted_runs(plan).filter(brick => @is_tied(brick.span))
+}
+
+// The joints and ties that say that a span is one brick.
+pub fn outline(plan: Plan, span: Span) -> List<Mark> {
+  ends = [span.left(), span.right()].filter(seam => plan.is_inner(seam))
+  ends.map(seam => Mark.joint(seam)) + span.inner_seams().map(seam => Mark.tie(seam))
+}
+
+pub fn marks_for(plan: Plan, brick: Brick) -> List<Mark> {
+  outline(plan, brick.span) + brick.span.squares().map(square => Mark.paint(square, brick.parcel))
+}
