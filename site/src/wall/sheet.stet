@@ -76,6 +76,22 @@ pub fn Sheet.marks(self) -> List<Mark> {
   marks
 }
 
+// Finds a joint that's directly above or below a seam.
+pub fn Sheet.joint_in_line_with(self, seam: Seam) -> Seam? {
+  above = Seam { ..seam, row: seam.row - 1 }
+  below = Seam { ..seam, row: seam.row + 1 }
+  if @line(above) == :joint { above } else if @line(below) == :joint { below } else { none }
+}
+
+// Whether a span has no paint but this parcel's.
+pub fn Sheet.is_free_for(self, span: Span, parcel: Int) -> Bool {
+  for column in span.start..span.end {
+    if @paint(Square { row: span.row, column }) is some(other) and other != parcel { return false }
+  }
+
+  true
+}
+
 // The parcels whose colors are on a span, each listed once.
 pub fn Sheet.paints(self, span: Span) -> List<Int> {
   var parcels = List<Int>()
