@@ -31,8 +31,7 @@ pub fn agreed_marks(plan: Plan, answers: [Brick]) -> List<Mark> {
 
 fn open_questions(survey: Survey) -> List<Question> {
   var questions = List<Question>()
-  for run in survey.sheet.runs(survey.puzzle.plan) {
-    if survey.laid.any(brick => brick.span == run) { continue }
+  for run in survey.open_runs() {
     for square in run.squares() { questions.push(:what_covers(square)) }
   }
 

@@ -40,6 +40,15 @@ fn flawless_spans(puzzle: Puzzle, sheet: Sheet, laid: [Brick]) -> List<Span> {
   spans
 }
 
+pub fn Survey.open_runs(self) -> List<Span> {
+  @sheet.runs(@puzzle.plan).filter(run => not @laid.any(brick => brick.span == run))
+}
+
+// The parcels that have a brick of this length to spare.
+pub fn Survey.holders_of(self, length: Int) -> List<Int> {
+  @puzzle.parcels().filter(parcel => @leftovers(parcel).has(length))
+}
+
 pub fn Survey.leftovers(self, parcel: Int) -> List<Int> {
   stock.leftovers(@puzzle.slips[parcel], spans_of(@laid, parcel))
 }

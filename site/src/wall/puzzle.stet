@@ -47,6 +47,8 @@ pub fn Plan.has_room_for(self, span: Span) -> Bool {
 
 pub fn Slip.lengths(self) -> List<Int> { [@stamped] + @others }
 
+pub fn Puzzle.parcels(self) -> List<Int> { List.filled_by(@slips.size, parcel => parcel) }
+
 pub fn letter(parcel: Int) -> Text { "{Char(u8(65 + parcel))}" }
 
 // Reads a plan that has a capital letter on each stamp, and slips such as "321 24". That gives

@@ -35,6 +35,16 @@ pub fn Span.inner_seams(self) -> List<Seam> {
   seams
 }
 
+// Every span of this length that lies inside this one.
+pub fn Span.parts(self, length: Int) -> List<Span> {
+  var parts = List<Span>()
+  for start in @start..=(@end - length) {
+    parts.push(Span { row: @row, start, end: start + length })
+  }
+
+  parts
+}
+
 pub fn Span.covers(self, square: Square) -> Bool {
   @row == square.row and @start <= square.column < @end
 }

@@ -124,6 +124,19 @@ pub fn Sheet.runs(self, plan: Plan) -> List<Span> {
   runs
 }
 
+pub fn Sheet.run_at(self, plan: Plan, square: Square) -> Span {
+  @runs(plan).first_where(run => run.covers(square)) else panic("the square isn't on the wall")
+}
+
+// A square, with all of those that ties join it to.
+pub fn Sheet.tied_to(self, square: Square) -> Span {
+  var span = square.span()
+  while @line(span.left()) == :tie { span.start -= 1 }
+  while @line(span.right()) == :tie { span.end += 1 }
+
+  span
+}
+
 pub fn Sheet.is_tied(self, span: Span) -> Bool {
   span.inner_seams().all(seam => @line(seam) == :tie)
 }
