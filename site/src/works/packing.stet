@@ -2,6 +2,7 @@
 import random { Rng }
 import ../wall/patches { is_one_patch }
 import ../wall/puzzle { Plan, Puzzle, Slip }
+import ../wall/rules { is_rebuilt }
 import ../wall/shapes { Brick, Seam, Span, Square }
 import ../wall/sheet { Sheet }
 
@@ -23,10 +24,28 @@ pub fn Packing.new(plan: Plan, usual_size: Int, edit rng: Rng) -> Packing {
   loop {
     spans = lay_wall(plan, edit rng) else continue
     patches = divide(spans, usual_size, edit rng)
-    if patches.size > most_parcels { continue }
+    if patches.size > most_parcels or patches.any(patch => patch.size == 1) { continue }
     parcels = patches.map(patch => Parcel { spans: patch, stamp: pick_stamp(patch, edit rng) })
-    return Packing { plan, parcels }
+    packing = Packing { plan, parcels }
+    if not packing.allows_a_swap() { return packing }
   }
+}
+
+// Most puzzles that have two answers have a pair of bricks that could change places. That's far
+// quicker to spot than it is to reason the wall out.
+fn Packing.allows_a_swap(self) -> Bool {
+  (puzzle, bricks) = (@puzzle(), @bricks())
+  for i, first in bricks {
+    j = bricks.find_where(it => it.parcel == first.parcel and it.span.left() == first.span.right())
+      else continue
+    moved_joint = first.span.start + bricks[j].span.length()
+    var swapped = copy bricks
+    swapped[i].span.end = moved_joint
+    swapped[j].span.start = moved_joint
+    if moved_joint != first.span.end and is_rebuilt(puzzle, swapped) { return true }
+  }
+
+  false
 }
 
 // This is none in the rare case that the joints above leave a brick nowhere to end.
@@ -48,7 +67,12 @@ fn pick_end(sheet: Sheet, run: Span, start: Int, edit rng: Rng) -> Int? {
     end = Seam { row: run.row, column: start + index + 1 }
     can_end =
       end.column == run.end or (end.column < run.end and sheet.joint_in_line_with(end) is none)
-    if can_end { length_weights[index] } else { 0.0 }
+    leaves_a_stub = end.column == run.end - 1
+    if can_end {
+      length_weights[index] * (if leaves_a_stub { 0.3 } else { 1.0 })
+    } else {
+      0.0
+    }
   })
 
   start + 1 + (try rng.weighted(weights))
