@@ -49,6 +49,11 @@ pub fn Slip.lengths(self) -> List<Int> { [@stamped] + @others }
 
 pub fn Puzzle.parcels(self) -> List<Int> { List.filled_by(@slips.size, parcel => parcel) }
 
+// The first parcel whose stamp is on a span.
+pub fn Puzzle.stamp_on(self, span: Span) -> Int? {
+  @slips.find_where(slip => span.covers(slip.stamp))
+}
+
 pub fn letter(parcel: Int) -> Text { "{Char(u8(65 + parcel))}" }
 
 // Reads a plan that has a capital letter on each stamp, and slips such as "321 24". That gives

@@ -15,6 +15,10 @@ pub data Brick { span: Span, parcel: Int }
 
 pub fn Square.span(self) -> Span { Span { row: @row, start: @column, end: @column + 1 } }
 
+pub fn Seam.before(self) -> Square { Square { row: @row, column: @column - 1 } }
+
+pub fn Seam.after(self) -> Square { Square { row: @row, column: @column } }
+
 pub fn Span.length(self) -> Int { @end - @start }
 
 pub fn Span.left(self) -> Seam { Seam { row: @row, column: @start } }

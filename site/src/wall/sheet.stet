@@ -141,6 +141,11 @@ pub fn Sheet.is_tied(self, span: Span) -> Bool {
   span.inner_seams().all(seam => @line(seam) == :tie)
 }
 
+// The run that a square is in, if that's tied into one brick. It may not be painted yet.
+pub fn Sheet.brick_at(self, plan: Plan, square: Square) -> Span? {
+  @runs(plan).first_where(run => run.covers(square) and @is_tied(run))
+}
+
 // The runs that are all one color. These are what a finished wall is judged by, so ties are
 // optional.
 pub fn Sheet.painted_runs(self, plan: Plan) -> List<Brick> {

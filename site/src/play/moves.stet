@@ -1,0 +1,83 @@
+// The changes that a player can make to a sheet. A move may be a mistake, but it never marks a gap
+// or repaints a stamp.
+import ../hints/stock { count_left }
+import ../wall/puzzle { Puzzle }
+import ../wall/rules { spans_of }
+import ../wall/shapes { Seam, Span, Square }
+import ../wall/sheet { Line, Sheet, outline }
+
+pub type Move =
+  | lay(span: Span, parcel: Int?)
+  | lift(Square)
+  | draw(seam: Seam, line: Line)
+  | paint(square: Square, parcel: Int?)
+
+pub fn make_move(puzzle: Puzzle, edit sheet: Sheet, move: Move) {
+  match move {
+    :lay(span, parcel) => lay(puzzle, edit sheet, span, parcel)
+    :lift(square) => lift(puzzle, edit sheet, square)
+    :draw(seam, line) => draw(puzzle, edit sheet, seam, line)
+    :paint(square, parcel) => {
+      color(puzzle, edit sheet, sheet.tied_to(square), parcel)
+      finish_brick(puzzle, edit sheet, square)
+    }
+  }
+}
+
+fn lay(puzzle: Puzzle, edit sheet: Sheet, span: Span, parcel: Int?) {
+  for square in span.squares() { lift(puzzle, edit sheet, square) }
+  for mark in outline(puzzle.plan, span) { sheet.add(mark) }
+  color(puzzle, edit sheet, span, parcel else sheet.paints(span).first())
+}
+
+// Takes away the brick on a square, if there is one. The joints that its neighbors need stay.
+fn lift(puzzle: Puzzle, edit sheet: Sheet, square: Square) {
+  span = sheet.brick_at(puzzle.plan, square) else return
+  for seam in span.inner_seams() { sheet.set_line(seam, :open) }
+  for part in span.squares() { sheet.set_paint(part, puzzle.stamp_on(part.span())) }
+  if not is_meant(puzzle, sheet, span.left().before()) { sheet.set_line(span.left(), :open) }
+  if puzzle.plan.is_inner(span.right()) and not is_meant(puzzle, sheet, span.right().after()) {
+    sheet.set_line(span.right(), :open)
+  }
+}
+
+// Whether the player put a brick here. A lone square may only have been shut in by its neighbor.
+fn is_meant(puzzle: Puzzle, sheet: Sheet, square: Square) -> Bool {
+  span = sheet.brick_at(puzzle.plan, square) else return false
+  if span.length() > 1 { return true }
+  if puzzle.stamp_on(span) is some(parcel) { return puzzle.slips[parcel].stamped == 1 }
+  sheet.paint(square) is not none
+}
+
+fn draw(puzzle: Puzzle, edit sheet: Sheet, seam: Seam, line: Line) {
+  if not puzzle.plan.is_inner(seam) { return }
+  sheet.set_line(seam, line)
+  if line == :open { return }
+  finish_brick(puzzle, edit sheet, seam.before())
+  finish_brick(puzzle, edit sheet, seam.after())
+}
+
+// A span that has a stamp on it always takes the stamp's color.
+fn color(puzzle: Puzzle, edit sheet: Sheet, span: Span, parcel: Int?) {
+  for square in span.squares() {
+    sheet.set_paint(square, puzzle.stamp_on(square.span()) else puzzle.stamp_on(span) else parcel)
+  }
+}
+
+// Ties and paints a run that's plainly meant as one brick, so that drawing joints and coloring
+// between them is all that anyone has to do.
+fn finish_brick(puzzle: Puzzle, edit sheet: Sheet, square: Square) {
+  run = sheet.run_at(puzzle.plan, square)
+  [parcel] = sheet.paints(run) else return
+  if sheet.is_tied(run) or is_on_slip(puzzle, sheet, run, parcel) {
+    for seam in run.inner_seams() { sheet.set_line(seam, :tie) }
+    color(puzzle, edit sheet, run, parcel)
+  }
+}
+
+fn is_on_slip(puzzle: Puzzle, sheet: Sheet, run: Span, parcel: Int) -> Bool {
+  slip = puzzle.slips[parcel]
+  if run.covers(slip.stamp) { return run.length() == slip.stamped }
+  laid = spans_of(sheet.laid_bricks(puzzle.plan), parcel)
+  sheet.owner(run) == parcel and count_left(slip, laid, run.length()) > 0
+}

@@ -1,0 +1,60 @@
+import ../wall/samples { bricks_in, seam, sheet_with, span, square }
+
+const sample = Puzzle("A#####\n##o##B", "224 3")
+
+fn after(moves: [Move]) -> Sheet {
+  var sheet = Sheet(sample)
+  for move in moves { make_move(sample, edit sheet, move) }
+
+  sheet
+}
+
+test "a brick on a stamp takes the stamp's color, whichever slip is in hand" {
+  expect after([:lay(span(0, 0, 2), 1)]) == sheet_with(sample, "Aa")
+}
+
+test "a brick laid over another replaces all of it" {
+  expect after([:lay(span(0, 2, 5), 0), :lay(span(0, 4, 6), 1)]) == sheet_with(sample, "....Bb")
+}
+
+test "lifting a brick leaves its neighbor whole" {
+  moves: List<Move> = [:lay(span(0, 0, 2), 0), :lay(span(0, 2, 4), 0), :lift(square(0, 3))]
+  expect after(moves) == sheet_with(sample, "Aa")
+}
+
+test "lifting a brick frees the lone squares that it shut in" {
+  expect after([:lay(span(0, 1, 5), 0), :lift(square(0, 3))]) == Sheet(sample)
+}
+
+test "a joint that closes a stamp's run at the right length lays its brick" {
+  expect after([:draw(seam(0, 2), :joint)]) == sheet_with(sample, "Aa")
+  expect after([:draw(seam(0, 3), :joint)]).laid_bricks(sample.plan).is_empty()
+}
+
+test "painting a whole run lays it only if the slip has that length to spare" {
+  expect after([:paint(square(1, 0), 0), :paint(square(1, 1), 0)]) == sheet_with(sample, "\nAa")
+  expect after([:paint(square(1, 0), 1), :paint(square(1, 1), 1)]).line(seam(1, 1)) == :open
+}
+
+test "paint spreads along a brick" {
+  painted = after([:lay(span(0, 2, 6), none), :paint(square(0, 3), 0)])
+  expect painted.laid_bricks(sample.plan) == bricks_in("..Aaaa")
+}
+
+test "no moves mark a gap or repaint a stamp" (steps: List<(u8, u8, Line, Bool)>) {
+  spans = [1, 2, 3, 4].flat_map(n => Sheet(sample).runs(sample.plan).flat_map(run => run.parts(n)))
+  sheet = after(steps.map(((kind, place, line, has_slip)) => {
+    chosen = spans[Int(place) % spans.size]
+    parcel: Int? = if has_slip { Int(place) % 2 } else { none }
+    match kind % 4 {
+      0 => Move.lay(chosen, parcel)
+      1 => Move.lift(chosen.left().after())
+      2 => Move.draw(chosen.right(), line)
+      else => Move.paint(chosen.left().after(), parcel)
+    }
+  }))
+
+  expect sheet.paint(square(0, 0)) == 0 and sheet.paint(square(1, 5)) == 1
+  expect sheet.paint(square(1, 2)) is none
+  expect [seam(0, 0), seam(1, 0), seam(1, 2), seam(1, 3)].all(it => sheet.line(it) == :open)
+}
