@@ -76,6 +76,17 @@ pub fn Sheet.marks(self) -> List<Mark> {
   marks
 }
 
+pub fn Sheet.seams_with(self, line: Line) -> List<Seam> {
+  var seams = List<Seam>()
+  for row, cells in @rows {
+    for column, cell in cells {
+      if cell.left == line { seams.push(Seam { row, column }) }
+    }
+  }
+
+  seams
+}
+
 // Finds a joint that's directly above or below a seam.
 pub fn Sheet.joint_in_line_with(self, seam: Seam) -> Seam? {
   above = Seam { ..seam, row: seam.row - 1 }
