@@ -1,6 +1,5 @@
 import random
 import ../wall/puzzle { Plan }
-import ../wall/rules { is_rebuilt }
 import ../wall/samples { bricks_in, seam, sheet_with, span }
 import ../works/packing { Packing }
 import ./deductions { reason_out }

@@ -1,0 +1,43 @@
+// Where the parts of a house go in its picture. The wall's top left corner is at (0, 0).
+import ../wall/puzzle { Plan, Tile }
+import ../wall/shapes { Span }
+
+pub const square_width = 48
+pub const square_height = 38
+
+pub data Frame { x: Int, y: Int, width: Int, height: Int }
+
+pub fn frame_of(span: Span) -> Frame {
+  Frame {
+    x: span.start * square_width,
+    y: span.row * square_height,
+    width: span.length() * square_width,
+    height: square_height,
+  }
+}
+
+pub fn frame_of_wall(plan: Plan) -> Frame {
+  Frame { x: 0, y: 0, width: plan.width() * square_width, height: plan.height() * square_height }
+}
+
+// Finds the rectangles that a plan's windows, or its doors, fill.
+pub fn openings(plan: Plan, kind: Tile) -> List<Frame> {
+  var frames = List<Frame>()
+  for row, tiles in plan.rows {
+    for start, tile in tiles {
+      is_corner = plan.tile(row - 1, start) != kind and plan.tile(row, start - 1) != kind
+      if tile != kind or not is_corner { continue }
+      var end = start, rows = 0
+      while plan.tile(row, end) == kind { end += 1 }
+      while plan.tile(row + rows, start) == kind { rows += 1 }
+      frames.push(Frame { ..frame_of(Span { row, start, end }), height: rows * square_height })
+    }
+  }
+
+  frames
+}
+
+test "each window is one frame, however many squares it fills" {
+  expect openings(Plan("#oo#o\n#oo=#"), :window)
+    == [Frame { x: 48, y: 0, width: 96, height: 76 }, Frame { x: 192, y: 0, width: 48, height: 38 }]
+}

@@ -1,0 +1,1 @@
+.scene { display: block; width: 100%; height: 100%; user-select: none; pointer-events: none }
