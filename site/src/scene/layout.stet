@@ -7,6 +7,8 @@ pub const square_height = 38
 
 pub data Frame { x: Int, y: Int, width: Int, height: Int }
 
+pub fn Frame.path(self) -> Text { "M{@x} {@y}h{@width}v{@height}h{-@width}z" }
+
 pub fn frame_of(span: Span) -> Frame {
   Frame {
     x: span.start * square_width,

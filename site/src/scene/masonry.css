@@ -1,3 +1,4 @@
+.outline { stroke: #5b4a3c; stroke-width: 3.5 }
 .blank { fill: #fbf7ec; stroke: #b9c6d0; stroke-width: 1 }
 .blank[data-parcel] { fill: color-mix(in srgb, var(--parcel) 50%, #fbf7ec) }
 

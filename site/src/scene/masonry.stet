@@ -8,6 +8,7 @@ import ./stamp { Stamp }
 pub view Masonry(puzzle: Puzzle, sheet: Sheet) {
   runs = sheet.runs(puzzle.plan)
 
+  <path class="outline" d={runs.map(run => frame_of(run).path()).join("")}/>
   <g>
     for run in runs key (run.row, run.start, run.end) {
       if sheet.is_tied(run) {

@@ -1,1 +1,9 @@
-.scene { display: block; width: 100%; height: 100%; user-select: none; pointer-events: none }
+.scene {
+  display: block;
+  width: 100%;
+  height: 100%;
+  background: linear-gradient(#0000 25%, #fdf0d8b0) var(--sky, #a9d0e6);
+  transition: background-color 1.6s;
+  user-select: none;
+  pointer-events: none;
+}

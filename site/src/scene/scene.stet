@@ -1,19 +1,24 @@
 // The picture of a house. `children` are drawn over its wall, and under its stamps.
 import ../wall/sheet { Sheet }
 import ../works/catalog { House }
+import ./landscape { Landscape }
 import ./layout { frame_of_wall }
 import ./masonry { Masonry, Stamps }
 import ./openings { Openings }
+import ./roofs { Roofs, headroom }
 
 pub view Scene(house: House, sheet: Sheet, children: view()) {
   wall = frame_of_wall(house.puzzle.plan)
+  sky = headroom(house.roof)
 
   <svg
     class="scene"
-    viewBox="-24 -130 {wall.width + 48} {wall.height + 164}"
+    viewBox="-18 {-sky} {wall.width + 36} {sky + wall.height + 24}"
     preserveAspectRatio="xMidYMax meet"
     aria-hidden="true"
   >
+    <Landscape wall={wall}/>
+    <Roofs plan={house.puzzle.plan} roof={house.roof}/>
     <Masonry puzzle={house.puzzle} sheet={sheet}/>
     <Openings plan={house.puzzle.plan}/>
     children()
