@@ -1,12 +1,27 @@
+import ./desk/slips { Slips }
+import ./job
 import ./scene/landscape { Textures }
 import ./scene/scene { Scene }
-import ./wall/sheet { Sheet }
-import ./works/catalog { houses }
 
 view Page() {
-  <main class="light">
+  <div class="page light">
     <Textures/>
-    <h1>"A Wall by Mail"</h1>
-    <Scene house={houses[0]} sheet={Sheet(houses[0].puzzle)}/>
-  </main>
+    <header><h1>"A Wall by Mail"</h1></header>
+    <main>
+      <section class="site">
+        <Caption/>
+        <div style.height="520px"><Scene house={job.house} sheet={job.sheet}/></div>
+      </section>
+      <aside><Slips/></aside>
+    </main>
+  </div>
+}
+
+view Caption() {
+  items = job.tallies.flatten()
+
+  <div class="caption">
+    <h2>{job.house.name}</h2>
+    <p class="count">"{items.count(item => item.is_laid)} of {items.size} bricks laid"</p>
+  </div>
 }

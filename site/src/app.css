@@ -1,0 +1,29 @@
+.page { max-width: 1380px; margin: 0 auto; padding: 18px 24px 20px }
+
+header { display: flex; align-items: center; gap: 8px; margin-bottom: 12px }
+h1 { margin-right: auto; font: italic 700 28px / 1.2 var(--font-heading); color: var(--blue) }
+
+main { display: grid; grid-template-columns: minmax(0, 1fr) 440px; gap: 20px; align-items: start }
+aside { display: flex; flex-direction: column; gap: 14px }
+
+.site { padding: 10px 12px 12px; border-radius: 4px; background: var(--paper); box-shadow: var(--lifted) }
+.caption { display: flex; align-items: baseline; justify-content: space-between; gap: 8px; margin: 0 2px 8px }
+h2 { font: 700 20px / 1.3 var(--font-heading) }
+.count { font: 14px var(--font-typed); white-space: nowrap }
+
+@media (min-width: 1001px) {
+  .site { position: sticky; top: 12px }
+}
+
+@media (max-width: 1000px) {
+  main { grid-template-columns: minmax(0, 1fr); gap: 10px }
+}
+
+@media (max-width: 560px) {
+  .page { padding: 14px 6px 20px }
+  header { gap: 2px; margin: 0 0 6px 4px }
+  h1 { font-size: 20px }
+  h2 { font-size: 16px }
+  .count { font-size: 12px }
+  .site { padding: 6px 4px }
+}

@@ -1,0 +1,48 @@
+import ../hand
+import ../job
+import ../play/tally { Item }
+import ../scene/stamp { Stamp }
+import ../wall/puzzle { letter }
+
+pub view Slips() {
+  <div class="slips" role="group" aria-label="Packing slips">
+    for parcel, items in job.tallies key parcel { <PackingSlip parcel={parcel} items={items}/> }
+  </div>
+}
+
+view PackingSlip(parcel: Int, items: [Item]) {
+  name = letter(parcel)
+  is_delivered = job.delivered.has(parcel)
+
+  <button
+    class="slip plain"
+    class.delivered={is_delivered}
+    data-parcel={name}
+    aria-label="Parcel {name}"
+    aria-describedby="contents-{parcel}"
+    aria-pressed={hand.slip == parcel}
+    on.click={hand.toggle_slip(parcel)}
+  >
+    <span class="address">"Parcel " <b>{name}</b></span>
+    <svg viewBox="-18 -16 36 32"><Stamp parcel={parcel} length={items[0].length}/></svg>
+    <span class="items">
+      for i, item in items key i {
+        <span
+          class="item"
+          class.stamped={i == 0}
+          class.laid={item.is_laid}
+          style.width="{item.length}em"
+        >
+          "{item.length}"
+        </span>
+      }
+    </span>
+    if is_delivered { <span class="postmark">"All laid"</span> }
+    <span id="contents-{parcel}" class="sr-only">{spoken(items)}</span>
+  </button>
+}
+
+fn spoken(items: [Item]) -> Text {
+  "Stamped "
+    + items.map(it => if it.is_laid { "{it.length} laid" } else { "{it.length}" }).join(", ")
+}
