@@ -8,14 +8,14 @@ import ../wall/sheet { Line, Sheet, outline }
 
 pub type Move =
   | lay(span: Span, parcel: Int?)
-  | lift(Square)
+  | erase(Square)
   | draw(seam: Seam, line: Line)
   | paint(square: Square, parcel: Int?)
 
 pub fn make_move(puzzle: Puzzle, edit sheet: Sheet, move: Move) {
   match move {
     :lay(span, parcel) => lay(puzzle, edit sheet, span, parcel)
-    :lift(square) => lift(puzzle, edit sheet, square)
+    :erase(square) => erase(puzzle, edit sheet, square)
     :draw(seam, line) => draw(puzzle, edit sheet, seam, line)
     :paint(square, parcel) => {
       color(puzzle, edit sheet, sheet.tied_to(square), parcel)
@@ -25,19 +25,26 @@ pub fn make_move(puzzle: Puzzle, edit sheet: Sheet, move: Move) {
 }
 
 fn lay(puzzle: Puzzle, edit sheet: Sheet, span: Span, parcel: Int?) {
-  for square in span.squares() { lift(puzzle, edit sheet, square) }
+  for square in span.squares() {
+    if is_meant(puzzle, sheet, square) { erase(puzzle, edit sheet, square) }
+  }
+
   for mark in outline(puzzle.plan, span) { sheet.add(mark) }
   color(puzzle, edit sheet, span, parcel else sheet.paints(span).first())
 }
 
-// Takes away the brick on a square, if there is one. The joints that its neighbors need stay.
-fn lift(puzzle: Puzzle, edit sheet: Sheet, square: Square) {
-  span = sheet.brick_at(puzzle.plan, square) else return
+// Clears a square and all that's tied to it, apart from a joint that the next brick needs.
+fn erase(puzzle: Puzzle, edit sheet: Sheet, square: Square) {
+  span = sheet.tied_to(square)
   for seam in span.inner_seams() { sheet.set_line(seam, :open) }
   for part in span.squares() { sheet.set_paint(part, puzzle.stamp_on(part.span())) }
-  if not is_meant(puzzle, sheet, span.left().before()) { sheet.set_line(span.left(), :open) }
-  if puzzle.plan.is_inner(span.right()) and not is_meant(puzzle, sheet, span.right().after()) {
-    sheet.set_line(span.right(), :open)
+  for (end, neighbor) in [
+    (span.left(), span.left().before()),
+    (span.right(), span.right().after()),
+  ] {
+    if puzzle.plan.is_inner(end) and not is_meant(puzzle, sheet, neighbor) {
+      sheet.set_line(end, :open)
+    }
   }
 }
 

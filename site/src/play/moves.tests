@@ -17,13 +17,13 @@ test "a brick laid over another replaces all of it" {
   expect after([:lay(span(0, 2, 5), 0), :lay(span(0, 4, 6), 1)]) == sheet_with(sample, "....Bb")
 }
 
-test "lifting a brick leaves its neighbor whole" {
-  moves: List<Move> = [:lay(span(0, 0, 2), 0), :lay(span(0, 2, 4), 0), :lift(square(0, 3))]
+test "erasing a brick leaves its neighbor whole" {
+  moves: List<Move> = [:lay(span(0, 0, 2), 0), :lay(span(0, 2, 4), 0), :erase(square(0, 3))]
   expect after(moves) == sheet_with(sample, "Aa")
 }
 
-test "lifting a brick frees the lone squares that it shut in" {
-  expect after([:lay(span(0, 1, 5), 0), :lift(square(0, 3))]) == Sheet(sample)
+test "erasing a brick frees the lone squares that it shut in" {
+  expect after([:lay(span(0, 1, 5), 0), :erase(square(0, 3))]) == Sheet(sample)
 }
 
 test "a joint that closes a stamp's run at the right length lays its brick" {
@@ -48,7 +48,7 @@ test "no moves mark a gap or repaint a stamp" (steps: List<(u8, u8, Line, Bool)>
     parcel: Int? = if has_slip { Int(place) % 2 } else { none }
     match kind % 4 {
       0 => Move.lay(chosen, parcel)
-      1 => Move.lift(chosen.left().after())
+      1 => Move.erase(chosen.left().after())
       2 => Move.draw(chosen.right(), line)
       else => Move.paint(chosen.left().after(), parcel)
     }
