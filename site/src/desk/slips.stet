@@ -31,7 +31,7 @@ view PackingSlip(parcel: Int, items: [Item]) {
           class="item"
           class.stamped={i == 0}
           class.laid={item.is_laid}
-          style.width="{item.length}em"
+          style.width="{4 + item.length * 9}%"
         >
           "{item.length}"
         </span>

@@ -9,7 +9,9 @@ import ./roofs { Roofs, headroom }
 
 pub view Scene(house: House, sheet: Sheet, children: view()) {
   wall = frame_of_wall(house.puzzle.plan)
-  sky = headroom(house.roof)
+
+  // A small house gets more sky, so that it isn't blown up to fill the picture.
+  sky = max(headroom(house.roof), 310 - wall.height)
 
   <svg
     class="scene"

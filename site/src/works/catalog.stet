@@ -15,12 +15,12 @@ pub const houses: List<House> = [
     thanks: "The seedlings are out of the wind at last, and so am I.",
     puzzle: Puzzle(
       """
-        ###A##
-        ######
-        Bo##=C
-        D###=#
+        ##A###
+        B#####
+        ##o##=
+        ####C=
         """,
-      "142 131 111 222",
+      "43 32 4221",
     ),
   },
   House {
