@@ -1,7 +1,9 @@
+import widgets/tooltips
+import ./desk/board { Board }
 import ./desk/slips { Slips }
+import ./desk/toolbar { Toolbar }
 import ./job
 import ./scene/landscape { Textures }
-import ./scene/scene { Scene }
 
 view Page() {
   <div class="page light">
@@ -10,10 +12,12 @@ view Page() {
     <main>
       <section class="site">
         <Caption/>
-        <div style.height="520px"><Scene house={job.house} sheet={job.sheet}/></div>
+        <Board/>
+        <Toolbar/>
       </section>
       <aside><Slips/></aside>
     </main>
+    <tooltips.Tooltips/>
   </div>
 }
 

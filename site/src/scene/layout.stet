@@ -1,6 +1,7 @@
 // Where the parts of a house go in its picture. The wall's top left corner is at (0, 0).
+import ../play/strokes { Spot }
 import ../wall/puzzle { Plan, Tile }
-import ../wall/shapes { Span }
+import ../wall/shapes { Seam, Span, Square }
 
 pub const square_width = 48
 pub const square_height = 38
@@ -20,6 +21,16 @@ pub fn frame_of(span: Span) -> Frame {
 
 pub fn frame_of_wall(plan: Plan) -> Frame {
   Frame { x: 0, y: 0, width: plan.width() * square_width, height: plan.height() * square_height }
+}
+
+// `across` and `down` go from 0 to 1 over the wall. A point beyond it counts as being at its edge.
+pub fn spot_at(plan: Plan, across: F64, down: F64) -> Spot {
+  x = across * F64(plan.width())
+  row = (down * F64(plan.height())).floor().to_int_clamped(0, plan.height() - 1)
+  Spot {
+    square: Square { row, column: x.floor().to_int_clamped(0, plan.width() - 1) },
+    seam: Seam { row, column: x.round().to_int_clamped(0, plan.width()) },
+  }
 }
 
 // Finds the rectangles that a plan's windows, or its doors, fill.

@@ -1,0 +1,7 @@
+.board { border-radius: 2px; overflow: hidden; touch-action: pinch-zoom }
+.pad { fill: none; pointer-events: all; cursor: pointer; -webkit-tap-highlight-color: transparent }
+.aim { opacity: 0.45; fill: var(--parcel, #c9bda9); stroke: var(--ink) }
+
+@media (min-width: 561px) {
+  .board { height: clamp(330px, 100dvh - 235px, 760px) }
+}

@@ -1,0 +1,64 @@
+import test_tabs { css, open_tab }
+import ../player { bare_shed, drag, drawn_wall, point, slip_in_hand, tap }
+
+with test_tabs
+
+test "a brick dragged over a stamp picks up its slip, until the parcel is all laid" {
+  tab = open_tab("/")
+  drag(tab, 1, 2, 0)
+  expect drawn_wall(tab) == "....../Bbb.../....../......"
+  expect slip_in_hand(tab) == "B" and tab.texts(css(".item.laid")) == ["3"]
+  drag(tab, 0, 0, 1)
+  expect slip_in_hand(tab) == "" and tab.texts(css(".slip.delivered b")) == ["B"]
+  drag(tab, 2, 3, 5)
+  expect drawn_wall(tab) == "Bb..../Bbb.../...Xx./......"
+  expect tab.texts(css(".count")) == ["2 of 8 bricks laid"]
+}
+
+test "drawing a joint and painting up to it lays a brick" {
+  tab = open_tab("/")
+  tab.click("Joint")
+  tap(tab, 1, 3)
+  expect tab.attribute(css(".joints .joint"), "d") == "M144 41v32"
+  tab.click("Parcel A")
+  drag(tab, 1, 3, 5)
+  expect drawn_wall(tab) == "....../BbbAaa/....../......"
+}
+
+test "the right button draws a joint with any tool" {
+  tab = open_tab("/")
+  point(tab, 1, 3)
+  tab.right_click(css(".board .scene"))
+  expect drawn_wall(tab) == "....../Bbb.../....../......"
+}
+
+test "a stroke is one step to undo, and so is starting over" {
+  tab = open_tab("/")
+  tap(tab, 2, 2)
+  expect tab.is_disabled("Undo") and tab.is_disabled("Start over")
+  drag(tab, 1, 0, 2)
+  tab.click("Start over")
+  expect drawn_wall(tab) == bare_shed
+  tab.click("Undo")
+  tab.click("Undo")
+  expect drawn_wall(tab) == bare_shed and tab.is_disabled("Undo")
+  tab.click("Redo")
+  expect drawn_wall(tab) == "....../Bbb.../....../......"
+}
+
+test "a touch that's interrupted, or joined by another finger, lays nothing" {
+  tab = open_tab("/")
+  scene = css(".board .scene")
+  tab.finger_down(scene, 20.0, 57.0)
+  tab.finger_move(scene, 120.0, 57.0)
+  expect drawn_wall(tab) == "....../Bbb.../....../......"
+  if each(true, false) {
+    tab.cancel_touch()
+  } else {
+    tab.finger_down(scene, 200.0, 19.0, finger: 2)
+    tab.finger_up(finger: 2)
+    tab.finger_up()
+  }
+
+  expect drawn_wall(tab) == bare_shed and tab.is_disabled("Undo")
+}

@@ -1,0 +1,62 @@
+import icons { Icon }
+import ../hand
+import ../job
+import ../play/strokes { Tool }
+
+table label_of(tool: Tool) -> Str {
+  :lay   => "Lay"
+  :joint => "Joint"
+  :paint => "Paint"
+  :erase => "Erase"
+}
+
+pub view Toolbar() {
+  <div class="toolbar">
+    <div class="tools" role="group" aria-label="Tools">
+      for tool in Tool.all {
+        <button aria-pressed={hand.tool == tool} on.click={hand.choose_tool(tool)}>
+          <ToolIcon tool={tool}/>
+          {label_of(tool)}
+        </button>
+      }
+    </div>
+    <div class="history">
+      <button
+        class="icon ghost"
+        aria-label="Undo"
+        data-tip="Undo"
+        disabled={not job.history.can_undo()}
+        on.click={job.undo_move()}
+      >
+        <Icon name={icons.undo_2}/>
+      </button>
+      <button
+        class="icon ghost"
+        aria-label="Redo"
+        data-tip="Redo"
+        disabled={not job.history.can_redo()}
+        on.click={job.redo_move()}
+      >
+        <Icon name={icons.redo_2}/>
+      </button>
+      <button
+        class="icon ghost"
+        aria-label="Start over"
+        data-tip="Start over"
+        disabled={job.is_blank}
+        on.click={job.start_over()}
+      >
+        <Icon name={icons.rotate_ccw}/>
+      </button>
+    </div>
+  </div>
+}
+
+view ToolIcon(tool: Tool) {
+  match tool {
+    :lay => <Icon name={icons.brick_wall}/>
+    :joint => <Icon name={icons.pencil}/>
+    :paint => <Icon name={icons.paintbrush}/>
+    :erase => <Icon name={icons.eraser}/>
+  }
+}
