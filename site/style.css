@@ -39,3 +39,18 @@ body {
 [data-parcel="J"] { --parcel: #d3d271 }
 [data-parcel="K"] { --parcel: #e27fa3 }
 [data-parcel="L"] { --parcel: #98a1a5 }
+
+/* A sheet of paper on the desk. */
+.note {
+  position: relative;
+  display: grid;
+  gap: 10px;
+  padding: 14px 16px;
+  border-radius: 3px;
+  background: var(--paper);
+  box-shadow: var(--lifted);
+
+  & footer { display: flex; justify-content: end; gap: 8px }
+}
+
+:where(.note) h3 { font: 700 17px / 1.3 var(--font-heading) }

@@ -1,6 +1,8 @@
 import widgets/tooltips
 import ./desk/board { Board }
+import ./desk/postcard { Postcard }
 import ./desk/slips { Slips }
+import ./desk/status { Status }
 import ./desk/toolbar { Toolbar }
 import ./job
 import ./scene/landscape { Textures }
@@ -13,9 +15,13 @@ view Page() {
       <section class="site">
         <Caption/>
         <Board/>
+        <Status/>
         <Toolbar/>
       </section>
-      <aside><Slips/></aside>
+      <aside>
+        if job.is_finished { <Postcard/> }
+        <Slips/>
+      </aside>
     </main>
     <tooltips.Tooltips/>
   </div>

@@ -19,6 +19,7 @@ pub fn toggle_slip(parcel: Int) {
 }
 
 pub fn begin_stroke(first: Spot, using: Tool) {
+  if job.is_finished { return }
   if job.puzzle.plan.is_wall(first.square.row, first.square.column) {
     @stroke = Stroke { tool: using, slip: @slip, first }
   }

@@ -1,5 +1,7 @@
 // The house that's being rebuilt, and the marks on its wall.
 import extra/undo { History }
+import ./play/faults { find_faults }
+import ./play/moves { tied_off }
 import ./play/tally { tally }
 import ./wall/rules { is_delivered, is_rebuilt, spans_of }
 import ./wall/sheet { Sheet }
@@ -17,11 +19,13 @@ pub live delivered =
   @puzzle.parcels().filter(it => is_delivered(@puzzle.slips[it], spans_of(@laid, it)))
 
 pub live is_blank = @sheet == Sheet(@puzzle)
+pub live faults = find_faults(@puzzle, @sheet)
+pub live is_finished = is_rebuilt(@puzzle, @laid)
 
 pub fn mark_up(marked: Sheet) {
   if marked == @sheet { return }
   @history.record(@sheet)
-  @sheet = marked
+  @sheet = tied_off(@puzzle, marked)
 }
 
 pub fn undo_move() { @history.undo(edit @sheet) }

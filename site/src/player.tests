@@ -42,3 +42,10 @@ pub const bare_shed = "....../....../....../......"
 pub fn slip_in_hand(tab: BrowserTab) -> Text {
   tab.texts(css(".slip[aria-pressed=true] b")).join("")
 }
+
+pub fn status(tab: BrowserTab) -> Text { tab.texts(css(".status-bar p")).join("") }
+
+pub fn build_shed(tab: BrowserTab) {
+  bricks = [(0, 2, 5), (1, 3, 5), (1, 0, 2), (0, 0, 1), (3, 1, 4), (3, 0, 0), (2, 0, 1), (2, 3, 4)]
+  for (row, from, to) in bricks { drag(tab, row, from, to) }
+}

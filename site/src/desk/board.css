@@ -5,3 +5,5 @@
 @media (min-width: 561px) {
   .board { height: clamp(330px, 100dvh - 235px, 760px) }
 }
+
+.fault { --pencil: #e01b10; --joint-width: 6; fill: #e01b1026; stroke: #e01b10; stroke-width: 3; stroke-linejoin: round }

@@ -12,8 +12,20 @@ const right_button = 2
 
 pub view Board() {
   <div class="board">
-    <Scene house={job.house} sheet={hand.preview}><Pad/></Scene>
+    <Scene house={job.house} sheet={hand.preview} is_finished={job.is_finished}>
+      if hand.stroke is none { <Faults/> }
+      <Pad/>
+    </Scene>
   </div>
+}
+
+view Faults() {
+  for i, fault in job.faults key i {
+    <g class="fault">
+      for j, span in fault.spans key j { <path d={frame_of(span).path()}/> }
+      for j, seam in fault.joints key j { <Joint seam={seam}/> }
+    </g>
+  }
 }
 
 // An unseen sheet over the wall, which hears the pointer.
@@ -36,7 +48,7 @@ view Pad() {
 
   wall = frame_of_wall(job.puzzle.plan)
 
-  if @hovered is some(spot) and hand.stroke is none { <Aim spot={spot}/> }
+  if @hovered is some(spot) and hand.stroke is none and not job.is_finished { <Aim spot={spot}/> }
   <rect
     class="pad"
     width={wall.width}

@@ -1,5 +1,5 @@
 import test_tabs { css, open_tab }
-import ../player { bare_shed, drag, drawn_wall, point, slip_in_hand, tap }
+import ../player { bare_shed, build_shed, drag, drawn_wall, point, slip_in_hand, status, tap }
 
 with test_tabs
 
@@ -61,4 +61,37 @@ test "a touch that's interrupted, or joined by another finger, lays nothing" {
   }
 
   expect drawn_wall(tab) == bare_shed and tab.is_disabled("Undo")
+}
+
+test "stacked joints are pointed out until one is taken away" {
+  tab = open_tab("/")
+  drag(tab, 1, 0, 2)
+  drag(tab, 0, 3, 5)
+  expect status(tab) == "One joint sits directly above another."
+  expect tab.count(css(".fault .joint[d='M144 3v32'], .fault .joint[d='M144 41v32']")) == 2
+  tab.click("Erase")
+  tap(tab, 0, 4)
+  expect status(tab) == "Tap or drag to rub out bricks and marks." and tab.count(css(".fault")) == 0
+}
+
+test "the last brick brings a postcard, and a stray tap can't spoil the wall" {
+  tab = open_tab("/")
+  build_shed(tab)
+  tap(tab, 2, 0)
+  expect drawn_wall(tab) == "BbAaaa/BbbAaa/Cc.Cc./CCccc."
+  expect tab.is_visible("— Mr. Pell") and tab.texts(css(".count")) == ["8 of 8 bricks laid"]
+  tab.click("Undo")
+  expect not tab.is_visible("— Mr. Pell")
+}
+
+test "a full wall whose parcels are split isn't finished" {
+  tab = open_tab("/")
+  build_shed(tab)
+  tab.click("Undo")
+  tab.click("Parcel C")
+  tap(tab, 0, 0)
+  tab.click("Parcel B")
+  drag(tab, 2, 3, 4)
+  expect drawn_wall(tab) == "CcAaaa/BbbAaa/Cc.Bb./CCccc."
+  expect status(tab) == "B's bricks aren't all in one patch." and not tab.is_visible("— Mr. Pell")
 }

@@ -2,7 +2,7 @@
 // or repaints a stamp.
 import ../hints/stock { count_left }
 import ../wall/puzzle { Puzzle }
-import ../wall/rules { spans_of }
+import ../wall/rules { is_rebuilt, spans_of }
 import ../wall/shapes { Seam, Span, Square }
 import ../wall/sheet { Line, Sheet, outline }
 
@@ -87,4 +87,14 @@ fn is_on_slip(puzzle: Puzzle, sheet: Sheet, run: Span, parcel: Int) -> Bool {
   if run.covers(slip.stamp) { return run.length() == slip.stamped }
   laid = spans_of(sheet.laid_bricks(puzzle.plan), parcel)
   sheet.owner(run) == parcel and count_left(slip, laid, run.length()) > 0
+}
+
+// Joints and paint are enough to finish a wall, so this adds any ties that such a wall still lacks.
+pub fn tied_off(puzzle: Puzzle, sheet: Sheet) -> Sheet {
+  bricks = sheet.painted_runs(puzzle.plan)
+  if not is_rebuilt(puzzle, bricks) { return sheet }
+  var tied = sheet
+  for mark in bricks.flat_map(brick => outline(puzzle.plan, brick.span)) { tied.add(mark) }
+
+  tied
 }

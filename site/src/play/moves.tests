@@ -58,3 +58,10 @@ test "no moves mark a gap or repaint a stamp" (steps: List<(u8, u8, Line, Bool)>
   expect sheet.paint(square(1, 2)) is none
   expect [seam(0, 0), seam(1, 0), seam(1, 2), seam(1, 3)].all(it => sheet.line(it) == :open)
 }
+
+test "a wall that lacks only a tie is finished off" {
+  puzzle = Puzzle("A###\n###B", "23 12")
+  var sheet = sheet_with(puzzle, "AaBb\nAaaB")
+  sheet.set_line(seam(1, 1), :open)
+  expect tied_off(puzzle, sheet) == sheet_with(puzzle, "AaBb\nAaaB")
+}

@@ -7,3 +7,6 @@
   user-select: none;
   pointer-events: none;
 }
+
+/* Night falls on a finished house. Its pencil marks go, and its lamps and its fire are lit. */
+.finished { --night: 1; --sky: #252f5c; --glass: #ffd166; --pencil: transparent; --smoke: block }

@@ -7,7 +7,7 @@ import ./masonry { Masonry, Stamps }
 import ./openings { Openings }
 import ./roofs { Roofs, headroom }
 
-pub view Scene(house: House, sheet: Sheet, children: view()) {
+pub view Scene(house: House, sheet: Sheet, is_finished: Bool, children: view()) {
   wall = frame_of_wall(house.puzzle.plan)
 
   // A small house gets more sky, so that it isn't blown up to fill the picture.
@@ -15,6 +15,7 @@ pub view Scene(house: House, sheet: Sheet, children: view()) {
 
   <svg
     class="scene"
+    class.finished={is_finished}
     viewBox="-18 {-sky} {wall.width + 36} {sky + wall.height + 24}"
     preserveAspectRatio="xMidYMax meet"
     aria-hidden="true"

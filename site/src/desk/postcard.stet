@@ -1,0 +1,15 @@
+import ../job
+
+pub view Postcard() {
+  <article class="note postcard">
+    <svg viewBox="0 0 120 64" aria-hidden="true">
+      <circle cx="88" cy="32" r="29"/>
+      <circle cx="88" cy="32" r="25"/>
+      for y in [22, 32, 42] { <path d="M2 {y}q7 -6 14 0t14 0t14 0t14 0"/> }
+      <text x="88" y="36">"BUILT"</text>
+    </svg>
+    <h3>"Dear Mason,"</h3>
+    <p>{job.house.thanks}</p>
+    <p class="signature">"— {job.house.owner}"</p>
+  </article>
+}
