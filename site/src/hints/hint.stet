@@ -34,6 +34,12 @@ pub fn find_hint(puzzle: Puzzle, settled: Sheet, player: Sheet) -> Hint? {
 // The different places where the hint's brick could lie.
 pub fn Hint.places(self) -> List<Span> { Set.of(@deduction.answers.map(it => it.span)).keys() }
 
+// The parcel that the hint's brick comes from, if that's certain.
+pub fn Hint.parcel(self) -> Int? {
+  first = try @deduction.answers.first()
+  if @deduction.answers.all(it => it.parcel == first.parcel) { first.parcel } else { none }
+}
+
 // Roughly how hard a person would find the argument.
 pub fn effort(survey: Survey, deduction: Deduction) -> Int {
   searching = if deduction.question is :where_goes(_, _) { 4 } else { 0 }
