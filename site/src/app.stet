@@ -1,5 +1,7 @@
 import widgets/tooltips
+import ./advice
 import ./desk/board { Board }
+import ./desk/hint_note { HintNote }
 import ./desk/postcard { Postcard }
 import ./desk/slips { Slips }
 import ./desk/status { Status }
@@ -21,6 +23,7 @@ view Page() {
       <aside>
         if job.is_finished { <Postcard/> }
         <Slips/>
+        if advice.shown is some(hint) { <HintNote hint={hint}/> }
       </aside>
     </main>
     <tooltips.Tooltips/>

@@ -49,3 +49,7 @@ pub fn build_shed(tab: BrowserTab) {
   bricks = [(0, 2, 5), (1, 3, 5), (1, 0, 2), (0, 0, 1), (3, 1, 4), (3, 0, 0), (2, 0, 1), (2, 3, 4)]
   for (row, from, to) in bricks { drag(tab, row, from, to) }
 }
+
+pub fn take_hint(tab: BrowserTab) {
+  for button in ["Hint", "Show me", "Mark it"] { tab.click(button) }
+}

@@ -1,4 +1,5 @@
 // The picture of the house, and the pointer's work on it.
+import ../advice
 import ../hand
 import ../job
 import ../play/strokes { Spot }
@@ -6,6 +7,7 @@ import ../scene/layout { frame_of, frame_of_wall, spot_at }
 import ../scene/masonry { Joint }
 import ../scene/scene { Scene }
 import ../wall/puzzle { letter }
+import ./hint_chalk { HintChalk }
 
 const main_button = 0
 const right_button = 2
@@ -14,6 +16,7 @@ pub view Board() {
   <div class="board">
     <Scene house={job.house} sheet={hand.preview} is_finished={job.is_finished}>
       if hand.stroke is none { <Faults/> }
+      if advice.shown is some(hint) { <HintChalk hint={hint}/> }
       <Pad/>
     </Scene>
   </div>

@@ -1,4 +1,5 @@
 import icons { Icon }
+import ../advice
 import ../hand
 import ../job
 import ../play/strokes { Tool }
@@ -49,6 +50,9 @@ pub view Toolbar() {
         <Icon name={icons.rotate_ccw}/>
       </button>
     </div>
+    <button class="primary" disabled={job.is_finished} on.click={advice.ask()}>
+      <Icon name={icons.lightbulb}/>"Hint"
+    </button>
   </div>
 }
 

@@ -93,8 +93,5 @@ fn is_on_slip(puzzle: Puzzle, sheet: Sheet, run: Span, parcel: Int) -> Bool {
 pub fn tied_off(puzzle: Puzzle, sheet: Sheet) -> Sheet {
   bricks = sheet.painted_runs(puzzle.plan)
   if not is_rebuilt(puzzle, bricks) { return sheet }
-  var tied = sheet
-  for mark in bricks.flat_map(brick => outline(puzzle.plan, brick.span)) { tied.add(mark) }
-
-  tied
+  sheet.with_marks(bricks.flat_map(brick => outline(puzzle.plan, brick.span)))
 }

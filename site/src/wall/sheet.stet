@@ -47,6 +47,13 @@ pub fn Sheet.add(edit self, mark: Mark) {
   }
 }
 
+pub fn Sheet.with_marks(self, marks: [Mark]) -> Sheet {
+  var marked = self
+  for mark in marks { marked.add(mark) }
+
+  marked
+}
+
 pub fn Sheet.has(self, mark: Mark) -> Bool {
   match mark {
     :joint(seam) => @line(seam) == :joint

@@ -1,0 +1,41 @@
+import test_tabs { css, open_tab }
+import ../player { bare_shed, drag, drawn_wall, take_hint, tap }
+
+with test_tabs
+
+test "a hint asks, then explains, and changes the wall only when it's told to" {
+  tab = open_tab("/")
+  tab.click("Hint")
+  expect tab.texts(css(".hint h3")) == ["Where can B's stamped 3 lie?"]
+  expect tab.count(css(".ring[cx='24'][cy='57']")) == 1 and tab.count(css(".place")) == 0
+  tab.click("Show me")
+  expect tab.texts(css(".conclusion")) == ["So it's this 3, from parcel B."]
+  expect tab.count(css(".place[x='3'][y='41'][width='138']")) == 1
+  expect drawn_wall(tab) == bare_shed
+  tab.click("Mark it")
+  expect drawn_wall(tab) == "....../Bbb.../....../......" and tab.count(css(".hint")) == 0
+}
+
+test "a hint stays while it's followed by hand, and goes at any other move" {
+  tab = open_tab("/")
+  tab.click("Hint")
+  tab.click("Paint")
+  drag(tab, 1, 0, 1)
+  expect tab.count(css(".hint")) == 1
+  tap(tab, 0, 0)
+  expect tab.count(css(".hint")) == 0 and tab.count(css(".ring")) == 0
+}
+
+test "hints finish the wall, even from a wrong start" {
+  tab = open_tab("/")
+  drag(tab, 0, 0, 3)
+  drag(tab, 2, 0, 1)
+  tab.click("Hint")
+  expect tab.count(css(".caveat")) == 1
+  tab.click("Leave it to me")
+  for _ in 0..12 {
+    if not tab.is_disabled("Hint") { take_hint(tab) }
+  }
+
+  expect drawn_wall(tab) == "BbAaaa/BbbAaa/Cc.Cc./CCccc."
+}
