@@ -3,6 +3,7 @@ import ./advice
 import ./desk/board { Board }
 import ./desk/hint_note { HintNote }
 import ./desk/postcard { Postcard }
+import ./desk/rules_note { RulesNote }
 import ./desk/slips { Slips }
 import ./desk/status { Status }
 import ./desk/toolbar { Toolbar }
@@ -23,7 +24,11 @@ view Page() {
       <aside>
         if job.is_finished { <Postcard/> }
         <Slips/>
-        if advice.shown is some(hint) { <HintNote hint={hint}/> }
+        if advice.shown is some(hint) {
+          <HintNote hint={hint}/>
+        } else if not job.is_finished {
+          <RulesNote/>
+        }
       </aside>
     </main>
     <tooltips.Tooltips/>

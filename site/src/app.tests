@@ -25,3 +25,10 @@ test "one slip is in hand at a time, and can be put down" {
   tab.click("Parcel B")
   expect tab.count(css(".slip[aria-pressed=true]")) == 0
 }
+
+test "the rules are on the desk, except while a hint is" {
+  tab = open_tab("/")
+  expect tab.is_visible("Each parcel is one patch.")
+  tab.click("Hint")
+  expect not tab.is_visible("Each parcel is one patch.")
+}

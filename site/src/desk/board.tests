@@ -19,7 +19,7 @@ test "drawing a joint and painting up to it lays a brick" {
   tab = open_tab("/")
   tab.click("Joint")
   tap(tab, 1, 3)
-  expect tab.attribute(css(".joints .joint"), "d") == "M144 41v32"
+  expect tab.attribute(css(".board .joints .joint"), "d") == "M144 41v32"
   tab.click("Parcel A")
   drag(tab, 1, 3, 5)
   expect drawn_wall(tab) == "....../BbbAaa/....../......"
