@@ -1,6 +1,8 @@
+import icons { Icon }
 import widgets/tooltips
 import ./advice
 import ./desk/board { Board }
+import ./desk/catalog_pages { CatalogPages }
 import ./desk/hint_note { HintNote }
 import ./desk/postcard { Postcard }
 import ./desk/rules_note { RulesNote }
@@ -13,7 +15,7 @@ import ./scene/landscape { Textures }
 view Page() {
   <div class="page light">
     <Textures/>
-    <header><h1>"A Wall by Mail"</h1></header>
+    <Masthead/>
     <main>
       <section class="site">
         <Caption/>
@@ -33,6 +35,16 @@ view Page() {
     </main>
     <tooltips.Tooltips/>
   </div>
+}
+
+view Masthead() {
+  var shows_catalog = false
+
+  <header>
+    <h1>"A Wall by Mail"</h1>
+    <button on.click={@shows_catalog = true}><Icon name={icons.book_open}/>"Catalog"</button>
+  </header>
+  if @shows_catalog { <CatalogPages on.close={@shows_catalog = false}/> }
 }
 
 view Caption() {

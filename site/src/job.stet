@@ -1,35 +1,83 @@
-// The house that's being rebuilt, and the marks on its wall.
+// The house that's being rebuilt, and the marks on every wall, which are saved in the browser.
+import json { Json }
+import storage
 import extra/undo { History }
 import ./play/faults { find_faults }
 import ./play/moves { tied_off }
 import ./play/tally { tally }
 import ./wall/rules { is_delivered, is_rebuilt, spans_of }
 import ./wall/sheet { Sheet }
-import ./works/catalog { houses }
+import ./works/catalog { House, houses }
 
-pub live house = houses[0]
-pub live puzzle = @house.puzzle
-pub var sheet = Sheet(houses[0].puzzle)
+// Both of these go by a house's id.
+data Saved { last_opened: Text = "", sheets: Map<Text, Sheet> = Map() }
+Saved is Json
+
+// Undo mustn't wipe out what another tab has done.
+live store = storage.slot("wall-by-mail", Saved {}, on.outside_change: @history.clear())
+
+// Each tab has its own house open.
+var open_id = @store.value.last_opened
 pub var history = History<Sheet>.new()
+
+pub live house = houses.first_where(it => it.id == @open_id) else houses[0]
+pub live puzzle = @house.puzzle
+pub live sheet = sheet_of(@house)
 
 pub live laid = @sheet.laid_bricks(@puzzle.plan)
 pub live tallies = @puzzle.parcels().map(it => tally(@puzzle.slips[it], spans_of(@laid, it)))
 
-pub live delivered =
-  @puzzle.parcels().filter(it => is_delivered(@puzzle.slips[it], spans_of(@laid, it)))
+pub live delivered = @puzzle.parcels()
+  .filter(parcel => { is_delivered(@puzzle.slips[parcel], spans_of(@laid, parcel)) })
 
 pub live is_blank = @sheet == Sheet(@puzzle)
 pub live faults = find_faults(@puzzle, @sheet)
-pub live is_finished = is_rebuilt(@puzzle, @laid)
+pub live is_finished = is_built(@house)
+
+// A saved sheet is passed over if it was made for some other wall.
+pub fn sheet_of(wanted: House) -> Sheet {
+  if @store.value.sheets.get(wanted.id) is some(saved) and saved.fits(wanted.puzzle) {
+    return saved
+  }
+
+  Sheet(wanted.puzzle)
+}
+
+pub fn is_built(wanted: House) -> Bool {
+  is_rebuilt(wanted.puzzle, sheet_of(wanted).laid_bricks(wanted.puzzle.plan))
+}
+
+// The first house after this one that's still to be built, going round the catalog.
+pub fn next_house() -> House? {
+  after = houses.find_where(it => it.id == @house.id).map(index => index + 1) else 0
+  (houses[after..] + houses[..after]).first_where(it => not is_built(it))
+}
+
+pub fn open(id: Str) {
+  if id != @house.id { @history.clear() }
+  @open_id = id
+  @store.change(saved => saved.last_opened = id)
+}
+
+fn save(marked: Sheet) {
+  id = copy @house.id
+  @store.change(saved => saved.sheets[id] = marked)
+}
 
 pub fn mark_up(marked: Sheet) {
   if marked == @sheet { return }
   @history.record(@sheet)
-  @sheet = tied_off(@puzzle, marked)
+  save(tied_off(@puzzle, marked))
 }
 
-pub fn undo_move() { @history.undo(edit @sheet) }
+pub fn undo_move() {
+  var restored = copy @sheet
+  if @history.undo(edit restored) { save(restored) }
+}
 
-pub fn redo_move() { @history.redo(edit @sheet) }
+pub fn redo_move() {
+  var restored = copy @sheet
+  if @history.redo(edit restored) { save(restored) }
+}
 
 pub fn start_over() { mark_up(Sheet(@puzzle)) }

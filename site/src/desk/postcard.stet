@@ -1,3 +1,4 @@
+import ../hand
 import ../job
 
 pub view Postcard() {
@@ -11,5 +12,10 @@ pub view Postcard() {
     <h3>"Dear Mason,"</h3>
     <p>{job.house.thanks}</p>
     <p class="signature">"— {job.house.owner}"</p>
+    if job.next_house() is some(next) {
+      <footer>
+        <button class="primary" on.click={hand.move_to(next.id)}>"Next: {next.name}"</button>
+      </footer>
+    }
   </article>
 }

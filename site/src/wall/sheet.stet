@@ -1,4 +1,5 @@
 // The marks that have been made on a wall's plan, and the bricks that they add up to.
+import json { Json }
 import ./puzzle { Plan, Puzzle }
 import ./shapes { Brick, Seam, Span, Square }
 
@@ -7,9 +8,10 @@ pub type Line = open | joint | tie
 
 pub type Mark = joint(Seam) | tie(Seam) | paint(square: Square, parcel: Int)
 
-type Cell { left: Line = :open, parcel: Int? = none }
+data Cell { left: Line = :open, parcel: Int? = none }
 
 pub type Sheet { rows: List<List<Cell>> }
+pub Sheet is Json
 
 // A new sheet has only its stamps painted.
 pub fn Sheet.new(puzzle: Puzzle) -> Sheet {
@@ -17,6 +19,21 @@ pub fn Sheet.new(puzzle: Puzzle) -> Sheet {
   for parcel, slip in puzzle.slips { sheet.set_paint(slip.stamp, parcel) }
 
   sheet
+}
+
+// Whether this sheet could have been made by playing the puzzle.
+pub fn Sheet.fits(self, puzzle: Puzzle) -> Bool {
+  @rows.map(cells => cells.size) == puzzle.plan.rows.map(tiles => tiles.size)
+    and Sheet(puzzle).marks().all(mark => @has(mark))
+    and @marks().all(mark => can_be_made(puzzle, mark))
+}
+
+fn can_be_made(puzzle: Puzzle, mark: Mark) -> Bool {
+  match mark {
+    :joint(seam) | :tie(seam) => puzzle.plan.is_inner(seam)
+    :paint(square, parcel) =>
+      puzzle.plan.is_wall(square.row, square.column) and 0 <= parcel < puzzle.slips.size
+  }
 }
 
 fn Sheet.has_cell(self, row: Int, column: Int) -> Bool {

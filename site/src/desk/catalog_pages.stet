@@ -1,0 +1,54 @@
+// The mail-order catalog, in which each house is pictured as it stands so far.
+import icons { Icon }
+import widgets/dialog
+import ../hand
+import ../job
+import ../scene/scene { Scene }
+import ../works/catalog { House, houses }
+
+pub view CatalogPages(on.close) {
+  fn choose(id: Str) {
+    hand.move_to(id)
+    on.close()
+  }
+
+  <dialog.Dialog class="catalog" aria-label="Catalog of houses" on.close={on.close()}>
+    <header>
+      <hgroup>
+        <h2>"Houses by Post"</h2>
+        <p>"Every brick accounted for. Some assembly required."</p>
+      </hgroup>
+      <button class="icon ghost" aria-label="Close" on.click={on.close()}>
+        <Icon name={icons.x}/>
+      </button>
+    </header>
+    <div class="listings">
+      for house in houses { <Listing house={house} on.choose={choose(house.id)}/> }
+    </div>
+  </dialog.Dialog>
+}
+
+view Listing(house: House, on.choose) {
+  slips = house.puzzle.slips
+  is_built = job.is_built(house)
+
+  <button
+    class="listing plain"
+    aria-label="Open {house.name}"
+    aria-describedby="about-{house.id}"
+    aria-current={house.id == job.house.id}
+    on.click={on.choose()}
+  >
+    <span class="picture">
+      <Scene house={house} sheet={job.sheet_of(house)} is_finished={is_built}></Scene>
+    </span>
+    <b>{house.name}</b>
+    <small id="about-{house.id}" class.built={is_built}>
+      if is_built {
+        "Built"
+      } else {
+        "{slips.sum(slip => slip.lengths().size)} bricks in {slips.size} parcels"
+      }
+    </small>
+  </button>
+}

@@ -1,0 +1,60 @@
+import test_tabs { BrowserTab, css, open_tab }
+import ./player { slip_in_hand, take_hint }
+
+with test_tabs
+
+fn caption(tab: BrowserTab) -> Text { tab.texts(css(".caption > *")).join(": ") }
+
+fn choose(tab: BrowserTab, name: Str) {
+  tab.click("Catalog")
+  tab.click("Open {name}")
+}
+
+test "each house keeps its own wall, and a reload comes back to the same one" {
+  tab = open_tab("/")
+  take_hint(tab)
+  choose(tab, "Thimble Cottage")
+  tab.reload()
+  expect caption(tab) == "Thimble Cottage: 0 of 15 bricks laid"
+  choose(tab, "The Potting Shed")
+  expect caption(tab) == "The Potting Shed: 1 of 8 bricks laid"
+}
+
+test "the slip, the hint and the undo steps stay behind with their house" {
+  tab = open_tab("/")
+  choose(tab, "Thimble Cottage")
+  take_hint(tab)
+  tab.click("Parcel E")
+  tab.click("Hint")
+  choose(tab, "The Potting Shed")
+  expect slip_in_hand(tab) == "" and not tab.is_visible("Put down E")
+  expect tab.count(css(".hint")) == 0 and tab.is_disabled("Undo")
+}
+
+test "a finished house leads to the next, and is built in the catalog" {
+  tab = open_tab("/")
+  while not tab.is_disabled("Hint") { take_hint(tab) }
+  tab.click("Next: The Tollhouse")
+  expect caption(tab).starts_with("The Tollhouse")
+  tab.click("Catalog")
+  expect tab.texts(css(".listing small"))[..2] == ["Built", "12 bricks in 4 parcels"]
+}
+
+test "two tabs share a wall, and neither can undo the other's work" {
+  (first, second) = (open_tab("/"), open_tab("/"))
+  take_hint(first)
+  take_hint(second)
+  expect caption(first) == "The Potting Shed: 2 of 8 bricks laid" and first.is_disabled("Undo")
+  choose(second, "Thimble Cottage")
+  expect caption(first) == "The Potting Shed: 2 of 8 bricks laid"
+}
+
+test "a saved sheet for some other wall is passed over" {
+  tab = open_tab("/")
+  var saved = Saved { last_opened: "demolished" }
+  saved.sheets["shed"] = Sheet(houses[3].puzzle)
+  tab.store(:local, "wall-by-mail", json.encode(saved))
+  tab.reload()
+  take_hint(tab)
+  expect caption(tab) == "The Potting Shed: 1 of 8 bricks laid"
+}
