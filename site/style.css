@@ -26,6 +26,8 @@ body {
     var(--desk);
 }
 
+h1, h2, h3, p { margin: 0 }
+
 /* Each parcel's color is light enough for its letter to be read in ink. */
 [data-parcel="A"] { --parcel: #dd7054 }
 [data-parcel="B"] { --parcel: #e9b44c }

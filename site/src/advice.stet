@@ -1,6 +1,7 @@
 // The hint that's on show. It begins as a question, so that the player can still find the answer.
 import ./hints/deductions { reason_out }
 import ./hints/hint { Hint, find_hint, settled_marks }
+import ./hints/reasons { Dismissal }
 import ./job
 import ./wall/sheet { Sheet }
 
@@ -11,7 +12,7 @@ var request: Request? = none
 pub var is_explained = false
 
 // Which of the hint's dismissed bricks the player is looking at.
-pub var examined: Int? = none
+pub var examined: Dismissal? = none
 
 live reasoned = reason_out(job.puzzle)
 live settled = settled_marks(job.puzzle, job.sheet, @reasoned)
@@ -41,7 +42,7 @@ pub fn ask() {
   (@is_explained, @examined) = (false, none)
 }
 
-pub fn examine(index: Int?) { @examined = index }
+pub fn examine(dismissal: Dismissal?) { @examined = dismissal }
 
 pub fn follow() {
   if @shown is some(current) { job.mark_up(job.sheet.with_marks(current.deduction.marks)) }

@@ -1,6 +1,7 @@
 .page { max-width: 1380px; margin: 0 auto; padding: 18px 24px 20px; color: inherit; background: none }
 
 header { display: flex; align-items: center; gap: 8px; margin-bottom: 12px }
+header button { background: var(--paper); box-shadow: var(--lifted) }
 h1 { margin-right: auto; font: italic 700 28px / 1.2 var(--font-heading); color: var(--blue) }
 
 main { display: grid; grid-template-columns: minmax(0, 1fr) 440px; gap: 20px; align-items: start }

@@ -3,7 +3,7 @@
 .aim { opacity: 0.45; fill: var(--parcel, #c9bda9); stroke: var(--ink) }
 
 @media (min-width: 561px) {
-  .board { height: clamp(330px, 100dvh - 235px, 760px) }
+  .board { height: clamp(330px, 100dvh - 240px, 760px) }
 }
 
 .fault { --pencil: #e01b10; --joint-width: 6; fill: #e01b1026; stroke: #e01b10; stroke-width: 3; stroke-linejoin: round }

@@ -8,7 +8,7 @@ import ../wall/shapes { Span }
 
 pub view HintChalk(hint: Hint) {
   <g class="chalk">
-    if advice.examined is some(index) and hint.dismissals.get(index) is some(dismissal) {
+    if advice.examined is some(dismissal) {
       <Dismissed dismissal={dismissal}/>
     } else if advice.is_explained {
       <Answer hint={hint}/>

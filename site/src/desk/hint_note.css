@@ -1,22 +1,19 @@
 .hint { gap: 7px; border-top: 5px solid var(--blue) }
 ul { margin: 0; padding: 0; list-style: none }
 
-.dismissal {
+li {
   display: flex;
   align-items: center;
-  justify-content: start;
-  gap: 10px;
-  width: 100%;
-  padding: 5px 4px;
-  border-radius: 4px;
-  text-align: left;
-  white-space: normal;
+  gap: 6px;
+  line-height: 1.3;
 
   &::before { content: "✕" / ""; color: var(--red) }
-  &.examined { background: #b8322a17 }
 }
 
-svg { flex: none; width: 86px; height: 16px }
+.sketches { display: flex; flex: none; flex-wrap: wrap; max-width: 45% }
+.dismissal { padding: 7px 3px; border-radius: 4px }
+.examined { background: #b8322a26 }
+svg { display: block; width: auto; height: 17px }
 rect { fill: #f6d5cd; stroke: var(--red) }
 path { stroke: #b8322a55 }
 circle { fill: #fff; stroke: var(--blue); stroke-width: 1.6 }

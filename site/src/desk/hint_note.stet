@@ -1,6 +1,7 @@
 // A hint's argument, set out beside the wall.
 import ../advice
 import ../hints/hint { Hint }
+import ../hints/reasons { Dismissal }
 import ../hints/wording
 import ../job
 import ../wall/shapes { Span }
@@ -31,19 +32,13 @@ pub view HintNote(hint: Hint) {
 view Argument(hint: Hint) {
   if not hint.dismissals.is_empty() {
     <ul aria-label="Bricks that won't do">
-      for index, dismissal in hint.dismissals key index {
+      for objection, alike in hint.dismissals.group_by(it => wording.objection(hint, it))
+          key objection {
         <li>
-          <button
-            class="plain dismissal"
-            class.examined={advice.examined == index}
-            on.pointerenter={advice.examine(index)}
-            on.pointerleave={if not event.touch { advice.examine(none) }}
-            on.focus={advice.examine(index)}
-            on.blur={advice.examine(none)}
-          >
-            <Sketch hint={hint} span={dismissal.span}/>
-            <span>{wording.objection(hint, dismissal)}</span>
-          </button>
+          <span class="sketches">
+            for i, dismissal in alike key i { <DismissedBrick hint={hint} dismissal={dismissal}/> }
+          </span>
+          <span class="objection">{objection}</span>
         </li>
       }
     </ul>
@@ -52,18 +47,34 @@ view Argument(hint: Hint) {
   <p class="conclusion">{wording.conclusion(hint)}</p>
 }
 
-// A small picture of a dismissed brick, placed by the square that the hint is about.
+// Pointing at one of these shows it on the wall.
+view DismissedBrick(hint: Hint, dismissal: Dismissal) {
+  <button
+    class="plain dismissal"
+    class.examined={advice.examined == dismissal}
+    on.pointerenter={advice.examine(dismissal)}
+    on.pointerleave={if not event.touch { advice.examine(none) }}
+    on.focus={advice.examine(dismissal)}
+    on.blur={advice.examine(none)}
+  >
+    <Sketch hint={hint} span={dismissal.span}/>
+  </button>
+}
+
+// A small picture of a dismissed brick, with a ring on the square that the hint is about.
 view Sketch(hint: Hint, span: Span) {
-  ringed: Int? = if hint.deduction.question is :what_covers(square) { square.column } else { none }
-  x = ringed.map(column => (span.start - column) * 12 - 6) else span.length() * -6
+  width = span.length() * 14
 
   <svg
-    viewBox="-43 -8 86 16"
+    width={width + 2}
+    height="17"
     role="img"
-    aria-label="Not a {span.length()} from row {span.row + 1}, column {span.start + 1}."
+    aria-label="Not a {span.length()} from row {span.row + 1}, column {span.start + 1}"
   >
-    <rect x={x} y="-6.5" width={span.length() * 12} height="13" rx="2"/>
-    for part in 1..span.length() { <path d="M{x + part * 12} -6v12"/> }
-    if ringed is not none { <circle r="3.2"/> }
+    <rect x="1" y="1" width={width} height="15" rx="2"/>
+    for part in 1..span.length() { <path d="M{1 + part * 14} 1v15"/> }
+    if hint.deduction.question is :what_covers(square) {
+      <circle cx={8 + (square.column - span.start) * 14} cy="8.5" r="3.4"/>
+    }
   </svg>
 }

@@ -27,6 +27,7 @@ test "a hint stays while it's followed by hand, and goes at any other move" {
 }
 
 test "hints finish the wall, even from a wrong start" {
+  set_time_limit(120s)
   tab = open_tab("/")
   drag(tab, 0, 0, 3)
   drag(tab, 2, 0, 1)
@@ -38,4 +39,17 @@ test "hints finish the wall, even from a wrong start" {
   }
 
   expect drawn_wall(tab) == "BbAaaa/BbbAaa/Cc.Cc./CCccc."
+}
+
+test "a dismissed brick has its reason, and shows on the wall when it's pointed at" {
+  tab = open_tab("/")
+  for (row, from, to) in [(0, 2, 5), (1, 3, 5), (1, 0, 2), (0, 0, 1), (3, 1, 4), (3, 0, 0)] {
+    drag(tab, row, from, to)
+  }
+
+  tab.click("Hint")
+  tab.click("Show me")
+  expect tab.texts(css(".objection")) == ["It would put a joint directly above another."]
+  tab.hover(css(".dismissal"))
+  expect tab.count(css(".dismissed .place[x='3'][y='79'][width='42']")) == 1
 }

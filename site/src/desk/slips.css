@@ -37,7 +37,7 @@ svg { position: absolute; top: 2px; right: 4px; width: 36px; height: 32px }
     color: var(--faded);
     font-weight: 400;
     outline-color: #33271f55;
-    background: linear-gradient(to top left, #0000 46%, #33271f66 0 54%, #0000 0);
+    background: linear-gradient(#33271f66 0 0) center / 100% 1px no-repeat;
     box-shadow: inset 0 0 0 1px #33271f26;
   }
 }
@@ -45,7 +45,7 @@ svg { position: absolute; top: 2px; right: 4px; width: 36px; height: 32px }
 .postmark {
   position: absolute;
   top: 9px;
-  right: 30px;
+  right: 42px;
   padding: 0 5px;
   border: 1.5px solid;
   border-radius: 3px;

@@ -31,7 +31,7 @@ view PackingSlip(parcel: Int, items: [Item]) {
           class="item"
           class.stamped={i == 0}
           class.laid={item.is_laid}
-          style.width="{4 + item.length * 9}%"
+          style.width="{3 + item.length * 6}%"
         >
           "{item.length}"
         </span>

@@ -13,7 +13,7 @@ pub view Landscape(wall: Frame) {
     <Cloud x={wall.width / 2 + 30} y={-wall.height + 10}/>
     <path class="far-hills" d="M-2000 0v-60H-700q180 -110 380 -30t400 -10t380 10t300 30H2000v60z"/>
     <path class="near-hills" d="M-2000 0v-30H-640q160 10 300 -16t360 6t340 -4t360 14H2000v30z"/>
-    <Tree x={-wall.width / 2 - 78}/>
+    <Tree x={-wall.width / 2 - 56}/>
     <Tree x={wall.width / 2 + 150}/>
     <rect class="grass" x="-2000" y="-2" width="4000" height="400"/>
     <rect class="footing" x={-wall.width / 2 - 6} width={wall.width + 12} height="7" rx="2"/>
