@@ -22,7 +22,7 @@ h2 { font: 700 20px / 1.3 var(--font-heading) }
 
 @media (max-width: 560px) {
   .page { padding: 14px 6px 20px }
-  header { gap: 2px; margin: 0 0 6px 4px }
+  header { gap: 6px; margin: 0 0 6px 4px }
   h1 { font-size: 20px }
   h2 { font-size: 16px }
   .count { font-size: 12px }

@@ -1,8 +1,10 @@
 import icons { Icon }
 import widgets/tooltips
 import ./advice
+import ./commands
 import ./desk/board { Board }
 import ./desk/catalog_pages { CatalogPages }
+import ./desk/help { Help }
 import ./desk/hint_note { HintNote }
 import ./desk/postcard { Postcard }
 import ./desk/rules_note { RulesNote }
@@ -13,7 +15,7 @@ import ./job
 import ./scene/landscape { Textures }
 
 view Page() {
-  <div class="page light">
+  <div class="page light" on.keydown={commands.press(event)}>
     <Textures/>
     <Masthead/>
     <main>
@@ -39,11 +41,16 @@ view Page() {
 
 view Masthead() {
   var shows_catalog = false
+  var shows_help = false
 
   <header>
     <h1>"A Wall by Mail"</h1>
+    <button class="icon" aria-label="Controls" data-tip="Controls" on.click={@shows_help = true}>
+      <Icon name={icons.circle_question_mark}/>
+    </button>
     <button on.click={@shows_catalog = true}><Icon name={icons.book_open}/>"Catalog"</button>
   </header>
+  if @shows_help { <Help on.close={@shows_help = false}/> }
   if @shows_catalog { <CatalogPages on.close={@shows_catalog = false}/> }
 }
 

@@ -37,6 +37,11 @@ pub fn extend_stroke(spot: Spot) {
 
 pub fn cancel_stroke() { @stroke = none }
 
+// Gives up the stroke if there is one, and otherwise the slip.
+pub fn let_go() {
+  if @stroke.take() is none { @slip = none }
+}
+
 pub fn end_stroke() {
   ended = @stroke.take() else return
   delivered_before = copy job.delivered

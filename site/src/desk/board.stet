@@ -1,5 +1,6 @@
 // The picture of the house, and the pointer's work on it.
 import ../advice
+import ../commands
 import ../hand
 import ../job
 import ../play/strokes { Spot }
@@ -7,19 +8,53 @@ import ../scene/layout { frame_of, frame_of_wall, spot_at }
 import ../scene/masonry { Joint }
 import ../scene/scene { Scene }
 import ../wall/puzzle { letter }
+import ../wall/shapes { Square }
 import ./hint_chalk { HintChalk }
 
 const main_button = 0
 const right_button = 2
 
 pub view Board() {
-  <div class="board">
+  <div
+    class="board"
+    role="application"
+    aria-label="The wall"
+    tabindex="0"
+    on.keydown={commands.press_on_wall(event)}
+    on.pointerdown={commands.hide_cursor()}
+  >
     <Scene house={job.house} sheet={hand.preview} is_finished={job.is_finished}>
       if hand.stroke is none { <Faults/> }
       if advice.shown is some(hint) { <HintChalk hint={hint}/> }
+      if commands.cursor is some(square) {
+        <Aim spot={commands.spot_on(square)}/>
+        <path class="cursor" d={frame_of(square.span()).path()}/>
+      }
       <Pad/>
     </Scene>
+    <p class="sr-only" aria-live="polite">
+      {commands.cursor.map(square => spoken(square)) else ""}
+    </p>
   </div>
+}
+
+// Describes a square for a screen reader.
+fn spoken(square: Square) -> Text {
+  what: Text = if job.puzzle.stamp_on(square.span()) is some(parcel) {
+    "stamp {letter(parcel)}{job.puzzle.slips[parcel].stamped}"
+  } else if job.sheet.paint(square) is some(parcel) {
+    "parcel {letter(parcel)}"
+  } else {
+    job.puzzle.plan.tile(square.row, square.column).name
+  }
+
+  beside = match job.sheet.line(square.span().right()) {
+    :open => ""
+    :joint => ", joint to the right"
+    :tie => ", no joint to the right"
+  }
+
+  "Row {square.row + 1}, column {square.column + 1}: {what}{beside}"
 }
 
 view Faults() {

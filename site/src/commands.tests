@@ -1,0 +1,37 @@
+import test_tabs { css, open_tab }
+import ./player { bare_shed, drawn_wall, point, slip_in_hand }
+
+with test_tabs
+
+test "the keys lay, color, draw joints and undo" {
+  tab = open_tab("/")
+  tab.focus(css(".board"))
+  for key in ["down", "up", "b", "2", "down", "right", "right", "t", "space"] { tab.press(key) }
+
+  expect drawn_wall(tab) == "Bb..../Bbb.../....../......"
+  expect tab.texts(css(".board .sr-only")) == ["Row 2, column 3: parcel B, joint to the right"]
+  tab.press("ctrl+z")
+  expect drawn_wall(tab) == "Bb..../....../....../......"
+}
+
+test "Escape drops a drag, and then the slip" {
+  tab = open_tab("/")
+  tab.press("a")
+  point(tab, 1, 3)
+  tab.pointer_down()
+  point(tab, 1, 5)
+  tab.press("escape")
+  tab.pointer_up()
+  expect drawn_wall(tab) == bare_shed and slip_in_hand(tab) == "A"
+  tab.press("escape")
+  tab.press("d")
+  expect slip_in_hand(tab) == ""
+}
+
+test "the keys do nothing behind the help" {
+  tab = open_tab("/")
+  tab.click("Controls")
+  tab.press("a")
+  tab.click("Back to work")
+  expect slip_in_hand(tab) == ""
+}

@@ -1,0 +1,2 @@
+.help { background: var(--paper) }
+h2 { font: 700 22px var(--font-heading); color: var(--red); outline: none }

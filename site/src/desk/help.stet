@@ -1,0 +1,27 @@
+import widgets/dialog
+import widgets/shortcuts
+import ../commands
+
+pub view Help(on.close) {
+  <dialog.Dialog class="help" aria-label="Controls" on.close={on.close()}>
+    <h2 tabindex="-1" autofocus>"Tools of the trade"</h2>
+    <p>
+      <b>"Lay. "</b>
+      "Drag along a row for a brick, or tap for a 1. A brick takes the color of the slip that "
+      "you hold, and covering a stamp picks up its slip."
+    </p>
+    <p>
+      <b>"Joint. "</b>
+      "Tap between two squares for a joint, or right-click with any tool. Tap again for =, "
+      "which rules one out. A faint = appears above and below each joint."
+    </p>
+    <p><b>"Paint. "</b>"Color the squares whose parcel you know, before you know their bricks."</p>
+    <p>
+      <b>"Keys. "</b>
+      "With the focus on the wall, the arrows move about it, Space uses the tool, and 1 to 4 "
+      "lay a brick. A letter picks up its slip."
+    </p>
+    <shortcuts.Sheet commands={commands.general}/>
+    <footer><button class="primary" on.click={on.close()}>"Back to work"</button></footer>
+  </dialog.Dialog>
+}
