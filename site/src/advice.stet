@@ -15,7 +15,7 @@ pub var is_explained = false
 pub var examined: Dismissal? = none
 
 live reasoned = reason_out(job.puzzle)
-live settled = settled_marks(job.puzzle, job.sheet, @reasoned)
+pub live settled = settled_marks(job.puzzle, job.sheet, @reasoned)
 
 pub live shown: Hint? = if @request is some(asked) and asked.still_applies() {
   asked.hint
@@ -42,7 +42,7 @@ pub fn ask() {
   (@is_explained, @examined) = (false, none)
 }
 
-pub fn examine(dismissal: Dismissal?) { @examined = dismissal }
+pub fn examine(take dismissal: Dismissal?) { @examined = dismissal }
 
 pub fn follow() {
   if @shown is some(current) { job.mark_up(job.sheet.with_marks(current.deduction.marks)) }

@@ -1,4 +1,6 @@
 import icons { Icon }
+import widgets/dialog
+import widgets/toasts
 import widgets/tooltips
 import ./advice
 import ./commands
@@ -35,6 +37,8 @@ view Page() {
         }
       </aside>
     </main>
+    <dialog.ConfirmDialog/>
+    <toasts.ToastList/>
     <tooltips.Tooltips/>
   </div>
 }
