@@ -10,10 +10,12 @@ pub var stroke: Stroke? = none
 // The wall as it would be if the stroke ended now.
 pub live preview = @stroke.map(it => it.sheet_after(job.puzzle, job.sheet)) else job.sheet
 
-// Goes to another house, and leaves behind all that belongs to this one.
-pub fn move_to(id: Str) {
+// A slip or a stroke belongs to one puzzle. Another tab can change the puzzle too, by replacing the
+// special order.
+task start_afresh {
+  restart on job.puzzle
+
   (@tool, @slip, @stroke) = (:lay, none, none)
-  job.open(id)
 }
 
 pub fn choose_tool(chosen: Tool) { @tool = chosen }

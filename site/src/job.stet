@@ -8,9 +8,10 @@ import ./play/tally { tally }
 import ./wall/rules { is_delivered, is_rebuilt, spans_of }
 import ./wall/sheet { Sheet }
 import ./works/catalog { House, houses }
+import ./works/orders { Order, order_id }
 
-// Both of these go by a house's id.
-data Saved { last_opened: Text = "", sheets: Map<Text, Sheet> = Map() }
+// Houses are known here by their ids.
+data Saved { last_opened: Text = "", sheets: Map<Text, Sheet> = Map(), order: Order? = none }
 Saved is Json
 
 // Undo mustn't wipe out what another tab has done.
@@ -20,7 +21,13 @@ live store = storage.slot("wall-by-mail", Saved {}, on.outside_change: @history.
 var open_id = @store.value.last_opened
 pub var history = History<Sheet>.new()
 
-pub live house = houses.first_where(it => it.id == @open_id) else houses[0]
+live ordered: House? = if @store.value.order is some(order) { order.house() } else { none }
+pub live on_offer = if @ordered is some(special) { [special] + houses } else { houses }
+
+pub live has_order_underway =
+  @ordered is some(special) and sheet_of(special) != Sheet(special.puzzle) and not is_built(special)
+
+pub live house = @on_offer.first_where(it => it.id == @open_id) else houses[0]
 pub live puzzle = @house.puzzle
 pub live sheet = sheet_of(@house)
 
@@ -57,6 +64,14 @@ pub fn open(id: Str) {
   if id != @house.id { @history.clear() }
   @open_id = id
   @store.change(saved => saved.last_opened = id)
+}
+
+pub fn receive(order: Order) {
+  @history.clear()
+  @store.change(saved => {
+    saved.order = order
+    saved.sheets.retain((id, _) => id != order_id)
+  })
 }
 
 fn save(marked: Sheet) {

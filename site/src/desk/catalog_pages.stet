@@ -1,14 +1,15 @@
 // The mail-order catalog, in which each house is pictured as it stands so far.
 import icons { Icon }
 import widgets/dialog
-import ../hand
 import ../job
 import ../scene/scene { Scene }
-import ../works/catalog { House, houses }
+import ../works/catalog { House }
+import ../works/orders { order_id }
+import ./order_form { OrderForm }
 
 pub view CatalogPages(on.close) {
   fn choose(id: Str) {
-    hand.move_to(id)
+    job.open(id)
     on.close()
   }
 
@@ -22,8 +23,9 @@ pub view CatalogPages(on.close) {
         <Icon name={icons.x}/>
       </button>
     </header>
+    <OrderForm on.arrive={choose(order_id)}/>
     <div class="listings">
-      for house in houses { <Listing house={house} on.choose={choose(house.id)}/> }
+      for house in job.on_offer { <Listing house={house} on.choose={choose(house.id)}/> }
     </div>
   </dialog.Dialog>
 }

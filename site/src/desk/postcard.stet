@@ -1,4 +1,3 @@
-import ../hand
 import ../job
 
 pub view Postcard() {
@@ -14,7 +13,7 @@ pub view Postcard() {
     <p class="signature">"— {job.house.owner}"</p>
     if job.next_house() is some(next) {
       <footer>
-        <button class="primary" on.click={hand.move_to(next.id)}>"Next: {next.name}"</button>
+        <button class="primary" on.click={job.open(next.id)}>"Next: {next.name}"</button>
       </footer>
     }
   </article>

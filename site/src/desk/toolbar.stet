@@ -51,7 +51,13 @@ pub view Toolbar() {
         <Icon name={icons.rotate_ccw}/>
       </button>
     </div>
-    <button class="ghost" disabled={job.is_blank or job.is_finished} on.click={inspection.inspect()}><Icon name={icons.check}/>"Check"</button>
+    <button
+      class="ghost"
+      disabled={job.is_blank or job.is_finished}
+      on.click={inspection.inspect()}
+    >
+      <Icon name={icons.check}/>"Check"
+    </button>
     <button class="primary" disabled={job.is_finished} on.click={advice.ask()}>
       <Icon name={icons.lightbulb}/>"Hint"
     </button>

@@ -1,0 +1,54 @@
+import widgets/dialog
+import ../job
+import ../works/catalog { houses }
+import ../works/orders { Order, OrderSize, models_per_size }
+import ../works/workshop { Workshop }
+
+pub view OrderForm(on.arrive) {
+  var wanted: OrderSize? = none
+
+  action send_for(size: OrderSize) {
+    skip if running
+
+    if job.has_order_underway and not await may_replace_order() { return }
+    @wanted = size
+  }
+
+  // This is a task so that it stops if the catalog is closed.
+  task fill_order {
+    restart on @wanted
+
+    size = @wanted else return
+    order = await pack(size)
+    job.receive(order)
+    await on.arrive()
+  }
+
+  <div class="order-form">
+    <h3>"Special order"</h3>
+    <p role="status">
+      if @wanted is not none { "Packing your parcels…" } else { "Send for a newly packed wall." }
+    </p>
+    for size in OrderSize.all {
+      <button aria-busy={@wanted == size} on.click={send_for(size)}>{size.label}</button>
+    }
+  </div>
+}
+
+fn may_replace_order() -> Bool {
+  await dialog.confirm(
+    "Send back your unfinished order?",
+    detail: "The new one will take its place.",
+    accept: "Send it back",
+    decline: "Keep it",
+  )
+}
+
+fn pack(size: OrderSize) -> Order {
+  model = houses[size.first_model + Random.below(models_per_size)]
+  var workshop = Workshop(model.puzzle.plan, size.parcel_size, Random.below(1_000_000_000))
+  loop {
+    await sleep(1ms)
+    if workshop.work() is some(puzzle) { return Order { model: model.id, slips: puzzle.slips } }
+  }
+}

@@ -1,0 +1,51 @@
+import test_tabs { BrowserTab, becomes_true, css, open_tab, wait }
+import ../player { take_hint }
+
+with test_tabs
+
+fn await_delivery(tab: BrowserTab) {
+  expect becomes_true(60s, () => tab.count(css(".catalog")) == 0)
+  expect tab.texts(css(".caption h2")) == ["Special Order"]
+}
+
+fn order(tab: BrowserTab, size: Str) {
+  tab.click("Catalog")
+  tab.click(size)
+  await_delivery(tab)
+}
+
+test "an order of any size outlasts a reload, and hints can finish it" {
+  set_time_limit(120s)
+  tab = open_tab("/")
+  order(tab, each("Small", "Medium", "Large"))
+  lengths = tab.texts(css(".item"))
+  tab.reload()
+  expect tab.texts(css(".item")) == lengths
+  while not tab.is_disabled("Hint") { take_hint(tab) }
+  expect tab.is_visible("— The Brickworks")
+}
+
+test "a half-built order is only replaced with the player's consent" {
+  tab = open_tab("/")
+  order(tab, "Small")
+  take_hint(tab)
+  tab.click("Catalog")
+  tab.click("Small")
+  tab.click("Keep it")
+  wait(10s)
+  expect tab.is_visible("Send for a newly packed wall.")
+  tab.click("Small")
+  tab.click("Send it back")
+  await_delivery(tab)
+  expect tab.is_disabled("Start over") and tab.is_disabled("Undo")
+}
+
+test "leaving the catalog cancels an order that's being packed" {
+  tab = open_tab("/")
+  tab.click("Catalog")
+  tab.click("Large")
+  expect tab.is_visible("Packing your parcels…")
+  tab.click("Open The Tollhouse")
+  wait(60s)
+  expect tab.texts(css(".caption h2")) == ["The Tollhouse"]
+}
