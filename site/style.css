@@ -26,7 +26,7 @@ body {
     var(--desk);
 }
 
-h1, h2, h3, p { margin: 0 }
+:where(main, header, .order-form) :is(h1, h2, h3, p) { margin: 0 }
 
 /* Each parcel's color is light enough for its letter to be read in ink. */
 [data-parcel="A"] { --parcel: #dd7054 }
@@ -37,10 +37,10 @@ h1, h2, h3, p { margin: 0 }
 [data-parcel="F"] { --parcel: #f3b09c }
 [data-parcel="G"] { --parcel: #52b3a1 }
 [data-parcel="H"] { --parcel: #b58a5e }
-[data-parcel="I"] { --parcel: #a3a5e3 }
-[data-parcel="J"] { --parcel: #d3d271 }
-[data-parcel="K"] { --parcel: #e27fa3 }
-[data-parcel="L"] { --parcel: #98a1a5 }
+[data-parcel="J"] { --parcel: #a3a5e3 }
+[data-parcel="K"] { --parcel: #d3d271 }
+[data-parcel="L"] { --parcel: #e27fa3 }
+[data-parcel="M"] { --parcel: #98a1a5 }
 
 /* A sheet of paper on the desk. */
 .note {

@@ -32,3 +32,12 @@ test "the rules are on the desk, except while a hint is" {
   tab.click("Hint")
   expect not tab.is_visible("Each parcel is one patch.")
 }
+
+test "the largest house fits a phone, with a hint open" {
+  tab = open_tab("/")
+  tab.resize(360, 740)
+  for button in ["Catalog", "Open Lord Ansty's Folly", "Hint", "Show me"] { tab.click(button) }
+
+  expect not tab.overflows_horizontally(css("html"))
+  expect tab.texts(css(".slip b")).join("") == "ABCDEFGHJ"
+}

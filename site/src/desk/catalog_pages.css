@@ -1,5 +1,5 @@
 .catalog { width: min(1000px, 100vw - 16px); max-width: none; background: var(--paper) }
-header { display: flex; justify-content: space-between; padding-bottom: 10px; border-bottom: 3px double var(--faded) }
+header { display: flex; flex-wrap: nowrap; align-items: start; justify-content: space-between; padding-bottom: 10px; border-bottom: 3px double var(--faded) }
 h2 { font: 700 26px / 1.2 var(--font-heading); color: var(--red) }
 p { font: italic 14px var(--font-heading); color: var(--faded) }
 .listings { display: grid; grid-template-columns: repeat(auto-fill, minmax(min(200px, 40%), 1fr)); gap: 8px }

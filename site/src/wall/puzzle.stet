@@ -1,6 +1,9 @@
 // What arrives in the mail: the plan of a wall, and a packing slip for each parcel.
 import ./shapes { Seam, Span, Square }
 
+// There's no parcel I, since its stamp would look like a number.
+const letters = "ABCDEFGHJKLM"
+
 pub type Tile = wall | window | door | sky
 
 pub data Plan { rows: List<List<Tile>> }
@@ -54,7 +57,7 @@ pub fn Puzzle.stamp_on(self, span: Span) -> Int? {
   @slips.find_where(slip => span.covers(slip.stamp))
 }
 
-pub fn letter(parcel: Int) -> Text { "{Char(u8(65 + parcel))}" }
+pub fn letter(parcel: Int) -> Text { "{Char(letters[parcel])}" }
 
 // Reads a plan that has a capital letter on each stamp, and slips such as "321 24". That gives
 // parcel A a 3, a 2 and a 1, of which the first is the stamped one.

@@ -228,7 +228,7 @@ pub const houses: List<House> = [
         ##########E#
         #o########o#
         F####==#G###
-        #H###==#I###
+        #H###==#J###
         #####==#####
         """,
       "33211 1331 2322 12111 42221 33221 23333 23 3322",
