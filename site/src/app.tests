@@ -41,3 +41,8 @@ test "the largest house fits a phone, with a hint open" {
   expect not tab.overflows_horizontally(css("html"))
   expect tab.texts(css(".slip b")).join("") == "ABCDEFGHJ"
 }
+
+test "clicking about at random never breaks the page" {
+  set_time_limit(120s)
+  open_tab("/").run_random_steps(150)
+}

@@ -95,3 +95,15 @@ test "a full wall whose parcels are split isn't finished" {
   expect drawn_wall(tab) == "CcAaaa/BbbAaa/Cc.Bb./CCccc."
   expect status(tab) == "B's bricks aren't all in one patch." and not tab.is_visible("— Mr. Pell")
 }
+
+test "loose paint, ties and the ties that a joint implies are drawn where they belong" {
+  tab = open_tab("/")
+  tab.click("Joint")
+  for (row, column) in [(0, 4), (3, 2), (3, 2)] { tap(tab, row, column) }
+
+  tab.click("Parcel C")
+  tap(tab, 2, 3)
+  expect tab.attribute(css(".board .implied-tie"), "d") == "M186 54h12m-12 6h12"
+  expect tab.attribute(css(".board .tie"), "d") == "M90 130h12m-12 6h12"
+  expect tab.attribute(css(".board .blank[x='144'][y='76']"), "data-parcel") == "C"
+}

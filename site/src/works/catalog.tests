@@ -1,5 +1,8 @@
-import ../hints/hint { find_hint }
+import random
+import ../hints/deductions { reason_out }
+import ../hints/hint { find_hint, settled_marks }
 import ../hints/search { all_walls }
+import ../play/moves { make_move }
 import ../wall/rules { is_rebuilt }
 import ../wall/sheet { Sheet }
 
@@ -16,6 +19,24 @@ test "hints alone rebuild every house, and none has more than five bricks to dis
   while find_hint(puzzle, sheet, sheet) is some(next) {
     expect next.dismissals.size <= 5
     for mark in next.deduction.marks { sheet.add(mark) }
+  }
+
+  expect is_rebuilt(puzzle, sheet.laid_bricks(puzzle.plan))
+}
+
+test "hints rebuild every house even after bricks have been laid at random" {
+  set_time_limit(120s)
+  puzzle = houses[each(0..12)].puzzle
+  var rng = random.new(each(0..3)), sheet = Sheet(puzzle)
+  spans = [1, 2, 3].flat_map(n => sheet.runs(puzzle.plan).flat_map(run => run.parts(n)))
+  for span in rng.sample(spans, 12) {
+    make_move(puzzle, edit sheet, :lay(span, rng.below(puzzle.slips.size)))
+  }
+
+  reasoned = reason_out(puzzle)
+  while find_hint(puzzle, settled_marks(puzzle, sheet, reasoned), sheet) is some(next) {
+    expect sheet.fits(puzzle)
+    sheet = sheet.with_marks(next.deduction.marks)
   }
 
   expect is_rebuilt(puzzle, sheet.laid_bricks(puzzle.plan))
