@@ -62,6 +62,7 @@ pub proof fn true_brick_has_no_flaw(puzzle: Puzzle, sheet: Sheet, wall: [Brick],
   claim find_flaw(puzzle, sheet, brick.span) is none
 
   brick_ends_at_a_joint(puzzle.plan, wall, brick, brick.span.left())
+  // The prover can find this end by itself, but the argument needs both.
   brick_ends_at_a_joint(puzzle.plan, wall, brick, brick.span.right())
   prove every parcel in 0..puzzle.slips.size {
     if brick.span.covers(puzzle.slips[parcel].stamp) {
@@ -95,22 +96,8 @@ pub proof fn true_brick_is_left_over(slip: Slip, spans: [Span], next: Int) {
   length = spans[next].length()
   spec listed = slip.lengths().count(it => it == length)
   prove spans.map(it => it.length()).count(it => it == length) == listed
-  prove spans.count(it => it.length() == length) == listed
   spec unstamped = spans.count(it => it.length() == length and not it.covers(slip.stamp))
   prove unstamped <= slip.others.count(it => it == length)
-  laying_raises_count(spans, next, length, slip.stamp)
-}
-
-proof fn laying_raises_count(spans: [Span], next: Int, length: Int, stamp: Square) {
-  require every span in spans { 0 <= span.start < span.end }
-  require 0 <= next < spans.size
-  require spans[next].length() == length and not spans[next].covers(stamp)
-  claim spans[..next].count(it => it.length() == length and not it.covers(stamp))
-    < spans.count(it => it.length() == length and not it.covers(stamp))
-
-  if next < spans.size - 1 {
-    laying_raises_count(spans[..spans.size - 1], next, length, stamp)
-  }
 }
 
 // With the claim on `agreed_marks`, this makes a deduction right if any one of its answers is.
