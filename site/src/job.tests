@@ -58,3 +58,11 @@ test "a saved sheet for some other wall is passed over" {
   take_hint(tab)
   expect caption(tab) == "The Potting Shed: 1 of 8 bricks laid"
 }
+
+test "play goes on when the browser can't save" {
+  tab = open_tab("/")
+  tab.set_storage_full(true)
+  take_hint(tab)
+  take_hint(tab)
+  expect caption(tab) == "The Potting Shed: 2 of 8 bricks laid"
+}

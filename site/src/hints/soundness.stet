@@ -62,6 +62,7 @@ pub proof fn true_brick_has_no_flaw(puzzle: Puzzle, sheet: Sheet, wall: [Brick],
   claim find_flaw(puzzle, sheet, brick.span) is none
 
   brick_ends_at_a_joint(puzzle.plan, wall, brick, brick.span.left())
+
   // The prover can find this end by itself, but the argument needs both.
   brick_ends_at_a_joint(puzzle.plan, wall, brick, brick.span.right())
   prove every parcel in 0..puzzle.slips.size {
