@@ -7,6 +7,9 @@ test "the first house has its stamps, its window and its door" {
   expect tab.texts(css(".scene .stamp")) == ["A4", "B3", "C4"]
   expect tab.attribute(css(".window"), "transform") == "translate(96 76)"
   expect tab.attribute(css(".door"), "transform") == "translate(240 76)"
+  centers = ["120 19", "24 57", "216 133"]
+  stamps = centers.flat_map(at => tab.texts(css(".scene [transform='translate({at})'] .stamp")))
+  expect stamps == ["A4", "B3", "C4"]
 }
 
 test "each slip lists its parcel's lengths, with the stamped one first" {

@@ -107,3 +107,12 @@ test "loose paint, ties and the ties that a joint implies are drawn where they b
   expect tab.attribute(css(".board .tie"), "d") == "M90 130h12m-12 6h12"
   expect tab.attribute(css(".board .blank[x='144'][y='76']"), "data-parcel") == "C"
 }
+
+test "a joint goes on the nearer side of the square that's tapped" {
+  tab = open_tab("/")
+  tab.click("Joint")
+  tab.point_at(css(".board .scene"), 180.0, 19.0)
+  tab.pointer_down()
+  tab.pointer_up()
+  expect tab.attribute(css(".board .joints .joint"), "d") == "M192 3v32"
+}

@@ -50,6 +50,7 @@ test "a dismissed brick has its reason, and shows on the wall when it's pointed 
   tab.click("Hint")
   tab.click("Show me")
   expect tab.texts(css(".objection")) == ["It would put a joint directly above another."]
+  expect tab.attribute(css(".dismissal circle"), "cx") == "8"
   tab.hover(css(".dismissal"))
   expect tab.count(css(".dismissed .place[x='3'][y='79'][width='42']")) == 1
 }
