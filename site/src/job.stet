@@ -21,7 +21,9 @@ live store = storage.slot("wall-by-mail", Saved {}, on.outside_change: @history.
 var open_id = @store.value.last_opened
 pub var history = History<Sheet>.new()
 
-live ordered: House? = if @store.value.order is some(order) { order.house() } else { none }
+// The order is a value of its own, so that it isn't reasoned out again whenever a move is saved.
+live saved_order = @store.value.order
+live ordered: House? = if @saved_order is some(order) { order.house() } else { none }
 pub live on_offer = if @ordered is some(special) { [special] + houses } else { houses }
 
 pub live has_order_underway =

@@ -1,5 +1,7 @@
 import test_tabs { BrowserTab, css, open_tab }
 import ./player { slip_in_hand, take_hint }
+import ./wall/puzzle { Slip }
+import ./wall/samples { sheet_with }
 
 with test_tabs
 
@@ -65,4 +67,17 @@ test "play goes on when the browser can't save" {
   take_hint(tab)
   take_hint(tab)
   expect caption(tab) == "The Potting Shed: 2 of 8 bricks laid"
+}
+
+test "a saved order that can't be built is passed over, and the other walls are kept" {
+  tab = open_tab("/")
+  shed = houses[0].puzzle
+  slips: List<Slip> = each([], shed.slips + [shed.slips[0]])
+  var saved = Saved { last_opened: order_id, order: Order { model: "shed", slips } }
+  saved.sheets["shed"] = sheet_with(shed, "\nBbb")
+  tab.store(:local, "wall-by-mail", json.encode(saved))
+  tab.reload()
+  expect caption(tab) == "The Potting Shed: 1 of 8 bricks laid"
+  tab.click("Catalog")
+  expect not tab.is_visible("Open Special Order")
 }

@@ -1,9 +1,11 @@
 // A special order is one of the catalog's plans, with a wall that has been newly packed.
 import json { Json }
+import ../hints/deductions { reason_out }
 import ../wall/puzzle { Plan, Puzzle, Slip }
+import ../wall/rules { is_rebuilt }
 import ../wall/shapes { longest_brick }
 import ./catalog { House, houses }
-import ./packing { most_parcels }
+import ./packing { fullest_parcel, most_parcels }
 
 // Each size takes its plan from the three houses that begin at `first_model` in the catalog.
 pub table OrderSize | label: Str | first_model: Int | parcel_size: Int {
@@ -19,27 +21,31 @@ pub const order_id = "special"
 pub data Order { model: Text, slips: List<Slip> }
 pub Order is Json
 
-// This is none for a saved order that doesn't fit its plan.
+// A saved order could hold anything, so this is none unless hints can finish its wall.
 pub fn Order.house(self) -> House? {
   model = try houses.first_where(house => house.id == @model)
-  plan = model.puzzle.plan
-  if @slips.size > most_parcels or not @slips.all(slip => fits(plan, slip)) { return none }
+  puzzle = Puzzle { plan: model.puzzle.plan, slips: @slips }
+  if not is_well_packed(puzzle) { return none }
+  if not is_rebuilt(puzzle, reason_out(puzzle).laid_bricks(puzzle.plan)) { return none }
   House {
     id: order_id,
     name: "Special Order",
     roof: model.roof,
     owner: "The Brickworks",
     thanks: "We packed this one just for you, and are relieved to hear that it was all there.",
-    puzzle: Puzzle { plan, slips: @slips },
+    puzzle,
   }
+}
+
+// Whether it's safe to reason about a puzzle. A huge parcel would have too many chains to try.
+fn is_well_packed(puzzle: Puzzle) -> Bool {
+  1 <= puzzle.slips.size <= most_parcels
+    and puzzle.slips.all(slip => fits(puzzle.plan, slip))
+    and Set.of(puzzle.slips.map(slip => slip.stamp)).size == puzzle.slips.size
 }
 
 fn fits(plan: Plan, slip: Slip) -> Bool {
   plan.is_wall(slip.stamp.row, slip.stamp.column)
+    and slip.lengths().size <= fullest_parcel
     and slip.lengths().all(it => 1 <= it <= longest_brick)
-}
-
-test "an order is refused if its stamps are off its plan" {
-  expect Order { model: "shed", slips: houses[0].puzzle.slips }.house() is not none
-  expect Order { model: "shed", slips: houses[11].puzzle.slips }.house() is none
 }

@@ -9,7 +9,7 @@ import ../wall/sheet { Sheet }
 // How likely each length is, from 1 up. A wall looks best when most of its bricks are middling.
 const length_weights = [1.0, 3.0, 3.0, 1.6]
 
-const fullest_parcel = 5
+pub const fullest_parcel = 5
 
 // There are only so many colors that are easy to tell apart.
 pub const most_parcels = 12
