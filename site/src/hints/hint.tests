@@ -2,6 +2,7 @@ import random
 import ../wall/puzzle { Plan }
 import ../wall/samples { bricks_in, seam, sheet_with, span }
 import ../works/packing { Packing }
+import ./chains { reach_of }
 import ./deductions { reason_out }
 import ./search { all_walls }
 
@@ -25,6 +26,10 @@ test "a wrong joint is corrected first, and isn't leaned on" {
   hint = hint_for(sample, player) else panic("there's a hint")
   expect hint.deduction.marks.has(:tie(seam(1, 2)))
   expect hint.survey.sheet == Sheet(sample)
+}
+
+fn reaches(survey: Survey, parcel: Int, tried: Span) -> Bool {
+  reach_of(survey.puzzle, survey.sheet, parcel).has(tried)
 }
 
 // Checks a reason against the wall as a reader would, without the code that chose it.
@@ -52,10 +57,10 @@ fn is_true(survey: Survey, tried: Span, reason: Reason) -> Bool {
       a != b and [a, b].all(parcel => tried.squares().any(it => sheet.paint(it) == parcel))
     :owner_has_none(owner) =>
       not spare[owner] and tried.squares().any(it => sheet.paint(it) == owner)
-    :owner_cannot_reach(owner) => spare[owner]
+    :owner_cannot_reach(owner) => spare[owner] and not reaches(survey, owner, tried)
     :nobody_has_one => not spare.has(true)
-    :nobody_can_reach(holders) =>
-      holders.all(it => spare[it]) and holders.size == spare.count(it => it)
+    :nobody_can_reach(holders) => holders.all(it => spare[it] and not reaches(survey, it, tried))
+      and holders.size == spare.count(it => it)
   }
 }
 
