@@ -1,5 +1,8 @@
 import test_tabs { css, open_tab }
+import ../hints/hint { find_hint }
 import ../player { bare_shed, drag, drawn_wall, take_hint, tap }
+import ../wall/sheet { Sheet }
+import ../works/catalog { houses }
 
 with test_tabs
 
@@ -53,4 +56,30 @@ test "a dismissed brick has its reason, and shows on the wall when it's pointed 
   expect tab.attribute(css(".dismissal circle"), "cx") == "8"
   tab.hover(css(".dismissal"))
   expect tab.count(css(".dismissed .place[x='3'][y='79'][width='42']")) == 1
+}
+
+test "the note shows the whole of each hint's argument" {
+  set_time_limit(120s)
+  tab = open_tab("/")
+  house = houses[3]
+  tab.click("Catalog")
+  tab.click("Open {house.name}")
+  var sheet = Sheet(house.puzzle)
+  while find_hint(house.puzzle, sheet, sheet) is some(hint) {
+    tab.click("Hint")
+    tab.click("Show me")
+    lines: List<Text?> = [wording.setting(hint), wording.source(hint), wording.conclusion(hint)]
+    expect tab.texts(css(".hint h3")) == [wording.question(hint)]
+    expect tab.texts(css(".hint p")) == lines.filter_map(line => line)
+    expect tab.count(css(".dismissal")) == hint.dismissals.size
+    for dismissal in hint.dismissals {
+      span = dismissal.span
+      label = "Not a {span.length()} from row {span.row + 1}, column {span.start + 1}"
+      expect tab.texts(css("li:has([aria-label='{label}']) .objection"))
+        == [wording.objection(hint, dismissal)]
+    }
+
+    tab.click("Mark it")
+    sheet = sheet.with_marks(hint.deduction.marks)
+  }
 }

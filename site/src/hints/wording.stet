@@ -11,7 +11,10 @@ pub fn question(hint: Hint) -> Text {
     :what_covers(square) => match stamp_at(hint, square) {
       some(parcel) =>
         "Where can {letter(parcel)}'s stamped {hint.survey.puzzle.slips[parcel].stamped} lie?"
-      none => "Which brick covers the ringed square?"
+      none => match hint.survey.sheet.paint(square) {
+        some(parcel) => "Which of {letter(parcel)}'s bricks covers the ringed square?"
+        none => "Which brick covers the ringed square?"
+      }
     }
   }
 }
@@ -23,7 +26,8 @@ fn stamp_at(hint: Hint, square: Square) -> Int? {
 // Says what limits the bricks that are worth trying.
 pub fn setting(hint: Hint) -> Text {
   :what_covers(square) = hint.deduction.question
-    else return "It has to touch another brick from its parcel, and keep off the other colors."
+    else return "It has to fit in the room that's left, touch another brick from its parcel, "
+      + "and keep off the other colors."
 
   plan = hint.survey.puzzle.plan
   run = hint.survey.sheet.run_at(plan, square)
@@ -71,7 +75,7 @@ fn flaw_in_words(hint: Hint, flaw: Flaw) -> Text {
   }
 }
 
-// Says why the brick can only come from one parcel, unless that goes without saying.
+// Says why the brick can only come from one parcel, unless the question names it.
 pub fn source(hint: Hint) -> Text? {
   :what_covers(square) = hint.deduction.question else return none
   parcel = try hint.parcel()
@@ -84,8 +88,14 @@ pub fn source(hint: Hint) -> Text? {
   lengths = Set.of(unpainted.map(span => span.length())).keys().sorted()
   holders = Set.of(lengths.flat_map(length => hint.survey.holders_of(length))).keys().sorted()
   wanted = listed(lengths.map(length => "a {length}"), "or")
-  if holders == [parcel] { return "Only {letter(parcel)} has {wanted} to spare." }
-  "{have(holders)} {wanted} to spare, but only {letter(parcel)} can reach here."
+  stock = if holders == [parcel] {
+    "Only {letter(parcel)} has {wanted} to spare."
+  } else {
+    "{have(holders)} {wanted} to spare, but only {letter(parcel)} can reach here."
+  }
+
+  if unpainted.size == hint.places().size { return stock }
+  "{stock} Any other brick would cover a square that's already {letter(parcel)}'s."
 }
 
 pub fn conclusion(hint: Hint) -> Text {

@@ -6,7 +6,10 @@ import ./survey { Survey }
 
 // The whole of a hint's answer to a question, once the bricks in `laid` are on the wall.
 fn told(puzzle: Puzzle, laid: Str, asked: Question) -> List<Text> {
-  survey = Survey(puzzle, sheet_with(puzzle, laid))
+  told_from(Survey(puzzle, sheet_with(puzzle, laid)), asked)
+}
+
+fn told_from(survey: Survey, asked: Question) -> List<Text> {
   deduction = deduce(survey).first_where(it => it.question == asked) else panic("it has an answer")
   hint = Hint { survey, deduction, dismissals: dismissals(survey, deduction) }
   var lines: List<Text> = [question(hint), setting(hint)]
@@ -43,8 +46,19 @@ test "leftover lengths and reach settle a square" {
 test "a joint in the next row moves a leftover along" {
   expect told(Puzzle("A###\n####", "1331"), "AAaa", :where_goes(0, 3)) == [
     "Where can A's spare 3 go?",
-    "It has to touch another brick from its parcel, and keep off the other colors.",
+    "It has to fit in the room that's left, touch another brick from its parcel, and keep off the other colors.",
     "It would put a joint directly below another.",
     "So it's this 3, from parcel A.",
   ]
+}
+
+test "a parcel that's known from paint in one place, and from the slips in another, has both reasons" {
+  expect told(Puzzle("#A#\n##B", "21 3"), "", :what_covers(square(0, 0)))[3]
+    == "Only A has a 1 to spare. Any other brick would cover a square that's already A's."
+}
+
+test "a question about a painted square names its parcel" {
+  survey = Survey(shed, sheet_with(shed, "\nBbb\n\nCCccc").with_marks([:paint(square(2, 4), 2)]))
+  expect told_from(survey, :what_covers(square(2, 4)))[0]
+    == "Which of C's bricks covers the ringed square?"
 }
