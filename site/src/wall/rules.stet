@@ -40,7 +40,7 @@ pub spec fn staggers_joints(bricks: [Brick]) -> Bool {
 pub spec fn follows_slip(slip: Slip, spans: [Span]) -> Bool {
   is_permutation(spans.map(span => span.length()), slip.lengths())
     and (any span in spans { span.covers(slip.stamp) and span.length() == slip.stamped })
-    and patches.is_one_patch(spans)
+    and patches.hangs_together(spans)
 }
 
 pub spec fn keeps_rules(puzzle: Puzzle, bricks: [Brick]) -> Bool {

@@ -57,8 +57,36 @@ pub fn Span.overlaps(self, other: Span) -> Bool {
   @row == other.row and @start < other.end and other.start < @end
 }
 
-// Two spans touch if they share some of an edge. Meeting at a corner isn't enough.
+// Two spans meet end to end, or one rests on the other. Meeting at a corner isn't enough.
+pub spec fn share_an_edge(a: Span, b: Span) -> Bool {
+  (a.row == b.row and (a.end == b.start or b.end == a.start))
+    or ((a.row - b.row == 1 or b.row - a.row == 1) and a.start < b.end and b.start < a.end)
+}
+
 pub fn Span.touches(self, other: Span) -> Bool {
+  claim result == share_an_edge(self, other)
+
   if @row == other.row { return @end == other.start or other.end == @start }
   (@row == other.row + 1 or other.row == @row + 1) and @start < other.end and other.start < @end
+}
+
+spec fn are_neighbors(a: Square, b: Square) -> Bool {
+  (a.row == b.row and (a.column + 1 == b.column or b.column + 1 == a.column))
+    or (a.column == b.column and (a.row + 1 == b.row or b.row + 1 == a.row))
+}
+
+// Two bricks share an edge just when a square of one is next to a square of the other.
+pub proof fn edges_are_between_squares(a: Span, b: Span) {
+  require a.start < a.end and b.start < b.end and not a.overlaps(b)
+  claim share_an_edge(a, b) == any mine: Square {
+    any theirs: Square {
+      a.covers(mine) and b.covers(theirs) and are_neighbors(mine, theirs)
+    }
+  }
+
+  mine = Square { row: a.row, column: min(max(a.start, b.start), a.end - 1) }
+  theirs = Square { row: b.row, column: min(max(a.start, b.start), b.end - 1) }
+  prove if share_an_edge(a, b) {
+    a.covers(mine) and b.covers(theirs) and are_neighbors(mine, theirs)
+  }
 }
