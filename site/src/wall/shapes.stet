@@ -26,6 +26,8 @@ pub fn Span.left(self) -> Seam { Seam { row: @row, column: @start } }
 pub fn Span.right(self) -> Seam { Seam { row: @row, column: @end } }
 
 pub fn Span.squares(self) -> List<Square> {
+  claim every square: Square { result.has(square) == @covers(square) }
+
   var squares = List<Square>()
   for column in @start..@end { squares.push(Square { row: @row, column }) }
 
@@ -33,6 +35,10 @@ pub fn Span.squares(self) -> List<Square> {
 }
 
 pub fn Span.inner_seams(self) -> List<Seam> {
+  claim every seam: Seam {
+    result.has(seam) == (seam.row == @row and @start < seam.column < @end)
+  }
+
   var seams = List<Seam>()
   for column in (@start + 1)..@end { seams.push(Seam { row: @row, column }) }
 

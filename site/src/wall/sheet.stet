@@ -3,6 +3,8 @@ import json { Json }
 import ./puzzle { Plan, Puzzle }
 import ./shapes { Brick, Seam, Span, Square }
 
+part proofs/sheet
+
 // A tie says that there's no joint, so the squares on both sides are one brick.
 pub type Line = open | joint | tie
 
@@ -15,6 +17,11 @@ pub Sheet is Json
 
 // A new sheet has only its stamps painted.
 pub fn Sheet.new(puzzle: Puzzle) -> Sheet {
+  claim every seam: Seam { result.line(seam) == :open }
+  claim every square: Square {
+    if result.paint(square) is some(parcel) { puzzle.slips.get(parcel)?.stamp == square }
+  }
+
   var sheet = Sheet { rows: puzzle.plan.rows.map(tiles => List.filled(tiles.size, Cell {})) }
   for parcel, slip in puzzle.slips { sheet.set_paint(slip.stamp, parcel) }
 
@@ -57,6 +64,15 @@ pub fn Sheet.set_paint(edit self, square: Square, parcel: Int?) {
 }
 
 pub fn Sheet.add(edit self, mark: Mark) {
+  claim @has(mark)
+  claim every seam: Seam {
+    mark == :joint(seam) or mark == :tie(seam) or @line(seam) == old @line(seam)
+  }
+
+  claim every square: Square {
+    (mark is :paint(painted, _) and painted == square) or @paint(square) == old @paint(square)
+  }
+
   match mark {
     :joint(seam) => @set_line(seam, :joint)
     :tie(seam) => @set_line(seam, :tie)
@@ -137,23 +153,73 @@ pub fn Sheet.paints(self, span: Span) -> List<Int> {
   parcels
 }
 
+pub spec fn Sheet.is_painted(self, brick: Brick) -> Bool {
+  every column in brick.span.start..brick.span.end {
+    @paint(Square { row: brick.span.row, column }) == brick.parcel
+  }
+}
+
 // The parcel whose color is on the whole of a span.
 pub fn Sheet.owner(self, span: Span) -> Int? {
+  claim if result is some(parcel) { @is_painted(Brick { span, parcel }) }
+  claim every parcel: Int {
+    if span.start < span.end and @is_painted(Brick { span, parcel }) { result == parcel }
+  }
+
   parcel = try @paint(Square { row: span.row, column: span.start })
   if span.squares().all(square => @paint(square) == parcel) { parcel } else { none }
 }
 
-// A run is a stretch of a row that's closed at each end by a joint, a gap or the wall's edge.
+// A stretch is some wall with no joint or gap in it.
+pub spec fn Sheet.is_stretch(self, plan: Plan, span: Span) -> Bool {
+  span.start < span.end and every column in span.start..span.end {
+    plan.is_wall(span.row, column)
+      and (column == span.start or @line(Seam { row: span.row, column }) != :joint)
+  }
+}
+
+// A run is a stretch that's closed at each end by a joint, a gap or the wall's edge.
+pub spec fn Sheet.is_run(self, plan: Plan, span: Span) -> Bool {
+  @is_stretch(plan, span) and @is_closed(plan, span.left()) and @is_closed(plan, span.right())
+}
+
+pub spec fn Sheet.is_closed(self, plan: Plan, seam: Seam) -> Bool {
+  not plan.is_inner(seam) or @line(seam) == :joint
+}
+
 pub fn Sheet.runs(self, plan: Plan) -> List<Span> {
+  claim result.all_distinct(run => run) and every run in result { @is_run(plan, run) }
+  claim every square: Square {
+    if plan.is_wall(square.row, square.column) {
+      any run in result { run.covers(square) }
+    }
+  }
+
+  claim every span: Span {
+    if @is_run(plan, span) { result.has(span) }
+  }
+
   var runs = List<Span>()
   for row, tiles in plan.rows {
+    invariant @are_runs_before(plan, runs, (row, 0))
+
     var start = 0
     for column, tile in tiles {
+      invariant 0 <= start <= column and @is_closed(plan, Seam { row, column: start })
+      invariant start == column or @is_stretch(plan, Span { row, start, end: column + 1 })
+      invariant @are_runs_before(plan, runs, (row, start))
+
       seam = Seam { row, column: column + 1 }
       if plan.is_inner(seam) and @line(seam) != :joint { continue }
       if tile == :wall { runs.push(Span { row, start, end: seam.column }) }
       start = seam.column
     }
+  }
+
+  prove every span: Span {
+    if @is_run(plan, span) { runs.has(span) }
+  } by {
+    lists_every_run(self, plan, runs, span)
   }
 
   runs
@@ -172,7 +238,13 @@ pub fn Sheet.tied_to(self, square: Square) -> Span {
   span
 }
 
+pub spec fn Sheet.ties_all_of(self, span: Span) -> Bool {
+  every column in (span.start + 1)..span.end { @line(Seam { row: span.row, column }) == :tie }
+}
+
 pub fn Sheet.is_tied(self, span: Span) -> Bool {
+  claim result == @ties_all_of(span)
+
   span.inner_seams().all(seam => @line(seam) == :tie)
 }
 
@@ -184,11 +256,23 @@ pub fn Sheet.brick_at(self, plan: Plan, square: Square) -> Span? {
 // The runs that are all one color. These are what a finished wall is judged by, so ties are
 // optional.
 pub fn Sheet.painted_runs(self, plan: Plan) -> List<Brick> {
+  claim result.all_distinct(brick => brick.span)
+  claim every brick: Brick {
+    result.has(brick) == (@is_run(plan, brick.span) and @is_painted(brick))
+  }
+
   @runs(plan).filter_map(span => Brick { span, parcel: try @owner(span) })
 }
 
 // A brick is laid once it's closed at both ends, tied throughout and painted.
+pub spec fn Sheet.is_laid(self, plan: Plan, brick: Brick) -> Bool {
+  @is_run(plan, brick.span) and @ties_all_of(brick.span) and @is_painted(brick)
+}
+
 pub fn Sheet.laid_bricks(self, plan: Plan) -> List<Brick> {
+  claim result.all_distinct(brick => brick.span)
+  claim every brick: Brick { result.has(brick) == @is_laid(plan, brick) }
+
   @painted_runs(plan).filter(brick => @is_tied(brick.span))
 }
 
