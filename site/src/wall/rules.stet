@@ -60,6 +60,9 @@ pub fn has_joint(bricks: [Brick], seam: Seam) -> Bool {
 }
 
 pub fn spans_of(bricks: [Brick], parcel: Int) -> List<Span> {
+  claim every span: Span { result.has(span) == bricks.has(Brick { span, parcel }) }
+  claim if bricks.all_distinct(brick => brick.span) { result.all_distinct(span => span) }
+
   bricks.filter(brick => brick.parcel == parcel).map(brick => brick.span)
 }
 

@@ -59,6 +59,10 @@ pub fn Span.covers(self, square: Square) -> Bool {
   @row == square.row and @start <= square.column < @end
 }
 
+pub spec fn Span.holds(self, part: Span) -> Bool {
+  @row == part.row and @start <= part.start < part.end <= @end
+}
+
 pub fn Span.overlaps(self, other: Span) -> Bool {
   @row == other.row and @start < other.end and other.start < @end
 }

@@ -187,14 +187,17 @@ pub spec fn Sheet.is_closed(self, plan: Plan, seam: Seam) -> Bool {
   not plan.is_inner(seam) or @line(seam) == :joint
 }
 
-pub fn Sheet.runs(self, plan: Plan) -> List<Span> {
-  claim result.all_distinct(run => run) and every run in result { @is_run(plan, run) }
-  claim every square: Square {
+// They're all runs, and they cover the wall.
+pub spec fn Sheet.are_all_runs(self, plan: Plan, runs: [Span]) -> Bool {
+  (every run in runs { @is_run(plan, run) }) and every square: Square {
     if plan.is_wall(square.row, square.column) {
-      any run in result { run.covers(square) }
+      any run in runs { run.covers(square) }
     }
   }
+}
 
+pub fn Sheet.runs(self, plan: Plan) -> List<Span> {
+  claim result.all_distinct(run => run) and @are_all_runs(plan, result)
   claim every span: Span {
     if @is_run(plan, span) { result.has(span) }
   }

@@ -18,20 +18,30 @@ pub proof fn stretch_stays_in_its_run(sheet: Sheet, plan: Plan, span: Span, run:
 }
 
 proof fn square_has_a_run(sheet: Sheet, plan: Plan, runs: [Span], square: Square) {
-  require plan.is_wall(square.row, square.column)
-  require sheet.are_runs_before(plan, runs, (plan.rows.size, 0))
+  require plan.is_wall(square.row, square.column) and sheet.are_all_runs(plan, runs)
   claim any run in runs { run.covers(square) }
 }
 
-proof fn lists_every_run(sheet: Sheet, plan: Plan, runs: [Span], span: Span) {
-  require sheet.is_run(plan, span) and sheet.are_runs_before(plan, runs, (plan.rows.size, 0))
-  claim runs.has(span)
+pub proof fn stretch_has_a_run(sheet: Sheet, plan: Plan, runs: [Span], span: Span) {
+  require sheet.is_stretch(plan, span) and sheet.are_all_runs(plan, runs)
+  claim any run in runs { run.holds(span) }
 
   square_has_a_run(sheet, plan, runs, span.left().after())
   prove every run in runs {
-    if run.overlaps(span) { run == span }
+    if run.overlaps(span) { run.holds(span) }
   } by {
     stretch_stays_in_its_run(sheet, plan, span, run)
+  }
+}
+
+proof fn lists_every_run(sheet: Sheet, plan: Plan, runs: [Span], span: Span) {
+  require sheet.is_run(plan, span) and sheet.are_all_runs(plan, runs)
+  claim runs.has(span)
+
+  stretch_has_a_run(sheet, plan, runs, span)
+  prove every run in runs {
+    if run.holds(span) { run == span }
+  } by {
     stretch_stays_in_its_run(sheet, plan, run, span)
   }
 }
