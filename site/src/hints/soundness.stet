@@ -1,14 +1,19 @@
-// Proves that the reasons a hint draws from windows, joints, stamps, paint and leftover lengths
-// never rule out a brick of a wall that keeps the rules. Nothing here is part of the page.
+// Proves that none of a hint's reasons rules out a brick of a wall that keeps the rules, and so
+// that a survey has them all. Nothing here is part of the page.
+import ../wall/paths { Path, are_joined, patch_has_a_path }
 import ../wall/puzzle { Plan, Puzzle, Slip }
 import ../wall/rules {
   follows_slip, has_joint, keeps_rules, leaves_no_hole, never_overlaps, spans_of, stays_on_wall,
 }
-import ../wall/shapes { Brick, Seam, Span, Square }
-import ../wall/sheet { Mark, Sheet }
+import ../wall/shapes { Brick, Seam, Span, Square, longest_brick }
+import ../wall/sheet { Mark, Sheet, stretch_stays_in_its_run }
+import ./counting { is_parcel, is_part_of, leftovers_are_the_unlaid_bricks, part_counts_no_more }
 import ./deductions { implies }
-import ./flaws { find_flaw }
-import ./stock { count_left }
+import ./flaws { Flaw, find_flaw, has_flaw, is_flawless }
+import ./stock { count_left, is_chain, is_spare, spares_left, spares_needed }
+import ./survey {
+  Survey, can_lie, can_reach, flawless_span_is_a_stretch, links, only_itself_fits_a_laid_brick,
+}
 
 pub spec fn bears(wall: [Brick], mark: Mark) -> Bool {
   match mark {
@@ -27,6 +32,22 @@ pub spec fn is_true_of(sheet: Sheet, wall: [Brick]) -> Bool {
     and every square: Square {
       if sheet.paint(square) is some(parcel) { bears(wall, :paint(square, parcel)) }
     }
+}
+
+// Hints only try bricks up to the longest that's made.
+pub spec fn has_no_long_bricks(puzzle: Puzzle) -> Bool {
+  every slip in puzzle.slips {
+    slip.stamped <= longest_brick and every length in slip.others { length <= longest_brick }
+  }
+}
+
+pub spec fn solves(wall: [Brick], puzzle: Puzzle) -> Bool {
+  has_no_long_bricks(puzzle) and keeps_rules(puzzle, wall)
+}
+
+// The wall keeps the rules, and agrees with every mark on the sheet.
+pub spec fn completes(wall: [Brick], puzzle: Puzzle, sheet: Sheet) -> Bool {
+  solves(wall, puzzle) and is_true_of(sheet, wall)
 }
 
 proof fn square_has_a_brick(plan: Plan, wall: [Brick], square: Square) {
@@ -60,6 +81,7 @@ proof fn stamp_is_on_its_length(puzzle: Puzzle, wall: [Brick], brick: Brick, par
 pub proof fn true_brick_has_no_flaw(puzzle: Puzzle, sheet: Sheet, wall: [Brick], brick: Brick) {
   require keeps_rules(puzzle, wall) and is_true_of(sheet, wall) and wall.has(brick)
   claim find_flaw(puzzle, sheet, brick.span) is none
+  claim is_flawless(puzzle, sheet, brick.span)
 
   brick_ends_at_a_joint(puzzle.plan, wall, brick, brick.span.left())
 
@@ -95,8 +117,8 @@ pub proof fn true_brick_is_left_over(slip: Slip, spans: [Span], next: Int) {
   claim count_left(slip, spans[..next], spans[next].length()) > 0
 
   length = spans[next].length()
-  spec listed = slip.lengths().count(it => it == length)
-  prove spans.map(it => it.length()).count(it => it == length) == listed
+  spec listed = ([slip.stamped] + slip.others).count(it => it == length)
+  prove spans.map(it => it.end - it.start).count(it => it == length) == listed
   spec unstamped = spans.count(it => it.length() == length and not it.covers(slip.stamp))
   prove unstamped <= slip.others.count(it => it == length)
 }
@@ -112,4 +134,118 @@ pub proof fn true_brick_implies_true_marks(
   claim bears(wall, mark)
 
   if mark is :joint(seam) { brick_ends_at_a_joint(puzzle.plan, wall, brick, seam) }
+}
+
+proof fn true_brick_fills_a_laid_one(
+  puzzle: Puzzle,
+  sheet: Sheet,
+  wall: [Brick],
+  laid: Brick,
+  brick: Brick,
+) {
+  require completes(wall, puzzle, sheet) and sheet.is_laid(puzzle.plan, laid)
+  require wall.has(brick) and brick.span.overlaps(laid.span)
+  claim brick == laid
+
+  true_brick_has_no_flaw(puzzle, sheet, wall, brick)
+  true_brick_is_free(sheet, wall, brick)
+  flawless_span_is_a_stretch(puzzle, sheet, brick.span)
+  stretch_stays_in_its_run(sheet, puzzle.plan, brick.span, laid.span)
+  only_itself_fits_a_laid_brick(puzzle, sheet, laid, brick)
+}
+
+pub proof fn laid_brick_is_true(puzzle: Puzzle, sheet: Sheet, wall: [Brick], laid: Brick) {
+  require completes(wall, puzzle, sheet) and sheet.is_laid(puzzle.plan, laid)
+  claim wall.has(laid)
+
+  square = laid.span.left().after()
+  square_has_a_brick(puzzle.plan, wall, square)
+  if wall.first_where(brick => brick.span.covers(square)) is some(brick) {
+    true_brick_fills_a_laid_one(puzzle, sheet, wall, laid, brick)
+  }
+}
+
+pub proof fn laid_bricks_are_part_of_the_parcel(survey: Survey, wall: [Brick], parcel: Int) {
+  require completes(wall, survey.puzzle, survey.sheet) and 0 <= parcel < survey.puzzle.slips.size
+  claim is_parcel(survey.puzzle.slips[parcel], spans_of(wall, parcel))
+  claim is_part_of(spans_of(survey.laid, parcel), spans_of(wall, parcel))
+
+  prove every brick in wall { 0 <= brick.span.start < brick.span.end } by {
+    prove survey.puzzle.plan.is_wall(brick.span.row, brick.span.start)
+  }
+
+  prove wall.all_distinct(brick => brick.span)
+  prove every brick in survey.laid { wall.has(brick) } by {
+    laid_brick_is_true(survey.puzzle, survey.sheet, wall, brick)
+  }
+}
+
+proof fn true_brick_can_lie(puzzle: Puzzle, sheet: Sheet, wall: [Brick], brick: Brick) {
+  require completes(wall, puzzle, sheet) and wall.has(brick)
+  claim can_lie(puzzle, sheet, brick.span) and sheet.is_free_for(brick.span, brick.parcel)
+
+  true_brick_has_no_flaw(puzzle, sheet, wall, brick)
+  true_brick_is_free(sheet, wall, brick)
+  prove spans_of(wall, brick.parcel).has(brick.span)
+  prove spans_of(wall, brick.parcel)
+    .map(span => span.end - span.start)
+    .has(brick.span.end - brick.span.start)
+  slip = puzzle.slips[brick.parcel]
+  prove ([slip.stamped] + slip.others).has(brick.span.end - brick.span.start)
+}
+
+proof fn path_from_the_stamp_is_a_chain(slip: Slip, spans: [Span], laid: [Span], path: Path) {
+  require is_parcel(slip, spans) and is_part_of(laid, spans)
+  require every span in spans { span.end - span.start <= longest_brick }
+  require path.is_unbroken() and path.stays_in(spans) and path.links[0].covers(slip.stamp)
+  claim is_chain(slip, laid, path)
+
+  rest = path.links[1..]
+  prove every link in rest { not link.covers(slip.stamp) }
+  prove is_part_of(rest, spans)
+  prove every link in rest {
+    length = link.end - link.start
+    spares_needed(slip, laid, rest, length) <= spares_left(slip, laid, length)
+  } by {
+    leftovers_are_the_unlaid_bricks(slip, spans, laid, link.end - link.start)
+    part_counts_no_more(
+      rest,
+      spans,
+      it => is_spare(slip, it, link.end - link.start) and not laid.has(it),
+    )
+  }
+}
+
+// A parcel is one patch, so a path leads from its stamp to each of its bricks.
+pub proof fn true_brick_is_within_reach(survey: Survey, wall: [Brick], brick: Brick) {
+  require completes(wall, survey.puzzle, survey.sheet) and wall.has(brick)
+  claim can_reach(survey.puzzle, survey.sheet, survey.laid, brick)
+
+  (puzzle, sheet, parcel) = (survey.puzzle, survey.sheet, brick.parcel)
+  (slip, spans) = (puzzle.slips[parcel], spans_of(wall, parcel))
+  laid_bricks_are_part_of_the_parcel(survey, wall, parcel)
+  prove every span in spans {
+    can_lie(puzzle, sheet, span) and sheet.is_free_for(span, parcel)
+  } by {
+    true_brick_can_lie(puzzle, sheet, wall, Brick { span, parcel })
+  }
+
+  prove any span in spans { span.covers(slip.stamp) }
+  if spans.first_where(span => span.covers(slip.stamp)) is some(stamped) {
+    patch_has_a_path(spans, stamped, brick.span)
+    prove every path: Path {
+      if path.joins(stamped, brick.span, spans) { links(puzzle, sheet, survey.laid, brick, path) }
+    } by {
+      path_from_the_stamp_is_a_chain(slip, spans, spans_of(survey.laid, parcel), path)
+    }
+  }
+}
+
+pub proof fn survey_keeps_every_true_brick(survey: Survey, wall: [Brick]) {
+  require completes(wall, survey.puzzle, survey.sheet)
+  claim every brick in wall { survey.laid.has(brick) or survey.possible.has(brick) }
+
+  prove every brick in wall { can_reach(survey.puzzle, survey.sheet, survey.laid, brick) } by {
+    true_brick_is_within_reach(survey, wall, brick)
+  }
 }

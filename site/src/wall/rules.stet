@@ -38,7 +38,7 @@ pub spec fn staggers_joints(bricks: [Brick]) -> Bool {
 // The parcel's bricks are just those on its slip, the stamped one is in place, and they hang
 // together.
 pub spec fn follows_slip(slip: Slip, spans: [Span]) -> Bool {
-  is_permutation(spans.map(span => span.length()), slip.lengths())
+  is_permutation(spans.map(span => span.end - span.start), [slip.stamped] + slip.others)
     and (any span in spans { span.covers(slip.stamp) and span.length() == slip.stamped })
     and patches.hangs_together(spans)
 }

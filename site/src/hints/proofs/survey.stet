@@ -22,7 +22,12 @@ pub proof fn flawless_span_is_a_stretch(puzzle: Puzzle, sheet: Sheet, span: Span
 }
 
 // A smaller part of a laid brick would end at a tie.
-proof fn only_itself_fits_a_laid_brick(puzzle: Puzzle, sheet: Sheet, laid: Brick, brick: Brick) {
+pub proof fn only_itself_fits_a_laid_brick(
+  puzzle: Puzzle,
+  sheet: Sheet,
+  laid: Brick,
+  brick: Brick,
+) {
   require sheet.is_laid(puzzle.plan, laid) and laid.span.holds(brick.span)
   require is_flawless(puzzle, sheet, brick.span) and sheet.is_free_for(brick.span, brick.parcel)
   claim brick == laid
