@@ -1,9 +1,15 @@
 // A deduction asks a question that some brick has to answer, and settles whatever all of the
 // possible answers agree on.
 import ../wall/puzzle { Plan, Puzzle }
-import ../wall/shapes { Brick, Square }
-import ../wall/sheet { Mark, Sheet, marks_for }
+import ../wall/rules { spans_of }
+import ../wall/shapes { Brick, Span, Square }
+import ../wall/sheet { Mark, Sheet, marks_for, stretch_stays_in_its_run }
+import ./counting
+import ./soundness { bears, completes, is_true_of, solves }
+import ./stock { is_spare, spares_left }
 import ./survey { Survey }
+
+part proofs/deductions
 
 pub type Question = what_covers(Square) | where_goes(parcel: Int, length: Int)
 
@@ -29,7 +35,44 @@ pub fn agreed_marks(plan: Plan, answers: [Brick]) -> List<Mark> {
   marks_for(plan, first).filter(mark => answers.all(answer => implies(plan, answer, mark)))
 }
 
+pub spec fn Question.asks_for(self, puzzle: Puzzle, brick: Brick) -> Bool {
+  match self {
+    :what_covers(square) => brick.span.covers(square)
+    :where_goes(parcel, length) => brick.parcel == parcel
+      and 0 <= parcel < puzzle.slips.size
+      and is_spare(puzzle.slips[parcel], brick.span, length)
+  }
+}
+
+// A question is open if it asks for a brick that has yet to be laid.
+pub spec fn Question.is_open(self, survey: Survey) -> Bool {
+  match self {
+    :what_covers(square) => any run: Span { survey.is_open_run(run) and run.covers(square) }
+    :where_goes(parcel, length) => survey.can_spare(parcel, length)
+  }
+}
+
+// It leaves out no brick that the survey allows, and its marks follow from each of its answers.
+pub spec fn Deduction.follows_from(self, survey: Survey) -> Bool {
+  @question.is_open(survey)
+    and (every brick in survey.possible {
+      if @question.asks_for(survey.puzzle, brick) { @answers.has(brick) }
+    })
+    and every mark in @marks {
+      every answer in @answers { implies(survey.puzzle.plan, answer, mark) }
+    }
+}
+
+// It rules out no brick that the wall still needs, and its marks are all true.
+pub spec fn Deduction.is_right(self, survey: Survey, wall: [Brick]) -> Bool {
+  (every brick in wall {
+    if @question.asks_for(survey.puzzle, brick) { survey.laid.has(brick) or @answers.has(brick) }
+  }) and every mark in @marks { bears(wall, mark) }
+}
+
 fn open_questions(survey: Survey) -> List<Question> {
+  claim every question in result { question.is_open(survey) }
+
   var questions = List<Question>()
   for run in survey.open_runs() {
     for square in run.squares() { questions.push(:what_covers(square)) }
@@ -43,6 +86,10 @@ fn open_questions(survey: Survey) -> List<Question> {
 }
 
 fn answers_to(survey: Survey, question: Question) -> List<Brick> {
+  claim every brick in survey.possible {
+    if question.asks_for(survey.puzzle, brick) { result.has(brick) }
+  }
+
   match question {
     :what_covers(square) => survey.possible.filter(brick => brick.span.covers(square))
     :where_goes(parcel, length) => {
@@ -55,11 +102,35 @@ fn answers_to(survey: Survey, question: Question) -> List<Brick> {
 }
 
 pub fn deduce(survey: Survey) -> List<Deduction> {
+  claim every deduction in result { deduction.follows_from(survey) }
+  claim every deduction in result {
+    any mark in deduction.marks { not survey.sheet.has(mark) }
+  }
+
+  claim every wall: List<Brick> {
+    if completes(wall, survey.puzzle, survey.sheet) {
+      every deduction in result { deduction.is_right(survey, wall) }
+    }
+  }
+
   var found = List<Deduction>()
   for question in open_questions(survey) {
+    invariant every deduction in found { deduction.follows_from(survey) }
+    invariant every deduction in found {
+      any mark in deduction.marks { not survey.sheet.has(mark) }
+    }
+
     answers = answers_to(survey, question)
     marks = agreed_marks(survey.puzzle.plan, answers).filter(mark => not survey.sheet.has(mark))
     if not marks.is_empty() { found.push(Deduction { question, answers, marks }) }
+  }
+
+  prove every wall: List<Brick> {
+    every deduction in found {
+      if completes(wall, survey.puzzle, survey.sheet) { deduction.is_right(survey, wall) }
+    }
+  } by {
+    deduction_is_right(survey, deduction, wall)
   }
 
   found
@@ -67,10 +138,31 @@ pub fn deduce(survey: Survey) -> List<Deduction> {
 
 // Makes deductions until there are none left, which may be before the wall is finished.
 pub fn reason_out(puzzle: Puzzle) -> Sheet {
+  claim every wall: List<Brick> {
+    if solves(wall, puzzle) { is_true_of(result, wall) }
+  }
+
   var sheet = Sheet(puzzle)
+  proof soundness.stamps_are_true(puzzle, sheet)
   loop {
+    invariant every wall: List<Brick> {
+      if solves(wall, puzzle) { is_true_of(sheet, wall) }
+    }
+
     marks = deduce(Survey(puzzle, sheet)).flat_map(deduction => deduction.marks)
     if marks.is_empty() { return sheet }
-    for mark in marks { sheet.add(mark) }
+    prove every wall: List<Brick> {
+      if solves(wall, puzzle) {
+        every mark in marks { bears(wall, mark) }
+      }
+    }
+
+    spec before = sheet
+    sheet = sheet.with_marks(marks)
+    prove every wall: List<Brick> {
+      if solves(wall, puzzle) { is_true_of(sheet, wall) }
+    } by {
+      soundness.true_marks_keep_it_true(before, marks, sheet, wall)
+    }
   }
 }

@@ -1,9 +1,10 @@
 // Chooses the deduction that will help the player most.
 import ../wall/puzzle { Puzzle }
-import ../wall/shapes { Span }
+import ../wall/shapes { Brick, Span }
 import ../wall/sheet { Mark, Sheet }
-import ./deductions { Deduction, deduce }
+import ./deductions { Deduction, deduce, reason_out }
 import ./reasons { Dismissal, Reason, dismissals }
+import ./soundness { completes, is_true_of, solves }
 import ./survey { Survey }
 
 pub data Hint { survey: Survey, deduction: Deduction, dismissals: List<Dismissal> }
@@ -11,9 +12,19 @@ pub data Hint { survey: Survey, deduction: Deduction, dismissals: List<Dismissal
 // A player's mark is settled if reasoning from the slips also arrives at it. A hint leans only on
 // those, so that a slip of the trowel can't lead it astray.
 pub fn settled_marks(puzzle: Puzzle, sheet: Sheet, reasoned: Sheet) -> Sheet {
-  var settled = Sheet(puzzle)
-  for mark in sheet.marks() {
-    if reasoned.has(mark) { settled.add(mark) }
+  claim every wall: List<Brick> {
+    if completes(wall, puzzle, reasoned) { is_true_of(result, wall) }
+  }
+
+  (blank, marks) = (Sheet(puzzle), sheet.marks().filter(mark => reasoned.has(mark)))
+  proof soundness.stamps_are_true(puzzle, blank)
+  spec before = blank
+  settled = blank.with_marks(marks)
+  prove every wall: List<Brick> {
+    if completes(wall, puzzle, reasoned) { is_true_of(settled, wall) }
+  } by {
+    soundness.true_sheet_has_true_marks(reasoned, wall)
+    soundness.true_marks_keep_it_true(before, marks, settled, wall)
   }
 
   settled
@@ -21,6 +32,21 @@ pub fn settled_marks(puzzle: Puzzle, sheet: Sheet, reasoned: Sheet) -> Sheet {
 
 // If some deduction corrects one of the player's marks, that comes first.
 pub fn find_hint(puzzle: Puzzle, settled: Sheet, player: Sheet) -> Hint? {
+  // The player's other marks help to choose the hint, but are no part of its argument.
+  claim if result is some(hint) {
+    hint.survey.puzzle == puzzle and hint.survey.sheet == settled
+  }
+
+  claim if result is some(hint) {
+    any mark in hint.deduction.marks { not settled.has(mark) }
+  }
+
+  claim every wall: List<Brick> {
+    if result is some(hint) and completes(wall, puzzle, settled) {
+      hint.deduction.is_right(hint.survey, wall)
+    }
+  }
+
   survey = Survey(puzzle, settled)
   deductions = deduce(survey)
   best = try deductions.min_by(deduction => {
@@ -29,6 +55,15 @@ pub fn find_hint(puzzle: Puzzle, settled: Sheet, player: Sheet) -> Hint? {
   })
 
   Hint { survey, deduction: best, dismissals: dismissals(survey, best) }
+}
+
+// This is how the page asks for a hint. Whatever mistakes the player has made, the hint is right.
+pub proof fn hint_is_right(puzzle: Puzzle, player: Sheet, wall: List<Brick>) {
+  require solves(wall, puzzle)
+  claim if find_hint(puzzle, settled_marks(puzzle, player, reason_out(puzzle)), player)
+      is some(hint) {
+    is_true_of(hint.survey.sheet, wall) and hint.deduction.is_right(hint.survey, wall)
+  }
 }
 
 // The different places where the hint's brick could lie.

@@ -50,7 +50,7 @@ pub spec fn completes(wall: [Brick], puzzle: Puzzle, sheet: Sheet) -> Bool {
   solves(wall, puzzle) and is_true_of(sheet, wall)
 }
 
-proof fn square_has_a_brick(plan: Plan, wall: [Brick], square: Square) {
+pub proof fn square_has_a_brick(plan: Plan, wall: [Brick], square: Square) {
   require leaves_no_hole(plan, wall) and plan.is_wall(square.row, square.column)
   claim any brick in wall { brick.span.covers(square) }
 }
@@ -247,5 +247,59 @@ pub proof fn survey_keeps_every_true_brick(survey: Survey, wall: [Brick]) {
 
   prove every brick in wall { can_reach(survey.puzzle, survey.sheet, survey.laid, brick) } by {
     true_brick_is_within_reach(survey, wall, brick)
+  }
+}
+
+// A sheet that has only its stamps is true of every answer.
+pub proof fn stamps_are_true(puzzle: Puzzle, sheet: Sheet) {
+  require every seam: Seam { sheet.line(seam) == :open }
+  require every square: Square {
+    if sheet.paint(square) is some(parcel) { puzzle.slips.get(parcel)?.stamp == square }
+  }
+
+  claim every wall: List<Brick> {
+    if solves(wall, puzzle) { is_true_of(sheet, wall) }
+  }
+
+  prove every wall: List<Brick> {
+    every parcel in 0..puzzle.slips.size {
+      if solves(wall, puzzle) { bears(wall, :paint(puzzle.slips[parcel].stamp, parcel)) }
+    }
+  }
+}
+
+pub proof fn true_marks_keep_it_true(before: Sheet, marks: [Mark], after: Sheet, wall: [Brick]) {
+  require is_true_of(before, wall) and every mark in marks { bears(wall, mark) }
+  require every mark: Mark {
+    if after.has(mark) { before.has(mark) or marks.has(mark) }
+  }
+
+  claim is_true_of(after, wall)
+
+  true_sheet_has_true_marks(before, wall)
+  true_sheet_has_true_marks(after, wall)
+}
+
+pub proof fn true_sheet_has_true_marks(sheet: Sheet, wall: [Brick]) {
+  claim is_true_of(sheet, wall) == every mark: Mark {
+    if sheet.has(mark) { bears(wall, mark) }
+  }
+
+  if every mark: Mark {
+    if sheet.has(mark) { bears(wall, mark) }
+  } {
+    prove every seam: Seam {
+      if sheet.has(:joint(seam)) { bears(wall, :joint(seam)) }
+    }
+
+    prove every seam: Seam {
+      if sheet.has(:tie(seam)) { bears(wall, :tie(seam)) }
+    }
+
+    prove every square: Square {
+      every parcel: Int {
+        if sheet.has(:paint(square, parcel)) { bears(wall, :paint(square, parcel)) }
+      }
+    }
   }
 }

@@ -159,15 +159,31 @@ fn flawless_parts(puzzle: Puzzle, sheet: Sheet, run: Span) -> List<Span> {
   spans
 }
 
+pub spec fn Survey.is_open_run(self, run: Span) -> Bool {
+  @sheet.is_run(@puzzle.plan, run) and every brick in @laid { brick.span != run }
+}
+
+pub spec fn Survey.can_spare(self, parcel: Int, length: Int) -> Bool {
+  0 <= parcel < @puzzle.slips.size
+    and 1 <= length <= longest_brick
+    and stock.spares_left(@puzzle.slips[parcel], spans_of(@laid, parcel), length) > 0
+}
+
 pub fn Survey.open_runs(self) -> List<Span> {
+  claim every run: Span { result.has(run) == @is_open_run(run) }
+
   @sheet.runs(@puzzle.plan).filter(run => not @laid.any(brick => brick.span == run))
 }
 
 // The parcels that have a brick of this length to spare.
 pub fn Survey.holders_of(self, length: Int) -> List<Int> {
+  claim every parcel: Int { result.has(parcel) == @can_spare(parcel, length) }
+
   @puzzle.parcels().filter(parcel => @leftovers(parcel).has(length))
 }
 
 pub fn Survey.leftovers(self, parcel: Int) -> List<Int> {
+  claim every length: Int { result.has(length) == @can_spare(parcel, length) }
+
   stock.leftovers(@puzzle.slips[parcel], spans_of(@laid, parcel))
 }

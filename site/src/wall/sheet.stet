@@ -80,7 +80,11 @@ pub fn Sheet.add(edit self, mark: Mark) {
   }
 }
 
-pub fn Sheet.with_marks(self, marks: [Mark]) -> Sheet {
+pub fn Sheet.with_marks(take self, marks: [Mark]) -> Sheet {
+  claim every mark: Mark {
+    if result.has(mark) { @has(mark) or marks.has(mark) }
+  }
+
   var marked = self
   for mark in marks { marked.add(mark) }
 
