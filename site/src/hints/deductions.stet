@@ -35,6 +35,11 @@ pub fn agreed_marks(plan: Plan, answers: [Brick]) -> List<Mark> {
   marks_for(plan, first).filter(mark => answers.all(answer => implies(plan, answer, mark)))
 }
 
+// The parcel that a question names.
+pub fn Question.asker(self) -> Int? {
+  if self is :where_goes(parcel, _) { parcel } else { none }
+}
+
 pub spec fn Question.asks_for(self, puzzle: Puzzle, brick: Brick) -> Bool {
   match self {
     :what_covers(square) => brick.span.covers(square)

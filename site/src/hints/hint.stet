@@ -2,12 +2,21 @@
 import ../wall/puzzle { Puzzle }
 import ../wall/shapes { Brick, Span }
 import ../wall/sheet { Mark, Sheet }
+import ./argument { is_justified, is_out_of_reach, is_whole }
 import ./deductions { Deduction, deduce, reason_out }
 import ./reasons { Dismissal, Reason, dismissals }
 import ./soundness { completes, is_true_of, solves }
 import ./survey { Survey }
 
 pub data Hint { survey: Survey, deduction: Deduction, dismissals: List<Dismissal> }
+
+// It leaves no place unexplained, and each reason that it gives is true.
+pub spec fn Hint.is_well_argued(self) -> Bool {
+  asker = @deduction.question.asker()
+  is_whole(@dismissals, @survey, @deduction) and every it in @dismissals {
+    is_justified(it, @survey, asker) and is_out_of_reach(@survey, it.span, asker)
+  }
+}
 
 // A player's mark is settled if reasoning from the slips also arrives at it. A hint leans only on
 // those, so that a slip of the trowel can't lead it astray.
@@ -47,6 +56,8 @@ pub fn find_hint(puzzle: Puzzle, settled: Sheet, player: Sheet) -> Hint? {
     }
   }
 
+  claim if result is some(hint) { hint.is_well_argued() }
+
   survey = Survey(puzzle, settled)
   deductions = deduce(survey)
   best = try deductions.min_by(deduction => {
@@ -66,6 +77,15 @@ pub proof fn hint_is_right(puzzle: Puzzle, player: Sheet, wall: List<Brick>) {
   }
 }
 
+// A hint about one parcel's spare may dismiss a place that another parcel's brick has.
+pub proof fn hint_dismisses_no_true_brick(hint: Hint, wall: [Brick], brick: Brick) {
+  require hint.is_well_argued() and completes(wall, hint.survey.puzzle, hint.survey.sheet)
+  require wall.has(brick) and (hint.deduction.question.asker() else brick.parcel) == brick.parcel
+  claim every it in hint.dismissals { it.span != brick.span }
+
+  soundness.true_brick_is_within_reach(hint.survey, wall, brick)
+}
+
 // The different places where the hint's brick could lie.
 pub fn Hint.places(self) -> List<Span> { Set.of(@deduction.answers.map(it => it.span)).keys() }
 
@@ -77,6 +97,8 @@ pub fn Hint.parcel(self) -> Int? {
 
 // Roughly how hard a person would find the argument.
 pub fn effort(survey: Survey, deduction: Deduction) -> Int {
+  proved require deduction.follows_from(survey)
+
   searching = if deduction.question is :where_goes(_, _) { 4 } else { 0 }
   searching + deduction.answers.size + dismissals(survey, deduction).sum(it => weight(it.reason))
 }

@@ -47,6 +47,14 @@ pub fn Span.inner_seams(self) -> List<Seam> {
 
 // Every span of this length that lies inside this one.
 pub fn Span.parts(self, length: Int) -> List<Span> {
+  claim every part: Span {
+    result.has(part)
+      == (part.row == @row
+        and @start <= part.start
+        and part.end <= @end
+        and part.end - part.start == length)
+  }
+
   var parts = List<Span>()
   for start in @start..=(@end - length) {
     parts.push(Span { row: @row, start, end: start + length })

@@ -140,6 +140,10 @@ pub fn Sheet.joint_in_line_with(self, seam: Seam) -> Seam? {
 
 // Whether a span has no paint but this parcel's.
 pub fn Sheet.is_free_for(self, span: Span, parcel: Int) -> Bool {
+  claim result == every column in span.start..span.end {
+    if @paint(Square { row: span.row, column }) is some(other) { other == parcel }
+  }
+
   for column in span.start..span.end {
     if @paint(Square { row: span.row, column }) is some(other) and other != parcel { return false }
   }
@@ -147,8 +151,15 @@ pub fn Sheet.is_free_for(self, span: Span, parcel: Int) -> Bool {
   true
 }
 
+pub spec fn Sheet.has_paint_on(self, span: Span, parcel: Int) -> Bool {
+  any column in span.start..span.end { @paint(Square { row: span.row, column }) == parcel }
+}
+
 // The parcels whose colors are on a span, each listed once.
 pub fn Sheet.paints(self, span: Span) -> List<Int> {
+  claim result.all_distinct(parcel => parcel)
+  claim every parcel: Int { result.has(parcel) == @has_paint_on(span, parcel) }
+
   var parcels = List<Int>()
   for column in span.start..span.end {
     if @paint(Square { row: span.row, column }) is some(parcel) { parcels.push_unique(parcel) }
@@ -233,11 +244,16 @@ pub fn Sheet.runs(self, plan: Plan) -> List<Span> {
 }
 
 pub fn Sheet.run_at(self, plan: Plan, square: Square) -> Span {
+  claim @is_run(plan, result) and result.covers(square)
+
   @runs(plan).first_where(run => run.covers(square)) else panic("the square isn't on the wall")
 }
 
 // A square, with all of those that ties join it to.
 pub fn Sheet.tied_to(self, square: Square) -> Span {
+  claim result.covers(square) and @ties_all_of(result)
+  claim @line(result.left()) != :tie and @line(result.right()) != :tie
+
   var span = square.span()
   while @line(span.left()) == :tie { span.start -= 1 }
   while @line(span.right()) == :tie { span.end += 1 }

@@ -1,7 +1,7 @@
 // Shows that a deduction which follows from a survey is right.
 part of deductions
 
-proof fn open_run_has_nothing_laid(survey: Survey, run: Span, brick: Brick) {
+pub proof fn open_run_has_nothing_laid(survey: Survey, run: Span, brick: Brick) {
   require survey.is_open_run(run) and survey.laid.has(brick)
   claim not run.overlaps(brick.span)
 

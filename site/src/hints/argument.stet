@@ -1,0 +1,99 @@
+// What it means for a hint's argument to be true, and to be whole. Nothing here is part of the
+// page.
+import ../wall/rules { spans_of }
+import ../wall/shapes { Brick, Span, Square, longest_brick, share_an_edge }
+import ./deductions { Deduction, Question }
+import ./flaws { has_flaw }
+import ./reasons { Dismissal }
+import ./stock { is_spare, spares_left }
+import ./survey { Survey, can_reach }
+
+// What a dismissal tells the player. `asker` is the parcel that the question names, if any.
+pub spec fn is_justified(dismissal: Dismissal, survey: Survey, asker: Int?) -> Bool {
+  (span, length) = (dismissal.span, dismissal.span.end - dismissal.span.start)
+  match dismissal.reason {
+    :flawed(flaw) => has_flaw(survey.puzzle, survey.sheet, span, flaw)
+    :mixes(first, second) => first != second
+      and survey.sheet.has_paint_on(span, first)
+      and survey.sheet.has_paint_on(span, second)
+    :owner_has_none(owner) =>
+      would_own(survey, span, asker, owner) and not survey.can_spare(owner, length)
+    :owner_cannot_reach(owner) =>
+      would_own(survey, span, asker, owner) and not reaches(survey, span, owner)
+    :nobody_has_one => every parcel: Int { not survey.can_spare(parcel, length) }
+    :nobody_can_reach(holders) => holders.size > 0 and every parcel: Int {
+      holders.has(parcel) == survey.can_spare(parcel, length) and not reaches(survey, span, parcel)
+    }
+  }
+}
+
+spec fn would_own(survey: Survey, span: Span, asker: Int?, parcel: Int) -> Bool {
+  asker == parcel or survey.sheet.has_paint_on(span, parcel)
+}
+
+spec fn reaches(survey: Survey, span: Span, parcel: Int) -> Bool {
+  can_reach(survey.puzzle, survey.sheet, survey.laid, Brick { span, parcel })
+}
+
+pub spec fn is_out_of_reach(survey: Survey, span: Span, asker: Int?) -> Bool {
+  every parcel: Int {
+    if asker is none or asker == parcel { not reaches(survey, span, parcel) }
+  }
+}
+
+// The places that a hint's question and setting leave open, so that its argument has to cover them.
+pub spec fn is_worth_trying(survey: Survey, question: Question, span: Span) -> Bool {
+  match question {
+    :what_covers(square) => might_cover(survey, square, span)
+    :where_goes(parcel, length) => might_take_spare(survey, parcel, length, span)
+  }
+}
+
+// It has room, and covers all that's joined to the square. If that has a stamp, it has its length.
+pub spec fn might_cover(survey: Survey, square: Square, span: Span) -> Bool {
+  survey.sheet.is_stretch(survey.puzzle.plan, span)
+    and span.end - span.start <= longest_brick
+    and every joined: Span {
+      if joined.covers(square) and survey.sheet.ties_all_of(joined) {
+        span.holds(joined) and every slip in survey.puzzle.slips {
+          if joined.covers(slip.stamp) { span.end - span.start == slip.stamped }
+        }
+      }
+    }
+}
+
+// It fits in the room that's left, keeps off the other colors, and could touch another brick from
+// its parcel.
+pub spec fn might_take_spare(survey: Survey, parcel: Int, length: Int, span: Span) -> Bool {
+  0 <= parcel < survey.puzzle.slips.size
+    and is_spare(survey.puzzle.slips[parcel], span, length)
+    and is_in_an_open_run(survey, span)
+    and survey.sheet.is_free_for(span, parcel)
+    and any other: Span {
+      share_an_edge(other, span) and might_be_another(survey, parcel, length, other)
+    }
+}
+
+// Whether a parcel could have a brick here, besides a spare of this length.
+pub spec fn might_be_another(survey: Survey, parcel: Int, length: Int, span: Span) -> Bool {
+  require 0 <= parcel < survey.puzzle.slips.size
+
+  slip = survey.puzzle.slips[parcel]
+  has_twin = spares_left(slip, spans_of(survey.laid, parcel), length) > 1
+  survey.laid.has(Brick { span, parcel })
+    or (reaches(survey, span, parcel) and (has_twin or not is_spare(slip, span, length)))
+}
+
+pub spec fn is_in_an_open_run(survey: Survey, span: Span) -> Bool {
+  any run: Span { survey.is_open_run(run) and run.holds(span) }
+}
+
+// Each place that's worth trying is either allowed or dismissed.
+pub spec fn is_whole(argument: [Dismissal], survey: Survey, deduction: Deduction) -> Bool {
+  every span: Span {
+    if is_worth_trying(survey, deduction.question, span) {
+      (any answer in deduction.answers { answer.span == span })
+        or any it in argument { it.span == span }
+    }
+  }
+}

@@ -1,0 +1,24 @@
+// Shows that a span is only dismissed if no chain leads to it.
+part of reasons
+
+spec fn is_asked_about(survey: Survey, question: Question, span: Span) -> Bool {
+  is_in_an_open_run(survey, span) and every parcel: Int {
+    if question.asker() is none or question.asker() == parcel {
+      question.asks_for(survey.puzzle, Brick { span, parcel })
+    }
+  }
+}
+
+proof fn what_is_left_out_cannot_be_reached(survey: Survey, deduction: Deduction, span: Span) {
+  require deduction.follows_from(survey) and is_asked_about(survey, deduction.question, span)
+  require every answer in deduction.answers { answer.span != span }
+  claim is_out_of_reach(survey, span, deduction.question.asker())
+
+  prove every run: Span {
+    every brick in survey.laid {
+      if survey.is_open_run(run) { not run.overlaps(brick.span) }
+    }
+  } by {
+    open_run_has_nothing_laid(survey, run, brick)
+  }
+}
