@@ -1,11 +1,11 @@
 // A deduction asks a question that some brick has to answer, and settles whatever all of the
 // possible answers agree on.
 import ../wall/puzzle { Plan, Puzzle }
-import ../wall/rules { spans_of }
+import ../wall/rules { is_rebuilt, keeps_rules, spans_of }
 import ../wall/shapes { Brick, Span, Square }
 import ../wall/sheet { Mark, Sheet, marks_for, stretch_stays_in_its_run }
 import ./counting
-import ./soundness { bears, completes, is_true_of, solves }
+import ./soundness { bears, completes, has_no_long_bricks, is_the_only_answer, is_true_of, solves }
 import ./stock { is_spare, spares_left }
 import ./survey { Survey }
 
@@ -170,4 +170,22 @@ pub fn reason_out(puzzle: Puzzle) -> Sheet {
       soundness.true_marks_keep_it_true(before, marks, sheet, wall)
     }
   }
+}
+
+// The finished wall, if reasoning finds all of it.
+pub fn reasoned_wall(puzzle: Puzzle) -> List<Brick>? {
+  claim if result is some(wall) and has_no_long_bricks(puzzle) { is_the_only_answer(wall, puzzle) }
+
+  sheet = reason_out(puzzle)
+  laid = sheet.laid_bricks(puzzle.plan)
+  if not is_rebuilt(puzzle, laid) { return none }
+  prove every wall: List<Brick> {
+    if solves(wall, puzzle) {
+      every brick: Brick { wall.has(brick) == laid.has(brick) }
+    }
+  } by {
+    soundness.finished_sheet_has_one_wall(puzzle, sheet, laid, wall)
+  }
+
+  laid
 }

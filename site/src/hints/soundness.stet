@@ -50,6 +50,15 @@ pub spec fn completes(wall: [Brick], puzzle: Puzzle, sheet: Sheet) -> Bool {
   solves(wall, puzzle) and is_true_of(sheet, wall)
 }
 
+// The wall solves the puzzle, and any other that does has the same bricks.
+pub spec fn is_the_only_answer(wall: [Brick], puzzle: Puzzle) -> Bool {
+  solves(wall, puzzle) and every other: List<Brick> {
+    if solves(other, puzzle) {
+      every brick: Brick { other.has(brick) == wall.has(brick) }
+    }
+  }
+}
+
 pub proof fn square_has_a_brick(plan: Plan, wall: [Brick], square: Square) {
   require leaves_no_hole(plan, wall) and plan.is_wall(square.row, square.column)
   claim any brick in wall { brick.span.covers(square) }
@@ -301,5 +310,25 @@ pub proof fn true_sheet_has_true_marks(sheet: Sheet, wall: [Brick]) {
         if sheet.has(:paint(square, parcel)) { bears(wall, :paint(square, parcel)) }
       }
     }
+  }
+}
+
+// The laid bricks are all in the wall, and leave no room for another.
+pub proof fn finished_sheet_has_one_wall(
+  puzzle: Puzzle,
+  sheet: Sheet,
+  laid: [Brick],
+  wall: [Brick],
+) {
+  require keeps_rules(puzzle, laid) and every brick in laid { sheet.is_laid(puzzle.plan, brick) }
+  require completes(wall, puzzle, sheet)
+  claim every brick: Brick { wall.has(brick) == laid.has(brick) }
+
+  prove every brick in laid { wall.has(brick) } by {
+    laid_brick_is_true(puzzle, sheet, wall, brick)
+  }
+
+  prove every brick in wall { laid.has(brick) } by {
+    square_has_a_brick(puzzle.plan, laid, brick.span.left().after())
   }
 }

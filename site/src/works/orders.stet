@@ -1,9 +1,9 @@
 // A special order is one of the catalog's plans, with a wall that has been newly packed.
 import json { Json }
-import ../hints/deductions { reason_out }
+import ../hints/deductions { reasoned_wall }
+import ../hints/soundness { has_no_long_bricks, is_the_only_answer }
 import ../wall/puzzle { Plan, Puzzle, Slip }
-import ../wall/rules { is_rebuilt }
-import ../wall/shapes { longest_brick }
+import ../wall/shapes { Brick, longest_brick }
 import ./catalog { House, houses }
 import ./packing { fullest_parcel, most_parcels }
 
@@ -23,10 +23,16 @@ pub Order is Json
 
 // A saved order could hold anything, so this is none unless hints can finish its wall.
 pub fn Order.house(self) -> House? {
+  claim if result is some(house) {
+    house.puzzle.slips == @slips
+      and any wall: List<Brick> { is_the_only_answer(wall, house.puzzle) }
+  }
+
+  claim if result is not none { @slips.size > 0 and @slips.all_distinct(slip => slip.stamp) }
+
   model = try houses.first_where(house => house.id == @model)
   puzzle = Puzzle { plan: model.puzzle.plan, slips: @slips }
-  if not is_well_packed(puzzle) { return none }
-  if not is_rebuilt(puzzle, reason_out(puzzle).laid_bricks(puzzle.plan)) { return none }
+  if not is_well_packed(puzzle) or reasoned_wall(puzzle) is none { return none }
   House {
     id: order_id,
     name: "Special Order",
@@ -39,6 +45,11 @@ pub fn Order.house(self) -> House? {
 
 // Whether it's safe to reason about a puzzle. A huge parcel would have too many chains to try.
 fn is_well_packed(puzzle: Puzzle) -> Bool {
+  claim if result { has_no_long_bricks(puzzle) }
+  claim if result {
+    puzzle.slips.size > 0 and puzzle.slips.all_distinct(slip => slip.stamp)
+  }
+
   1 <= puzzle.slips.size <= most_parcels
     and puzzle.slips.all(slip => fits(puzzle.plan, slip))
     and Set.of(puzzle.slips.map(slip => slip.stamp)).size == puzzle.slips.size
