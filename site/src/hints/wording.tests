@@ -1,7 +1,8 @@
 import ../wall/puzzle { Puzzle }
-import ../wall/samples { sheet_with, square }
+import ../wall/samples { seam, sheet_with, span, square }
 import ./deductions { Question, deduce }
-import ./reasons { dismissals }
+import ./hint { find_hint }
+import ./reasons { Reason, dismissals }
 import ./survey { Survey }
 
 // The whole of a hint's answer to a question, once the bricks in `laid` are on the wall.
@@ -61,4 +62,26 @@ test "a question about a painted square names its parcel" {
   survey = Survey(shed, sheet_with(shed, "\nBbb\n\nCCccc").with_marks([:paint(square(2, 4), 2)]))
   expect told_from(survey, :what_covers(square(2, 4)))[0]
     == "Which of C's bricks covers the ringed square?"
+}
+
+// The words against a 2 that starts in the second row.
+fn said_of_a_2(reason: Reason) -> Text {
+  blank = sheet_with(shed, "")
+  hint = find_hint(shed, blank, blank) else panic("there's a hint")
+  objection(hint, Dismissal { span: span(1, 1, 3), reason })
+}
+
+test said_of_a_2 {
+  :flawed(:no_room)                        => "It wouldn't fit on the wall."
+  :flawed(:crosses(seam(1, 2)))            => "It would cross a joint."
+  :flawed(:wrong_for_stamp(1))             => "It would cover B's stamp, which belongs on a 3."
+  :flawed(:stacks(seam(1, 3), seam(0, 3))) => "It would put a joint directly below another."
+  :flawed(:stacks(seam(1, 3), seam(2, 3))) => "It would put a joint directly above another."
+  :flawed(:ends_at_tie(seam(1, 3)))        => "It would end where a joint is already ruled out."
+  :mixes(0, 2)                             => "It would cover squares of both A and C."
+  :owner_has_none(1)                       => "It would be B's, and that slip has no 2 to spare."
+  :owner_cannot_reach(2)                   => "C's other bricks couldn't link it to C's stamp."
+  :nobody_has_one                          => "No slip has a 2 to spare."
+  :nobody_can_reach([1])                   => "Only B has a 2 to spare, and its patch can't reach there."
+  :nobody_can_reach([0, 1, 2])             => "Only A, B and C have a 2 to spare, and their patches can't reach there."
 }

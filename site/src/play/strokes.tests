@@ -1,3 +1,4 @@
+import random
 import ../wall/samples { seam, sheet_with, square }
 import ../wall/sheet { Mark }
 
@@ -51,4 +52,27 @@ test "the eraser clears bricks and loose marks, but not a neighbor's joint" {
 
   expect stroke(:erase, none, [(0, 2), (0, 5)]).sheet_after(sample, sheet)
     == sheet_with(sample, "Aa")
+}
+
+// The page passes over a sheet that doesn't fit, so one bad stroke would wipe the player's wall.
+test "any strokes leave a sheet that fits its puzzle" (seed: u32) {
+  var rng = random.new(seed), sheet = copy blank
+  for _ in 0..40 {
+    spots = List.filled_by(1 + rng.below(3), _ => {
+      (row, column) = (rng.below(4) - 1, rng.below(9) - 1)
+      Spot { square: square(row, column), seam: seam(row, column + rng.below(2)) }
+    })
+
+    if not sample.plan.is_wall(spots[0].square.row, spots[0].square.column) { continue }
+    slip: Int? = if rng.chance(0.7) { rng.below(2) } else { none }
+    made = Stroke {
+      tool: Tool.all[rng.below(Tool.all.size)],
+      slip,
+      first: spots[0],
+      rest: spots[1..],
+    }
+
+    sheet = made.sheet_after(sample, sheet)
+    expect sheet.fits(sample)
+  }
 }

@@ -35,3 +35,13 @@ test "only the opposite mark contradicts" {
   expect not sheet.contradicts(:joint(seam(0, 3)))
     and not sheet.contradicts(:paint(square(0, 2), 1))
 }
+
+test "a sheet doesn't fit if it marks a gap, repaints a stamp or has a color from no slip" {
+  puzzle = Puzzle("A#oB", "2 1")
+  expect sheet_with(puzzle, "Aa.B").fits(puzzle)
+  strays: List<Mark> = [
+    :joint(seam(0, 0)), :tie(seam(0, 2)), :joint(seam(0, 3)), :paint(square(0, 2), 0),
+    :paint(square(0, 0), 1), :paint(square(0, 1), 2), :paint(square(0, 1), -1),
+  ]
+  for stray in strays { expect not Sheet(puzzle).with_marks([stray]).fits(puzzle) }
+}

@@ -4,7 +4,7 @@ import ../hints/hint { find_hint, settled_marks }
 import ../hints/search { all_walls }
 import ../play/moves { make_move }
 import ../wall/rules { is_rebuilt }
-import ../wall/sheet { Sheet }
+import ../wall/sheet { Sheet, marks_for }
 
 test "every house has its own id" { expect Set.of(houses.map(house => house.id)).size == 12 }
 
@@ -40,4 +40,19 @@ test "hints rebuild every house even after bricks have been laid at random" {
   }
 
   expect is_rebuilt(puzzle, sheet.laid_bricks(puzzle.plan))
+}
+
+// Check rubs out whatever isn't settled.
+test "in every house, the marks that are settled are just the player's right ones" {
+  set_time_limit(120s)
+  puzzle = houses[each(0..12)].puzzle
+  truth = all_walls(puzzle)[0].flat_map(brick => marks_for(puzzle.plan, brick))
+  var rng = random.new(1), sheet = Sheet(puzzle).with_marks(rng.sample(truth, truth.size / 2))
+  spans = [1, 2, 3, 4].flat_map(n => Sheet(puzzle).runs(puzzle.plan).flat_map(run => run.parts(n)))
+  reasoned = reason_out(puzzle)
+  for span in rng.sample(spans, 12) {
+    make_move(puzzle, edit sheet, :lay(span, rng.below(puzzle.slips.size)))
+    expect settled_marks(puzzle, sheet, reasoned).marks()
+      == sheet.marks().filter(mark => truth.has(mark))
+  }
 }
