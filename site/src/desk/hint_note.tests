@@ -83,3 +83,10 @@ test "the note shows the whole of each hint's argument" {
     sheet = sheet.with_marks(hint.deduction.marks)
   }
 }
+
+test "a hint that corrects a wrong mark comes before the plainest one" {
+  tab = open_tab("/")
+  drag(tab, 3, 0, 1)
+  tab.click("Hint")
+  expect tab.texts(css(".hint h3")) == ["Where can C's stamped 4 lie?"]
+}

@@ -3,7 +3,7 @@
 import ../wall/rules { spans_of }
 import ../wall/shapes { Brick, Span, Square, longest_brick, share_an_edge }
 import ./deductions { Deduction, Question }
-import ./flaws { has_flaw }
+import ./flaws { has_flaw, is_flawless }
 import ./reasons { Dismissal }
 import ./stock { is_spare, spares_left }
 import ./survey { Survey, can_reach }
@@ -18,11 +18,27 @@ pub spec fn is_justified(dismissal: Dismissal, survey: Survey, asker: Int?) -> B
       and survey.sheet.has_paint_on(span, second)
     :owner_has_none(owner) =>
       would_own(survey, span, asker, owner) and not survey.can_spare(owner, length)
-    :owner_cannot_reach(owner) =>
-      would_own(survey, span, asker, owner) and not reaches(survey, span, owner)
+    :owner_cannot_reach(owner) => would_own(survey, span, asker, owner)
+      and survey.can_spare(owner, length)
+      and looks_possible(survey, span)
+      and not reaches(survey, span, owner)
     :nobody_has_one => every parcel: Int { not survey.can_spare(parcel, length) }
-    :nobody_can_reach(holders) => holders.size > 0 and every parcel: Int {
-      holders.has(parcel) == survey.can_spare(parcel, length) and not reaches(survey, span, parcel)
+    :nobody_can_reach(holders) => holders.size > 0
+      and looks_possible(survey, span)
+      and every parcel: Int {
+        holders.has(parcel) == survey.can_spare(parcel, length)
+          and not reaches(survey, span, parcel)
+      }
+  }
+}
+
+// No chain ends at a flawed brick either, but it would mislead the player to blame that on reach.
+spec fn looks_possible(survey: Survey, span: Span) -> Bool {
+  is_flawless(survey.puzzle, survey.sheet, span) and every first: Int {
+    every second: Int {
+      if survey.sheet.has_paint_on(span, first) and survey.sheet.has_paint_on(span, second) {
+        first == second
+      }
     }
   }
 }

@@ -85,3 +85,8 @@ test said_of_a_2 {
   :nobody_can_reach([1])                   => "Only B has a 2 to spare, and its patch can't reach there."
   :nobody_can_reach([0, 1, 2])             => "Only A, B and C have a 2 to spare, and their patches can't reach there."
 }
+
+test "a place that two parcels could fill is only one way to lay the brick" {
+  lines = told(Puzzle("A##B\n####\no##o", "23 23"), "", :what_covers(square(1, 1)))
+  expect lines.last() == "That leaves 2 ways to lay it. Whichever it is, it rules out 1 joint."
+}
