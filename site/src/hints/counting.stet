@@ -33,8 +33,6 @@ proof fn only_one_is_stamped(slip: Slip, spans: [Span], stamped: Int, length: In
   claim spares_left(slip, spans, length) == 0
 
   permutation_count_of(spans.map(it => it.end - it.start), [slip.stamped] + slip.others, length)
-  prove spans.count(it => it.end - it.start == length)
-    == slip.others.count(it => it == length) + Int(slip.stamped == length)
   count_differs_at(
     spans,
     stamped,
@@ -52,10 +50,7 @@ pub proof fn leftovers_are_the_unlaid_bricks(slip: Slip, spans: [Span], laid: [S
     only_one_is_stamped(slip, spans, stamped, length)
   }
 
-  prove spares_left(slip, spans, length) == 0
   done = spans.filter(it => laid.has(it))
   part_counts_no_more(laid, done, it => is_spare(slip, it, length))
   part_counts_no_more(done, laid, it => is_spare(slip, it, length))
-  prove spans.count(it => is_spare(slip, it, length))
-    == done.count(it => is_spare(slip, it, length)) + spares_needed(slip, laid, spans, length)
 }

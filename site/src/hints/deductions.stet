@@ -1,12 +1,12 @@
 // A deduction asks a question that some brick has to answer, and settles whatever all of the
 // possible answers agree on.
 import ../wall/puzzle { Plan, Puzzle }
-import ../wall/rules { is_rebuilt, keeps_rules, spans_of }
+import ../wall/rules { is_rebuilt, spans_of }
 import ../wall/shapes { Brick, Span, Square }
-import ../wall/sheet { Mark, Sheet, marks_for, stretch_stays_in_its_run }
+import ../wall/sheet { Mark, Sheet, marks_for }
 import ./counting
 import ./soundness { bears, completes, has_no_long_bricks, is_the_only_answer, is_true_of, solves }
-import ./stock { is_spare, spares_left }
+import ./stock { is_spare }
 import ./survey { Survey }
 
 part proofs/deductions
@@ -121,9 +121,6 @@ pub fn deduce(survey: Survey) -> List<Deduction> {
   var found = List<Deduction>()
   for question in open_questions(survey) {
     invariant every deduction in found { deduction.follows_from(survey) }
-    invariant every deduction in found {
-      any mark in deduction.marks { not survey.sheet.has(mark) }
-    }
 
     answers = answers_to(survey, question)
     marks = agreed_marks(survey.puzzle.plan, answers).filter(mark => not survey.sheet.has(mark))
@@ -150,17 +147,13 @@ pub fn reason_out(puzzle: Puzzle) -> Sheet {
   var sheet = Sheet(puzzle)
   proof soundness.stamps_are_true(puzzle, sheet)
   loop {
+    // Each round leans only on true marks, so it only adds true ones.
     invariant every wall: List<Brick> {
       if solves(wall, puzzle) { is_true_of(sheet, wall) }
     }
 
     marks = deduce(Survey(puzzle, sheet)).flat_map(deduction => deduction.marks)
     if marks.is_empty() { return sheet }
-    prove every wall: List<Brick> {
-      if solves(wall, puzzle) {
-        every mark in marks { bears(wall, mark) }
-      }
-    }
 
     spec before = sheet
     sheet = sheet.with_marks(marks)

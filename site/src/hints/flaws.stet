@@ -27,7 +27,7 @@ pub spec fn has_flaw(puzzle: Puzzle, sheet: Sheet, span: Span, flaw: Flaw) -> Bo
   }
 }
 
-pub spec fn needs_joint(plan: Plan, span: Span, end: Seam) -> Bool {
+spec fn needs_joint(plan: Plan, span: Span, end: Seam) -> Bool {
   (end == span.left() or end == span.right()) and plan.is_inner(end)
 }
 

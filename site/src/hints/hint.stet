@@ -27,13 +27,11 @@ pub fn settled_marks(puzzle: Puzzle, sheet: Sheet, reasoned: Sheet) -> Sheet {
 
   (blank, marks) = (Sheet(puzzle), sheet.marks().filter(mark => reasoned.has(mark)))
   proof soundness.stamps_are_true(puzzle, blank)
-  spec before = blank
   settled = blank.with_marks(marks)
   prove every wall: List<Brick> {
     if completes(wall, puzzle, reasoned) { is_true_of(settled, wall) }
   } by {
     soundness.true_sheet_has_true_marks(reasoned, wall)
-    soundness.true_marks_keep_it_true(before, marks, settled, wall)
   }
 
   settled

@@ -7,9 +7,9 @@ import ./argument {
   is_in_an_open_run, is_justified, is_out_of_reach, is_whole, is_worth_trying, might_be_another,
   might_cover, might_take_spare,
 }
-import ./deductions { Deduction, Question, open_run_has_nothing_laid }
+import ./deductions { Deduction, Question }
 import ./flaws { Flaw, find_flaw }
-import ./stock { is_spare, spares_left }
+import ./stock { is_spare }
 import ./survey { Survey }
 
 part proofs/reasons
@@ -36,10 +36,6 @@ pub fn dismissals(survey: Survey, deduction: Deduction) -> List<Dismissal> {
   tried = spans_to_try(survey, deduction.question)
   var dismissed = List<Dismissal>()
   for done, span in tried {
-    invariant every it in dismissed {
-      is_justified(it, survey, asker) and is_out_of_reach(survey, it.span, asker)
-    }
-
     invariant every earlier in tried[..done] {
       (any answer in deduction.answers { answer.span == earlier })
         or any it in dismissed { it.span == earlier }
@@ -87,8 +83,6 @@ fn spans_over(survey: Survey, square: Square) -> List<Span> {
 
   prove every other: Span {
     if survey.is_open_run(other) and other.covers(square) { other == run }
-  } by {
-    stretch_stays_in_its_run(survey.sheet, survey.puzzle.plan, run, other)
   }
 
   var spans = List<Span>()
@@ -121,8 +115,6 @@ fn spans_beside(survey: Survey, parcel: Int, length: Int) -> List<Span> {
   has_twin = survey.leftovers(parcel).count(other => other == length) > 1
   anchors = spans_of(survey.laid, parcel) + spans_of(survey.possible, parcel)
     .filter(it => has_twin or it.length() != length or it.covers(stamp))
-  prove has_twin
-    == (spares_left(survey.puzzle.slips[parcel], spans_of(survey.laid, parcel), length) > 1)
   prove every span: Span {
     if might_be_another(survey, parcel, length, span) { anchors.has(span) }
   }

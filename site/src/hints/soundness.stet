@@ -1,19 +1,17 @@
 // Proves that none of a hint's reasons rules out a brick of a wall that keeps the rules, and so
 // that a survey has them all. Nothing here is part of the page.
-import ../wall/paths { Path, are_joined, patch_has_a_path }
+import ../wall/paths { Path, patch_has_a_path }
 import ../wall/puzzle { Plan, Puzzle, Slip }
 import ../wall/rules {
   follows_slip, has_joint, keeps_rules, leaves_no_hole, never_overlaps, spans_of, stays_on_wall,
 }
 import ../wall/shapes { Brick, Seam, Span, Square, longest_brick }
-import ../wall/sheet { Mark, Sheet, stretch_stays_in_its_run }
+import ../wall/sheet { Mark, Sheet }
 import ./counting { is_parcel, is_part_of, leftovers_are_the_unlaid_bricks, part_counts_no_more }
 import ./deductions { implies }
-import ./flaws { Flaw, find_flaw, has_flaw, is_flawless }
+import ./flaws { find_flaw, is_flawless }
 import ./stock { count_left, is_chain, is_spare, spares_left, spares_needed }
-import ./survey {
-  Survey, can_lie, can_reach, flawless_span_is_a_stretch, links, only_itself_fits_a_laid_brick,
-}
+import ./survey { Survey, can_lie, can_reach, links, only_itself_fits_a_laid_brick }
 
 pub spec fn bears(wall: [Brick], mark: Mark) -> Bool {
   match mark {
@@ -80,13 +78,6 @@ proof fn brick_ends_at_a_joint(plan: Plan, wall: [Brick], brick: Brick, end: Sea
   }
 }
 
-proof fn stamp_is_on_its_length(puzzle: Puzzle, wall: [Brick], brick: Brick, parcel: Int) {
-  require keeps_rules(puzzle, wall) and wall.has(brick) and 0 <= parcel < puzzle.slips.size
-
-  spec slip = puzzle.slips[parcel]
-  claim if brick.span.covers(slip.stamp) { brick.span.length() == slip.stamped }
-}
-
 pub proof fn true_brick_has_no_flaw(puzzle: Puzzle, sheet: Sheet, wall: [Brick], brick: Brick) {
   require keeps_rules(puzzle, wall) and is_true_of(sheet, wall) and wall.has(brick)
   claim find_flaw(puzzle, sheet, brick.span) is none
@@ -96,13 +87,6 @@ pub proof fn true_brick_has_no_flaw(puzzle: Puzzle, sheet: Sheet, wall: [Brick],
 
   // The prover can find this end by itself, but the argument needs both.
   brick_ends_at_a_joint(puzzle.plan, wall, brick, brick.span.right())
-  prove every parcel in 0..puzzle.slips.size {
-    if brick.span.covers(puzzle.slips[parcel].stamp) {
-      brick.span.length() == puzzle.slips[parcel].stamped
-    }
-  } by {
-    stamp_is_on_its_length(puzzle, wall, brick, parcel)
-  }
 }
 
 pub proof fn true_brick_is_free(sheet: Sheet, wall: [Brick], brick: Brick) {
@@ -158,8 +142,6 @@ proof fn true_brick_fills_a_laid_one(
 
   true_brick_has_no_flaw(puzzle, sheet, wall, brick)
   true_brick_is_free(sheet, wall, brick)
-  flawless_span_is_a_stretch(puzzle, sheet, brick.span)
-  stretch_stays_in_its_run(sheet, puzzle.plan, brick.span, laid.span)
   only_itself_fits_a_laid_brick(puzzle, sheet, laid, brick)
 }
 
@@ -168,7 +150,6 @@ pub proof fn laid_brick_is_true(puzzle: Puzzle, sheet: Sheet, wall: [Brick], lai
   claim wall.has(laid)
 
   square = laid.span.left().after()
-  square_has_a_brick(puzzle.plan, wall, square)
   if wall.first_where(brick => brick.span.covers(square)) is some(brick) {
     true_brick_fills_a_laid_one(puzzle, sheet, wall, laid, brick)
   }
@@ -179,11 +160,6 @@ pub proof fn laid_bricks_are_part_of_the_parcel(survey: Survey, wall: [Brick], p
   claim is_parcel(survey.puzzle.slips[parcel], spans_of(wall, parcel))
   claim is_part_of(spans_of(survey.laid, parcel), spans_of(wall, parcel))
 
-  prove every brick in wall { 0 <= brick.span.start < brick.span.end } by {
-    prove survey.puzzle.plan.is_wall(brick.span.row, brick.span.start)
-  }
-
-  prove wall.all_distinct(brick => brick.span)
   prove every brick in survey.laid { wall.has(brick) } by {
     laid_brick_is_true(survey.puzzle, survey.sheet, wall, brick)
   }
@@ -196,11 +172,6 @@ proof fn true_brick_can_lie(puzzle: Puzzle, sheet: Sheet, wall: [Brick], brick: 
   true_brick_has_no_flaw(puzzle, sheet, wall, brick)
   true_brick_is_free(sheet, wall, brick)
   prove spans_of(wall, brick.parcel).has(brick.span)
-  prove spans_of(wall, brick.parcel)
-    .map(span => span.end - span.start)
-    .has(brick.span.end - brick.span.start)
-  slip = puzzle.slips[brick.parcel]
-  prove ([slip.stamped] + slip.others).has(brick.span.end - brick.span.start)
 }
 
 proof fn path_from_the_stamp_is_a_chain(slip: Slip, spans: [Span], laid: [Span], path: Path) {
@@ -210,8 +181,6 @@ proof fn path_from_the_stamp_is_a_chain(slip: Slip, spans: [Span], laid: [Span],
   claim is_chain(slip, laid, path)
 
   rest = path.links[1..]
-  prove every link in rest { not link.covers(slip.stamp) }
-  prove is_part_of(rest, spans)
   prove every link in rest {
     length = link.end - link.start
     spares_needed(slip, laid, rest, length) <= spares_left(slip, laid, length)
@@ -239,7 +208,6 @@ pub proof fn true_brick_is_within_reach(survey: Survey, wall: [Brick], brick: Br
     true_brick_can_lie(puzzle, sheet, wall, Brick { span, parcel })
   }
 
-  prove any span in spans { span.covers(slip.stamp) }
   if spans.first_where(span => span.covers(slip.stamp)) is some(stamped) {
     patch_has_a_path(spans, stamped, brick.span)
     prove every path: Path {
@@ -269,12 +237,6 @@ pub proof fn stamps_are_true(puzzle: Puzzle, sheet: Sheet) {
   claim every wall: List<Brick> {
     if solves(wall, puzzle) { is_true_of(sheet, wall) }
   }
-
-  prove every wall: List<Brick> {
-    every parcel in 0..puzzle.slips.size {
-      if solves(wall, puzzle) { bears(wall, :paint(puzzle.slips[parcel].stamp, parcel)) }
-    }
-  }
 }
 
 pub proof fn true_marks_keep_it_true(before: Sheet, marks: [Mark], after: Sheet, wall: [Brick]) {
@@ -286,7 +248,6 @@ pub proof fn true_marks_keep_it_true(before: Sheet, marks: [Mark], after: Sheet,
   claim is_true_of(after, wall)
 
   true_sheet_has_true_marks(before, wall)
-  true_sheet_has_true_marks(after, wall)
 }
 
 pub proof fn true_sheet_has_true_marks(sheet: Sheet, wall: [Brick]) {
@@ -303,12 +264,6 @@ pub proof fn true_sheet_has_true_marks(sheet: Sheet, wall: [Brick]) {
 
     prove every seam: Seam {
       if sheet.has(:tie(seam)) { bears(wall, :tie(seam)) }
-    }
-
-    prove every square: Square {
-      every parcel: Int {
-        if sheet.has(:paint(square, parcel)) { bears(wall, :paint(square, parcel)) }
-      }
     }
   }
 }

@@ -122,8 +122,6 @@ fn extend_chain(edit reached: List<Span>, tips: [Span], edit choices: List<List<
   if tips.is_empty() { return }
   for tip in tips { reached.push_unique(tip) }
   for index in 0..choices.size {
-    invariant choices == old choices
-    invariant every span in old reached { reached.has(span) }
     invariant every tip in tips { reached.has(tip) }
     invariant every tried in 0..index { has_tried(reached, tips, old choices, tried) }
 

@@ -95,8 +95,6 @@ fn possible_for(
         reached.has(brick.span)
       }
     }
-  } by {
-    prove path.stays_in(own + free)
   }
 
   reached.filter(span => not own.has(span)).map(span => Brick { span, parcel })
@@ -138,10 +136,6 @@ fn flawless_parts(puzzle: Puzzle, sheet: Sheet, run: Span) -> List<Span> {
 
   var spans = List<Span>()
   for start in run.start..run.end {
-    invariant every span: Span {
-      if span.start < start and run.holds(span) and can_lie(puzzle, sheet, span) { spans.has(span) }
-    }
-
     for last in start..min(run.end, start + longest_brick) {
       invariant every span: Span {
         if (span.start, span.end) <= (start, last)

@@ -219,8 +219,6 @@ pub fn Sheet.runs(self, plan: Plan) -> List<Span> {
 
   var runs = List<Span>()
   for row, tiles in plan.rows {
-    invariant @are_runs_before(plan, runs, (row, 0))
-
     var start = 0
     for column, tile in tiles {
       invariant 0 <= start <= column and @is_closed(plan, Seam { row, column: start })

@@ -1,31 +1,15 @@
 // Shows that a deduction which follows from a survey is right.
 part of deductions
 
-pub proof fn open_run_has_nothing_laid(survey: Survey, run: Span, brick: Brick) {
-  require survey.is_open_run(run) and survey.laid.has(brick)
-  claim not run.overlaps(brick.span)
-
-  if run.overlaps(brick.span) {
-    stretch_stays_in_its_run(survey.sheet, survey.puzzle.plan, run, brick.span)
-    stretch_stays_in_its_run(survey.sheet, survey.puzzle.plan, brick.span, run)
-  }
-}
-
 proof fn open_question_has_an_answer(survey: Survey, question: Question, wall: [Brick]) {
   require question.is_open(survey) and completes(wall, survey.puzzle, survey.sheet)
   claim any brick in wall {
     question.asks_for(survey.puzzle, brick) and not survey.laid.has(brick)
   }
 
+  // The wall has no hole, and no brick in an open run is laid.
   if question is :what_covers(square) {
     soundness.square_has_a_brick(survey.puzzle.plan, wall, square)
-    prove every run: Span {
-      every brick in survey.laid {
-        if survey.is_open_run(run) { not run.overlaps(brick.span) }
-      }
-    } by {
-      open_run_has_nothing_laid(survey, run, brick)
-    }
   }
 
   if question is :where_goes(parcel, length) {

@@ -13,12 +13,4 @@ proof fn what_is_left_out_cannot_be_reached(survey: Survey, deduction: Deduction
   require deduction.follows_from(survey) and is_asked_about(survey, deduction.question, span)
   require every answer in deduction.answers { answer.span != span }
   claim is_out_of_reach(survey, span, deduction.question.asker())
-
-  prove every run: Span {
-    every brick in survey.laid {
-      if survey.is_open_run(run) { not run.overlaps(brick.span) }
-    }
-  } by {
-    open_run_has_nothing_laid(survey, run, brick)
-  }
 }

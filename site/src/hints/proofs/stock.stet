@@ -58,11 +58,9 @@ proof fn chain_is_tried(slip: Slip, laid: [Span], free: [Span], choices: [List<S
   next = rest.links[0]
   places = if laid.has(next) { [next] } else { places_for(slip, free, next.end - next.start) }
   prove choices.has(places)
-  prove rest.is_unbroken()
   prove every index in 0..choices.size {
     if choices[index] == places { leads_to(next, choices.without(index), path.end()) }
   } by {
-    prove can_supply(slip, laid, free, choices.without(index), rest.links[1..])
     chain_is_tried(slip, laid, free, choices.without(index), rest)
   }
 }

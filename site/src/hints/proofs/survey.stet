@@ -9,7 +9,7 @@ spec fn has_every_place(puzzle: Puzzle, sheet: Sheet, laid: [Brick], spans: [Spa
   }
 }
 
-pub proof fn flawless_span_is_a_stretch(puzzle: Puzzle, sheet: Sheet, span: Span) {
+proof fn flawless_span_is_a_stretch(puzzle: Puzzle, sheet: Sheet, span: Span) {
   require is_flawless(puzzle, sheet, span)
   claim sheet.is_stretch(puzzle.plan, span)
 
@@ -34,7 +34,6 @@ pub proof fn only_itself_fits_a_laid_brick(
 
   prove not has_flaw(puzzle, sheet, brick.span, :ends_at_tie(brick.span.left()))
   prove not has_flaw(puzzle, sheet, brick.span, :ends_at_tie(brick.span.right()))
-  prove sheet.paint(brick.span.left().after()) == laid.parcel
 }
 
 proof fn place_is_laid_or_listed(

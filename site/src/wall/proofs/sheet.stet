@@ -39,9 +39,4 @@ proof fn lists_every_run(sheet: Sheet, plan: Plan, runs: [Span], span: Span) {
   claim runs.has(span)
 
   stretch_has_a_run(sheet, plan, runs, span)
-  prove every run in runs {
-    if run.holds(span) { run == span }
-  } by {
-    stretch_stays_in_its_run(sheet, plan, run, span)
-  }
 }
