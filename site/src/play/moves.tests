@@ -1,4 +1,6 @@
+import ../hints/deductions { reason_out }
 import ../wall/samples { bricks_in, seam, sheet_with, span, square }
+import ../works/catalog { houses }
 
 const sample = Puzzle("A#####\n##o##B", "224 3")
 
@@ -34,6 +36,16 @@ test "a joint that closes a stamp's run at the right length lays its brick" {
 test "painting a whole run lays it only if the slip has that length to spare" {
   expect after([:paint(square(1, 0), 0), :paint(square(1, 1), 0)]) == sheet_with(sample, "\nAa")
   expect after([:paint(square(1, 0), 1), :paint(square(1, 1), 1)]).line(seam(1, 1)) == :open
+}
+
+test "a painted run isn't laid as a 2 while it could be two 1s" {
+  folly = houses[11].puzzle
+  var sheet = Sheet(folly)
+  for column in [3, 5] { make_move(folly, edit sheet, :draw(seam(2, column), :joint)) }
+  for column in [3, 4] { make_move(folly, edit sheet, :paint(square(2, column), 3)) }
+
+  expect reason_out(folly).line(seam(2, 4)) == :joint
+  expect sheet.line(seam(2, 4)) == :open
 }
 
 test "paint spreads along a brick" {
