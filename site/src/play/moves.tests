@@ -1,6 +1,11 @@
+import random
 import ../hints/deductions { reason_out }
+import ../wall/puzzle { Plan }
+import ../wall/rules { has_joint }
 import ../wall/samples { bricks_in, seam, sheet_with, span, square }
+import ../wall/sheet { Mark, marks_for }
 import ../works/catalog { houses }
+import ../works/packing { Packing, fullest_parcel }
 
 const sample = Puzzle("A#####\n##o##B", "224 3")
 
@@ -69,6 +74,45 @@ test "no moves mark a gap or repaint a stamp" (steps: List<(u8, u8, Line, Bool)>
   expect sheet.paint(square(0, 0)) == 0 and sheet.paint(square(1, 5)) == 1
   expect sheet.paint(square(1, 2)) is none
   expect [seam(0, 0), seam(1, 0), seam(1, 2), seam(1, 3)].all(it => sheet.line(it) == :open)
+}
+
+fn move_for(mark: Mark) -> Move {
+  match mark {
+    :joint(at) => :draw(at, :joint)
+    :tie(at) => :draw(at, :tie)
+    :paint(at, parcel) => :paint(at, parcel)
+  }
+}
+
+// Long rows and full parcels put many of a parcel's bricks end to end.
+const long_wall = Plan("############\n##o######o##\n############")
+
+test "right moves make only right marks, and lay each parcel that they cover" (seed: u32) {
+  var rng = random.new(seed)
+  packing = Packing(long_wall, fullest_parcel, edit rng)
+  (puzzle, wall) = (packing.puzzle(), packing.bricks())
+  truth = wall.flat_map(brick => marks_for(long_wall, brick))
+  var sheet = Sheet(puzzle)
+  for parcel in rng.sample(puzzle.parcels(), puzzle.slips.size) {
+    bricks = wall.filter(brick => brick.parcel == parcel)
+    var marks = bricks.flat_map(brick => marks_for(long_wall, brick))
+    rng.shuffle(edit marks)
+
+    // A player often knows a patch's shape before the joints inside it.
+    if rng.chance(0.7) {
+      marks.sort_by(mark => mark is :joint(at) and has_joint(bricks, at))
+    }
+
+    for mark in marks {
+      // Ties are optional, so most are left out.
+      if mark is :tie(_) and rng.chance(0.8) { continue }
+      make_move(puzzle, edit sheet, move_for(mark))
+      expect sheet.has(mark)
+      expect sheet.marks().filter(made => not truth.has(made)) == []
+    }
+
+    expect bricks.all(brick => sheet.laid_bricks(long_wall).has(brick))
+  }
 }
 
 test "a wall that lacks only a tie is finished off" {
