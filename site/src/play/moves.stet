@@ -1,6 +1,7 @@
 // The changes that a player can make to a sheet. A move may be a mistake, but it never marks a gap
 // or repaints a stamp.
-import ../hints/stock { count_left }
+import ../hints/flaws { find_flaw }
+import ../hints/stock { leftovers }
 import ../wall/puzzle { Puzzle }
 import ../wall/rules { is_rebuilt, spans_of }
 import ../wall/shapes { Seam, Span, Square }
@@ -71,22 +72,40 @@ fn color(puzzle: Puzzle, edit sheet: Sheet, span: Span, parcel: Int?) {
   }
 }
 
-// Ties and paints a run that's plainly meant as one brick, so that drawing joints and coloring
-// between them is all that anyone has to do.
+// Ties and paints a run that can only be one brick, so that drawing joints and coloring between
+// them is all that anyone has to do.
 fn finish_brick(puzzle: Puzzle, edit sheet: Sheet, square: Square) {
   run = sheet.run_at(puzzle.plan, square)
   [parcel] = sheet.paints(run) else return
-  if sheet.is_tied(run) or is_on_slip(puzzle, sheet, run, parcel) {
-    for seam in run.inner_seams() { sheet.set_line(seam, :tie) }
-    color(puzzle, edit sheet, run, parcel)
+  if not sheet.is_tied(run) and not must_be_one_brick(puzzle, sheet, run, parcel) { return }
+  for seam in run.inner_seams() { sheet.set_line(seam, :tie) }
+  color(puzzle, edit sheet, run, parcel)
+
+  // That may have used up the leftover that kept another run in doubt.
+  for other in spans_of(sheet.painted_runs(puzzle.plan), parcel) {
+    if not sheet.is_tied(other) { finish_brick(puzzle, edit sheet, other.left().after()) }
   }
 }
 
-fn is_on_slip(puzzle: Puzzle, sheet: Sheet, run: Span, parcel: Int) -> Bool {
+fn must_be_one_brick(puzzle: Puzzle, sheet: Sheet, run: Span, parcel: Int) -> Bool {
   slip = puzzle.slips[parcel]
   if run.covers(slip.stamp) { return run.length() == slip.stamped }
-  laid = spans_of(sheet.laid_bricks(puzzle.plan), parcel)
-  sheet.owner(run) == parcel and count_left(slip, laid, run.length()) > 0
+  lengths = leftovers(slip, spans_of(sheet.laid_bricks(puzzle.plan), parcel))
+  sheet.owner(run) == parcel
+    and lengths.has(run.length())
+    and not can_fill(puzzle, sheet, run, lengths.filter(length => length < run.length()))
+}
+
+// Whether some of these bricks could lie end to end along the whole of a span.
+fn can_fill(puzzle: Puzzle, sheet: Sheet, span: Span, lengths: [Int]) -> Bool {
+  for index, length in lengths {
+    first = Span { ..span, end: span.start + length }
+    if first.end > span.end or find_flaw(puzzle, sheet, first) is not none { continue }
+    rest = Span { ..span, start: first.end }
+    if can_fill(puzzle, sheet, rest, lengths[..index] + lengths[index + 1..]) { return true }
+  }
+
+  span.length() == 0
 }
 
 // Joints and paint are enough to finish a wall, so this adds any ties that such a wall still lacks.

@@ -53,6 +53,20 @@ test "a painted run isn't laid as a 2 while it could be two 1s" {
   expect sheet.line(seam(2, 4)) == :open
 }
 
+test "a painted run is laid once the shorter bricks are used up, or couldn't meet inside it" {
+  puzzle = Puzzle("##o#\n###A", "3211")
+  painting: List<Move> = [:paint(square(0, 0), 0), :paint(square(0, 1), 0)]
+  (moves, line) = each(
+    (painting, Line.open),
+    (painting + [Move.paint(square(0, 3), 0)], Line.tie),
+    ([Move.draw(seam(1, 1), :joint)] + painting, Line.tie),
+  )
+  var sheet = Sheet(puzzle)
+  for move in moves { make_move(puzzle, edit sheet, move) }
+
+  expect sheet.line(seam(0, 1)) == line
+}
+
 test "paint spreads along a brick" {
   painted = after([:lay(span(0, 2, 6), none), :paint(square(0, 3), 0)])
   expect painted.laid_bricks(sample.plan) == bricks_in("..Aaaa")
