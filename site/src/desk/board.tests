@@ -25,6 +25,17 @@ test "drawing a joint and painting up to it lays a brick" {
   expect drawn_wall(tab) == "....../BbbAaa/....../......"
 }
 
+test "ruling out a joint leaves nothing of the brick that the first tap laid" {
+  tab = open_tab("/")
+  tab.click("Joint")
+  tap(tab, 0, 4)
+  expect drawn_wall(tab) == "Aaaa../....../....../......"
+  tap(tab, 0, 4)
+  expect tab.count(css(".board .tie")) == 1
+  tab.click("Check")
+  expect tab.is_visible("Every mark so far is right.")
+}
+
 test "the right button draws a joint with any tool" {
   tab = open_tab("/")
   point(tab, 1, 3)
