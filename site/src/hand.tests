@@ -1,0 +1,52 @@
+import json { Json }
+import random
+import test_tabs { BrowserTab, css, open_tab }
+import ./hints/deductions { reason_out }
+import ./wall/sheet { Sheet }
+import ./works/catalog { houses }
+
+with test_tabs
+
+data Stored { last_opened: Text, sheets: Map<Text, Sheet> }
+Stored is Json
+
+fn open_with(id: Str, sheet: Sheet) -> BrowserTab {
+  var stored = Stored { last_opened: id, sheets: Map() }
+  stored.sheets[id] = sheet
+  tab = open_tab("/")
+  tab.store(:local, "wall-by-mail", json.encode(stored))
+  tab.reload()
+  tab
+}
+
+fn sheet_in(tab: BrowserTab) -> Sheet {
+  text = tab.stored(:local, "wall-by-mail") else panic("a wall was saved")
+  json.decode<Stored>(text).sheets.values()[0]
+}
+
+fn walk_to(tab: BrowserTab, row: Int, column: Int) {
+  tab.focus(css(".board"))
+  for _ in 0..=row { tab.press("down") }
+  for _ in 0..column { tab.press("right") }
+}
+
+test "tapping a seam until it's right keeps the right marks, and leaves no wrong one" (seed: u32) {
+  set_time_limit(120s)
+  var rng = random.new(seed)
+  house = houses[rng.below(3)]
+  truth = reason_out(house.puzzle)
+  known = rng.sample(truth.marks(), rng.below(truth.marks().size / 2))
+  seams = truth.seams_with(:joint) + truth.seams_with(:tie)
+  seam = seams[rng.below(seams.size)]
+  tab = open_with(house.id, Sheet(house.puzzle).with_marks(known))
+  tab.click("Joint")
+  walk_to(tab, seam.row, seam.column - 1)
+  for key in ["space", "space", "ctrl+z", "space", "space", "space", "space"] {
+    tab.press(key)
+    sheet = sheet_in(tab)
+    expect known.all(mark => sheet.has(mark) or mark == :joint(seam) or mark == :tie(seam))
+    if sheet.line(seam) == :open or sheet.line(seam) == truth.line(seam) {
+      expect sheet.marks().filter(mark => not truth.has(mark)) == []
+    }
+  }
+}
