@@ -2,10 +2,12 @@
 // the wall when it ends, so one that's interrupted leaves nothing behind.
 import ./job
 import ./play/strokes { Spot, Stroke, Tool }
+import ./wall/sheet { Sheet }
 
 pub var tool = Tool.lay
 pub var slip: Int? = none
 pub var stroke: Stroke? = none
+var untapped: Sheet? = none
 
 // The wall as it would be if the stroke ended now.
 pub live preview = @stroke.map(it => it.sheet_after(job.puzzle, job.sheet)) else job.sheet
@@ -15,7 +17,7 @@ pub live preview = @stroke.map(it => it.sheet_after(job.puzzle, job.sheet)) else
 task start_afresh {
   restart on job.puzzle
 
-  (@tool, @slip, @stroke) = (:lay, none, none)
+  (@tool, @slip, @stroke, @untapped) = (:lay, none, none, none)
 }
 
 pub fn choose_tool(chosen: Tool) { @tool = chosen }
@@ -29,7 +31,7 @@ pub fn toggle_slip(parcel: Int) {
 pub fn begin_stroke(first: Spot, using: Tool) {
   if job.is_finished { return }
   if job.puzzle.plan.is_wall(first.square.row, first.square.column) {
-    @stroke = Stroke { tool: using, slip: @slip, first }
+    @stroke = Stroke { tool: using, slip: @slip, first, untapped: @untapped }
   }
 }
 
@@ -48,6 +50,7 @@ pub fn end_stroke() {
   ended = @stroke.take() else return
   delivered_before = copy job.delivered
   @slip = ended.slip_after(job.puzzle, job.sheet)
+  @untapped = ended.untapped_after(job.puzzle, job.sheet)
   job.mark_up(ended.sheet_after(job.puzzle, job.sheet))
 
   // A slip is put down once its last brick is laid.

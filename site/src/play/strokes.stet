@@ -9,8 +9,15 @@ pub type Tool = lay | joint | paint | erase
 // A place that's pointed at. `seam` is the nearer of its square's two sides.
 pub data Spot { square: Square, seam: Seam }
 
-// `slip` is the one that was in hand when the stroke began, and `first` is on the wall.
-pub data Stroke { tool: Tool, slip: Int?, first: Spot, rest: List<Spot> = [] }
+// `slip` is the one that was in hand when the stroke began, and `first` is on the wall. If the
+// stroke before this one tapped a seam, `untapped` is the sheet from before that seam's first tap.
+pub data Stroke {
+  tool: Tool,
+  slip: Int?,
+  first: Spot,
+  rest: List<Spot> = [],
+  untapped: Sheet? = none,
+}
 
 pub fn Stroke.last(self) -> Spot { @rest.last() else @first }
 
@@ -56,6 +63,16 @@ pub fn Stroke.slip_after(self, puzzle: Puzzle, sheet: Sheet) -> Int? {
   }
 }
 
+// The way to a tie is through a joint, which may lay a brick that the player never meant. So each
+// tap on a seam takes the place of the one before, unless the wall has changed in some other way.
+pub fn Stroke.untapped_after(self, puzzle: Puzzle, sheet: Sheet) -> Sheet? {
+  if @tool != :joint { return none }
+  earlier = @untapped else return sheet
+  var tapped = copy earlier
+  make_move(puzzle, edit tapped, :draw(@last().seam, sheet.line(@last().seam)))
+  if tapped == sheet { earlier } else { sheet }
+}
+
 pub fn Stroke.sheet_after(self, puzzle: Puzzle, sheet: Sheet) -> Sheet {
   moves: List<Move> = match @tool {
     :lay if @is_tap() => @tapping(puzzle, sheet)
@@ -65,7 +82,7 @@ pub fn Stroke.sheet_after(self, puzzle: Puzzle, sheet: Sheet) -> Sheet {
     :erase => @squares(puzzle.plan).map(square => Move.erase(square))
   }
 
-  var changed = sheet
+  var changed = @untapped_after(puzzle, sheet) else sheet
   for move in moves { make_move(puzzle, edit changed, move) }
 
   changed

@@ -44,6 +44,16 @@ test "the joint tool goes from a joint to a tie to nothing" {
   expect tap.sheet_after(sample, twice) == blank
 }
 
+test "a tap takes back neither a tap on another seam, nor a mark that was made since" {
+  once = stroke(:joint, none, [(0, 2)]).sheet_after(sample, blank)
+  elsewhere = Stroke { ..stroke(:joint, none, [(0, 4)]), untapped: blank }
+  expect elsewhere.sheet_after(sample, once) == once.with_marks([:joint(seam(0, 4))])
+
+  hinted = once.with_marks([:paint(square(1, 0), 0)])
+  again = Stroke { ..stroke(:joint, none, [(0, 2)]), untapped: blank }
+  expect again.sheet_after(sample, hinted) == hinted.with_marks([:tie(seam(0, 2))])
+}
+
 test "the eraser clears bricks and loose marks, but not a neighbor's joint" {
   var sheet = sheet_with(sample, "Aa...Bb")
   for mark in [Mark.tie(seam(0, 3)), :joint(seam(0, 4)), :paint(square(0, 2), 1)] {
