@@ -40,6 +40,33 @@ test "a half-built order is only replaced with the player's consent" {
   expect tab.is_disabled("Start over") and tab.is_disabled("Undo")
 }
 
+test "keeping an order cancels the one that was being packed in its place" {
+  tab = open_tab("/")
+  order(tab, "Small")
+  take_hint(tab)
+  for button in ["Catalog", "Large", "Send it back", "Medium", "Keep it"] { tab.click(button) }
+
+  wait(60s)
+  expect tab.is_visible("Send for a newly packed wall.")
+  tab.click("Close")
+  expect not tab.is_disabled("Start over")
+}
+
+test "an order that another tab begins during the packing isn't replaced unasked" {
+  tab = open_tab("/")
+  order(tab, "Small")
+  other = open_tab("/")
+  for button in ["Catalog", "Medium"] { tab.click(button) }
+  take_hint(other)
+  wait(60s)
+  expect not other.is_disabled("Start over")
+
+  agrees = each(true, false)
+  tab.click(if agrees { "Send it back" } else { "Keep it" })
+  expect other.is_disabled("Start over") == agrees
+  expect tab.is_visible("Send for a newly packed wall.") == not agrees
+}
+
 test "leaving the catalog cancels an order that's being packed" {
   tab = open_tab("/")
   tab.click("Catalog")
