@@ -76,3 +76,42 @@ test "leaving the catalog cancels an order that's being packed" {
   wait(60s)
   expect tab.texts(css(".caption h2")) == ["The Tollhouse"]
 }
+
+type Step =
+  | send_and_agree
+  | send_and_decline
+  | mark_in_other_tab
+  | wait_and_agree
+  | wait_and_decline
+
+type Steps = List<Step> where 3 <= it.size <= 6
+
+test "work on an order goes only if the latest answer gave it up, and came after it" (
+  steps: Steps,
+) {
+  set_time_limit(120s)
+  tab = open_tab("/")
+  order(tab, "Small")
+  other = open_tab("/")
+  var must_be_kept = false
+  for step in steps + [Step.wait_and_decline] {
+    match step {
+      :send_and_agree | :send_and_decline => {
+        if tab.count(css(".catalog")) == 0 { tab.click("Catalog") }
+        tab.click("Small")
+      }
+      :mark_in_other_tab => {
+        take_hint(other)
+        must_be_kept = true
+      }
+      :wait_and_agree | :wait_and_decline => wait(10s)
+    }
+
+    if must_be_kept { expect not other.is_disabled("Start over") }
+    if tab.is_visible("Keep it") {
+      must_be_kept = step is :send_and_decline | :wait_and_decline
+      tab.click(if must_be_kept { "Keep it" } else { "Send it back" })
+      if step == :wait_and_agree { expect other.is_disabled("Start over") }
+    }
+  }
+}
