@@ -26,8 +26,8 @@ live saved_order = @store.value.order
 live ordered: House? = if @saved_order is some(order) { order.house() } else { none }
 pub live on_offer = if @ordered is some(special) { [special] + houses } else { houses }
 
-pub live has_order_underway =
-  @ordered is some(special) and sheet_of(special) != Sheet(special.puzzle) and not is_built(special)
+// The work that a new order would do away with.
+pub live order_underway: Sheet? = if @ordered is some(special) { work_on(special) } else { none }
 
 pub live house = @on_offer.first_where(it => it.id == @open_id) else houses[0]
 pub live puzzle = @house.puzzle
@@ -54,6 +54,12 @@ pub fn sheet_of(wanted: House) -> Sheet {
 
 pub fn is_built(wanted: House) -> Bool {
   is_rebuilt(wanted.puzzle, sheet_of(wanted).laid_bricks(wanted.puzzle.plan))
+}
+
+// A house's sheet, if it's been begun but not finished.
+fn work_on(wanted: House) -> Sheet? {
+  marked = sheet_of(wanted)
+  if marked == Sheet(wanted.puzzle) or is_built(wanted) { none } else { marked }
 }
 
 // The first house after this one that's still to be built, going round the catalog.

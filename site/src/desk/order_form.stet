@@ -10,8 +10,9 @@ pub view OrderForm(on.arrive) {
   action send_for(size: OrderSize) {
     skip if running
 
-    if job.has_order_underway and not await may_replace_order() { return }
-    @wanted = size
+    // An order that's already being packed mustn't arrive if the answer is no.
+    @wanted = none
+    if await may_replace_order() { @wanted = size }
   }
 
   // This is a task so that it stops if the catalog is closed.
@@ -19,7 +20,15 @@ pub view OrderForm(on.arrive) {
     restart on @wanted
 
     size = @wanted else return
+    given_up = copy job.order_underway
     order = await pack(size)
+
+    // Another tab may have worked on the old order meanwhile.
+    if job.order_underway != given_up and not await may_replace_order() {
+      @wanted = none
+      return
+    }
+
     job.receive(order)
     await on.arrive()
   }
@@ -36,6 +45,7 @@ pub view OrderForm(on.arrive) {
 }
 
 fn may_replace_order() -> Bool {
+  if job.order_underway is none { return true }
   await dialog.confirm(
     "Send back your unfinished order?",
     detail: "The new one will take its place.",
