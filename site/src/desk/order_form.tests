@@ -1,3 +1,4 @@
+import json
 import test_tabs { BrowserTab, becomes_true, css, open_tab, wait }
 import ../player { take_hint }
 
@@ -84,17 +85,16 @@ type Step =
   | wait_and_agree
   | wait_and_decline
 
-type Steps = List<Step> where 3 <= it.size <= 6
-
-test "work on an order goes only if the latest answer gave it up, and came after it" (
-  steps: Steps,
-) {
+test "work on an order goes only if the latest answer gave it up, and came after it" {
   set_time_limit(120s)
   tab = open_tab("/")
-  order(tab, "Small")
+  shed = json.encode(Order { model: "shed", slips: houses[0].puzzle.slips })
+  tab.store(:local, "wall-by-mail", `{"last_opened":"special","order":` + shed + "}")
   other = open_tab("/")
   var must_be_kept = false
-  for step in steps + [Step.wait_and_decline] {
+  before: List<Step> = each([], [:mark_in_other_tab])
+  meanwhile = List.filled_by(2, _ => Step.all[each(0..Step.all.size)])
+  for step in before + [Step.send_and_agree] + meanwhile + [Step.wait_and_decline] {
     match step {
       :send_and_agree | :send_and_decline => {
         if tab.count(css(".catalog")) == 0 { tab.click("Catalog") }
