@@ -51,6 +51,16 @@ test "two tabs share a wall, and neither can undo the other's work" {
   expect caption(first) == "The Potting Shed: 2 of 8 bricks laid"
 }
 
+test "starting over can still be undone after another tab has opened another house" {
+  (first, second) = (open_tab("/"), open_tab("/"))
+  take_hint(first)
+  first.click("Start over")
+  choose(second, "The Tollhouse")
+  expect not first.is_disabled("Undo")
+  first.click("Undo")
+  expect caption(first) == "The Potting Shed: 1 of 8 bricks laid"
+}
+
 test "a saved sheet for some other wall is passed over" {
   tab = open_tab("/")
   var saved = Saved { last_opened: "demolished" }
