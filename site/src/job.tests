@@ -61,6 +61,24 @@ test "starting over can still be undone after another tab has opened another hou
   expect caption(first) == "The Potting Shed: 1 of 8 bricks laid"
 }
 
+test "another tab's save ends undo and redo just when it changes the wall that's open" {
+  tab = open_tab("/")
+  take_hint(tab)
+  take_hint(tab)
+  tab.click("Undo")
+  var saved = json.decode<Saved>(tab.stored(:local, "wall-by-mail") else panic("it was saved"))
+  (shed, changes_this_wall) = (houses[0].puzzle, each(false, true))
+  if changes_this_wall { saved.sheets["shed"] = sheet_with(shed, each("", "Bb\nBbb")) }
+  if each(false, true) {
+    saved.sheets["tollhouse"] = sheet_with(houses[1].puzzle, "Aa")
+  }
+
+  if each(false, true) { saved.last_opened = "tollhouse" }
+  if each(false, true) { saved.order = Order { model: "shed", slips: shed.slips } }
+  tab.store(:local, "wall-by-mail", json.encode(saved))
+  for button in ["Undo", "Redo"] { expect tab.is_disabled(button) == changes_this_wall }
+}
+
 test "a saved sheet for some other wall is passed over" {
   tab = open_tab("/")
   var saved = Saved { last_opened: "demolished" }
