@@ -14,12 +14,12 @@ import ./works/orders { Order, order_id }
 data Saved { last_opened: Text = "", sheets: Map<Text, Sheet> = Map(), order: Order? = none }
 Saved is Json
 
-// Undo mustn't wipe out what another tab has done.
-live store = storage.slot("wall-by-mail", Saved {}, on.outside_change: @history.clear())
+live store = storage.slot("wall-by-mail", Saved {}, on.outside_change: drop_stale_history())
 
 // Each tab has its own house open.
 var open_id = @store.value.last_opened
 pub var history = History<Sheet>.new()
+var last_saved: Sheet? = none
 
 // The order is a value of its own, so that it isn't reasoned out again whenever a move is saved.
 live saved_order = @store.value.order
@@ -85,6 +85,12 @@ pub fn receive(order: Order) {
 fn save(marked: Sheet) {
   id = copy @house.id
   @store.change(saved => saved.sheets[id] = marked)
+  @last_saved = marked
+}
+
+// Undo mustn't wipe out what another tab has done to this wall.
+fn drop_stale_history() {
+  if @last_saved != @sheet { @history.clear() }
 }
 
 pub fn mark_up(marked: Sheet) {
