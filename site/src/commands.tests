@@ -14,6 +14,14 @@ test "the keys lay, color, draw joints and undo" {
   expect drawn_wall(tab) == "Bb..../....../....../......"
 }
 
+test "the key 1 lays a 1 in place of a longer brick" {
+  tab = open_tab("/")
+  tab.focus(css(".board"))
+  for key in ["down", "down", "down", "down", "c", "3", "1"] { tab.press(key) }
+
+  expect drawn_wall(tab) == "....../....../....../C....."
+}
+
 test "Escape drops a drag, and then the slip" {
   tab = open_tab("/")
   tab.press("a")
