@@ -2,6 +2,7 @@ import json { Json }
 import random
 import test_tabs { BrowserTab, css, open_tab }
 import ./hints/deductions { reason_out }
+import ./wall/samples { sheet_with, span, square }
 import ./wall/sheet { Sheet }
 import ./works/catalog { houses }
 
@@ -49,4 +50,16 @@ test "tapping a seam until it's right keeps the right marks, and leaves no wrong
       expect sheet.marks().filter(mark => not truth.has(mark)) == []
     }
   }
+}
+
+test "each digit lays a brick of its length, whatever was there" {
+  shed = houses[0].puzzle
+  tab = open_with("shed", sheet_with(shed, "\n\n\n" + each("", "C", "Ccc", "Aa", ".Aaa")))
+  walk_to(tab, 3, 0)
+  holds_slip = each(false, true)
+  if holds_slip { tab.press("c") }
+  length = each(1..=4)
+  tab.press("{length}")
+  expect sheet_in(tab).brick_at(shed.plan, square(3, 0)) == span(3, 0, length)
+  if holds_slip { expect sheet_in(tab).owner(span(3, 0, length)) == 2 }
 }
