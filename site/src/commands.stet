@@ -45,7 +45,7 @@ pub fn hide_cursor() { @last_square = none }
 pub fn press(event: KeyEvent) {
   chosen = @listener.press(event, @available) else return
   match chosen {
-    :lay(length) => use_tool(:lay, length)
+    :lay(length) => lay_brick(length)
     :slip(parcel) => hand.toggle_slip(parcel)
     :next_tool => hand.choose_tool(Tool.all[(Int(hand.tool) + 1) % Tool.all.size])
     :put_down => hand.let_go()
@@ -62,7 +62,7 @@ pub fn press_on_wall(event: KeyEvent) {
     "ArrowDown" => move_cursor(1, 0)
     "ArrowLeft" => move_cursor(0, -1)
     "ArrowRight" => move_cursor(0, 1)
-    " " | "Enter" => use_tool(hand.tool, 1)
+    " " | "Enter" => use_tool()
     else => return
   }
 
@@ -76,9 +76,15 @@ fn move_cursor(down: Int, across: Int) {
   }
 }
 
-fn use_tool(tool: Tool, length: Int) {
+fn use_tool() {
+  hand.begin_stroke(spot_on(@cursor else return), hand.tool)
+  hand.end_stroke()
+}
+
+// Even a 1 is laid as a drag, since a tap would lift or recolor a brick that's already there.
+fn lay_brick(length: Int) {
   square = @cursor else return
-  hand.begin_stroke(spot_on(square), tool)
+  hand.begin_stroke(spot_on(square), :lay, can_be_tap: false)
   hand.extend_stroke(spot_on(Square { ..square, column: square.column + length - 1 }))
   hand.end_stroke()
 }

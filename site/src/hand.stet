@@ -28,10 +28,10 @@ pub fn toggle_slip(parcel: Int) {
   if @slip is not none and @tool is :joint | :erase { @tool = :paint }
 }
 
-pub fn begin_stroke(first: Spot, using: Tool) {
+pub fn begin_stroke(first: Spot, using: Tool, can_be_tap: Bool = true) {
   if job.is_finished { return }
   if job.puzzle.plan.is_wall(first.square.row, first.square.column) {
-    @stroke = Stroke { tool: using, slip: @slip, first, untapped: @untapped }
+    @stroke = Stroke { tool: using, slip: @slip, first, untapped: @untapped, can_be_tap }
   }
 }
 

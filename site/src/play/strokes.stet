@@ -17,11 +17,12 @@ pub data Stroke {
   first: Spot,
   rest: List<Spot> = [],
   untapped: Sheet? = none,
+  can_be_tap: Bool = true,
 }
 
 pub fn Stroke.last(self) -> Spot { @rest.last() else @first }
 
-fn Stroke.is_tap(self) -> Bool { @rest.all(spot => spot.square == @first.square) }
+fn Stroke.is_tap(self) -> Bool { @can_be_tap and @rest.all(spot => spot.square == @first.square) }
 
 // A quick drag jumps over squares, so this fills in the ones between.
 fn Stroke.squares(self, plan: Plan) -> List<Square> {
