@@ -109,3 +109,15 @@ test "a saved order that can't be built is passed over, and the other walls are 
   tab.click("Catalog")
   expect not tab.is_visible("Open Special Order")
 }
+
+fn notices(tab: BrowserTab) -> List<Text> { tab.texts(css("aside [role=alert]")) }
+
+test "a player whose saved order is passed over is told so" {
+  tab = open_tab("/")
+  saved = Saved { last_opened: order_id, order: Order { model: "demolished", slips: [] } }
+  tab.store(:local, "wall-by-mail", json.encode(saved))
+  tab.reload()
+  expect notices(tab) == ["Your special order can't be built, so it's no longer in the catalog."]
+  choose(tab, "The Tollhouse")
+  expect notices(tab) == []
+}
