@@ -121,3 +121,30 @@ test "a player whose saved order is passed over is told so" {
   choose(tab, "The Tollhouse")
   expect notices(tab) == []
 }
+
+test "however a save is damaged, its open wall comes back or the player is told" {
+  tab = open_tab("/")
+  shed = houses[0].puzzle
+  id = each("shed", order_id)
+  var saved = Saved { last_opened: id, order: Order { model: "shed", slips: shed.slips } }
+  saved.sheets[id] = sheet_with(shed, "\nBbb")
+  (part, damaged) = each(
+    ("rows", "rows"),
+    (`}`, ""),
+    ("rows", "courses"),
+    ("tie", "knot"),
+    (`"parcel":1`, `"parcel":9`),
+    ("[[", "[[],["),
+    (`"model":"shed"`, `"model":"demolished"`),
+    (`"stamped":3`, `"stamped":2`),
+    ("others", "spares"),
+  )
+  expect json.encode(saved).contains(part)
+  tab.store(:local, "wall-by-mail", json.encode(saved).replace(part, damaged))
+  tab.reload()
+  is_back = caption(tab).ends_with(": 1 of 8 bricks laid")
+  expect notices(tab).size == if is_back { 0 } else { 1 }
+  choose(tab, "The Potting Shed")
+  take_hint(tab)
+  expect notices(tab) == []
+}
