@@ -28,6 +28,7 @@ view Page() {
         <Toolbar/>
       </section>
       <aside>
+        if job.apology is some(apology) { <p class="alert warning" role="alert">{apology}</p> }
         if job.is_finished { <Postcard/> }
         <Slips/>
         if advice.shown is some(hint) {

@@ -24,6 +24,7 @@ var last_saved: Sheet? = none
 // The order is a value of its own, so that it isn't reasoned out again whenever a move is saved.
 live saved_order = @store.value.order
 live ordered: House? = if @saved_order is some(order) { order.house() } else { none }
+pub live has_refused_order = @saved_order is not none and @ordered is none
 pub live on_offer = if @ordered is some(special) { [special] + houses } else { houses }
 
 // The work that a new order would do away with.
@@ -42,6 +43,17 @@ pub live delivered = @puzzle.parcels()
 pub live is_blank = @sheet == Sheet(@puzzle)
 pub live faults = find_faults(@puzzle, @sheet)
 pub live is_finished = is_built(@house)
+
+// Says why the player isn't looking at the wall that they left.
+pub live apology: Text? = if @store.is_unreadable {
+  "Your saved walls couldn't be read, so every house starts afresh."
+} else if @has_refused_order and @open_id == order_id {
+  "Your special order can't be built, so it's no longer in the catalog."
+} else if @store.value.sheets.get(@house.id) is some(saved) and saved != @sheet {
+  "Your saved wall doesn't fit this house, so it starts afresh."
+} else {
+  none
+}
 
 // A saved sheet is passed over if it was made for some other wall.
 pub fn sheet_of(wanted: House) -> Sheet {

@@ -120,6 +120,8 @@ test "a player whose saved order is passed over is told so" {
   expect notices(tab) == ["Your special order can't be built, so it's no longer in the catalog."]
   choose(tab, "The Tollhouse")
   expect notices(tab) == []
+  tab.click("Catalog")
+  expect tab.is_visible("Your last order can't be built. Send for another.")
 }
 
 test "however a save is damaged, its open wall comes back or the player is told" {

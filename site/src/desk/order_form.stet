@@ -36,7 +36,13 @@ pub view OrderForm(on.arrive) {
   <div class="order-form">
     <h3>"Special order"</h3>
     <p role="status">
-      if @wanted is not none { "Packing your parcels…" } else { "Send for a newly packed wall." }
+      if @wanted is not none {
+        "Packing your parcels…"
+      } else if job.has_refused_order {
+        "Your last order can't be built. Send for another."
+      } else {
+        "Send for a newly packed wall."
+      }
     </p>
     for size in OrderSize.all {
       <button aria-busy={@wanted == size} on.click={send_for(size)}>{size.label}</button>
