@@ -25,6 +25,19 @@ pub fn settled_marks(puzzle: Puzzle, sheet: Sheet, reasoned: Sheet) -> Sheet {
     if completes(wall, puzzle, reasoned) { is_true_of(result, wall) }
   }
 
+  // A hint leans on nothing that the player can't see: only the stamps, and their own marks.
+  claim every mark: Mark {
+    if result.has(mark) {
+      sheet.has(mark)
+        or (mark is :paint(square, parcel) and puzzle.slips.get(parcel)?.stamp == square)
+    }
+  }
+
+  // Check rubs out whatever isn't settled, so no mark that reasoning arrives at may be left out.
+  claim every mark: Mark {
+    if sheet.has(mark) and reasoned.has(mark) { result.has(mark) }
+  }
+
   (blank, marks) = (Sheet(puzzle), sheet.marks().filter(mark => reasoned.has(mark)))
   proof soundness.stamps_are_true(puzzle, blank)
   settled = blank.with_marks(marks)

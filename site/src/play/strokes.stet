@@ -22,7 +22,9 @@ pub data Stroke {
 
 pub fn Stroke.last(self) -> Spot { @rest.last() else @first }
 
-fn Stroke.is_tap(self) -> Bool { @can_be_tap and @rest.all(spot => spot.square == @first.square) }
+fn Stroke.is_tap(self) -> Bool {
+  @can_be_tap and @rest.all(spot => spot.square == @first.square)
+}
 
 // A quick drag jumps over squares, so this fills in the ones between.
 fn Stroke.squares(self, plan: Plan) -> List<Square> {

@@ -80,9 +80,23 @@ pub fn Sheet.add(edit self, mark: Mark) {
   }
 }
 
+// Two different marks for the same place.
+pub spec fn are_rivals(mark: Mark, other: Mark) -> Bool {
+  match mark {
+    :joint(seam) => other == :tie(seam)
+    :tie(seam) => other == :joint(seam)
+    :paint(square, parcel) => other is :paint(place, color) and place == square and color != parcel
+  }
+}
+
 pub fn Sheet.with_marks(take self, marks: [Mark]) -> Sheet {
   claim every mark: Mark {
     if result.has(mark) { @has(mark) or marks.has(mark) }
+  }
+
+  // Each mark is kept, unless another of them takes its place.
+  claim every mark in marks {
+    result.has(mark) or any other in marks { are_rivals(mark, other) }
   }
 
   var marked = self
@@ -108,6 +122,8 @@ pub fn Sheet.contradicts(self, mark: Mark) -> Bool {
 }
 
 pub fn Sheet.marks(self) -> List<Mark> {
+  claim every mark: Mark { result.has(mark) == @has(mark) }
+
   var marks = List<Mark>()
   for row, cells in @rows {
     for column, cell in cells {
