@@ -28,7 +28,7 @@ pub fn settled_marks(puzzle: Puzzle, sheet: Sheet, reasoned: Sheet) -> Sheet {
   // A hint leans on nothing that the player can't see: only the stamps, and their own marks.
   claim every mark: Mark {
     if result.has(mark) {
-      sheet.has(mark)
+      (sheet.has(mark) and reasoned.has(mark))
         or (mark is :paint(square, parcel) and puzzle.slips.get(parcel)?.stamp == square)
     }
   }
