@@ -2,6 +2,7 @@
 // the hint allows, one that it dismisses, or one that its own words exclude.
 import random
 import ../wall/puzzle { Plan, Puzzle, letter }
+import ../wall/samples { seam, sheet_with, span }
 import ../wall/shapes { Brick, Seam }
 import ../wall/sheet { Sheet, marks_for }
 import ../works/catalog { houses }
@@ -141,4 +142,78 @@ test "no deduction from any true marks rules out a brick without saying why" (se
     hint = Hint { survey, deduction, dismissals: dismissals(survey, deduction) }
     expect unexplained_bricks(hint, reach) == []
   }
+}
+
+fn hint_about_spare(puzzle: Puzzle, sheet: Sheet, parcel: Int, length: Int) -> Hint {
+  survey = Survey(puzzle, sheet)
+  deduction = deduce(survey).first_where(it => it.question == :where_goes(parcel, length))
+    else panic("it has an answer")
+  Hint { survey, deduction, dismissals: dismissals(survey, deduction) }
+}
+
+test "the Schoolhouse's spare 3 has another place, where it would stack a joint" {
+  puzzle = houses[5].puzzle
+  laid = """
+    ...AaaAa...
+    ...Aa.Bb...
+    CccEeeBbbbB
+    CDdddEe....
+    C..Dd.Ee..F
+    DdDdd.EeFFf
+    """
+  hint = hint_about_spare(puzzle, sheet_with(puzzle, laid), 5, 3)
+  expect hint.places() == [span(3, 8, 11)]
+  expect hint.dismissals.map(it => (it.span, wording.objection(hint, it)))
+    == [(span(3, 7, 10), "It would put a joint directly below another.")]
+}
+
+test "the Hod and Trowel's spare 4 has a place that its parcel's other bricks couldn't link" {
+  puzzle = houses[9].puzzle
+  laid = """
+    ....AaaBbCcc
+    ....Dd....CC
+    .........Ccc
+    Eeee....Bbbb
+    G..Ee..Ff..B
+    GgEee..FffFf
+    GEeee..FfFff
+    """
+  var sheet = sheet_with(puzzle, laid).with_marks([:tie(seam(2, 6))])
+  for (painted, parcel) in [
+    (span(0, 0, 4), 0),
+    (span(1, 0, 2), 0),
+    (span(2, 0, 1), 0),
+    (span(2, 5, 7), 1),
+  ] {
+    for place in painted.squares() { sheet.add(:paint(place, parcel)) }
+  }
+
+  hint = hint_about_spare(puzzle, sheet, 0, 4)
+  expect hint.places() == [span(0, 0, 4)]
+  expect hint.dismissals.map(it => it.span) == [span(2, 0, 4), span(2, 1, 5), span(3, 4, 8)]
+  expect wording.objection(hint, hint.dismissals[2])
+    == "A's other bricks couldn't link it to A's stamp."
+}
+
+test "the Folly's spare 2 has seven places that won't do" {
+  puzzle = houses[11].puzzle
+  laid = """
+    Aaa......Bbb
+    A.A......B.B
+    Aaa....EeBbb
+    ..Cc.DD.EeEe
+    ........Eeee
+    F......Ggg.E
+    Fff....GgGgg
+    Hh.....IiiIi
+    ...Ff..IiIii
+    """
+  var sheet = sheet_with(puzzle, laid)
+  for joint in [seam(4, 3), seam(4, 5), seam(5, 4)] { sheet.add(:joint(joint)) }
+  for tie in [seam(4, 4), seam(4, 6), seam(4, 7), seam(5, 3)] { sheet.add(:tie(tie)) }
+
+  hint = hint_about_spare(puzzle, sheet, 3, 2)
+  expect hint.places() == [span(2, 5, 7)]
+  expect hint.dismissals.map(it => (it.span.row, it.span.start))
+    == [(2, 3), (2, 4), (4, 3), (4, 5), (4, 6), (5, 4), (5, 5)]
 }
