@@ -1,11 +1,12 @@
 // What it means for a hint's argument to be true, and to be whole. Nothing here is part of the
 // page.
+import ../wall/paths { Path }
 import ../wall/rules { spans_of }
 import ../wall/shapes { Brick, Span, Square, longest_brick, share_an_edge }
 import ./deductions { Deduction, Question }
 import ./flaws { has_flaw, is_flawless }
 import ./reasons { Dismissal }
-import ./stock { is_spare, spares_left }
+import ./stock { is_chain, is_spare, spares_left }
 import ./survey { Survey, can_reach }
 
 // What a dismissal tells the player. `asker` is the parcel that the question names, if any.
@@ -78,16 +79,37 @@ pub spec fn might_cover(survey: Survey, square: Square, span: Span) -> Bool {
     }
 }
 
-// It fits in the room that's left, keeps off the other colors, and could touch another brick from
-// its parcel.
+// It fits in the room that's left and keeps off the other colors. Either there's room for a chain
+// that leads to it, or it could touch another brick from its parcel.
 pub spec fn might_take_spare(survey: Survey, parcel: Int, length: Int, span: Span) -> Bool {
   0 <= parcel < survey.puzzle.slips.size
     and is_spare(survey.puzzle.slips[parcel], span, length)
     and is_in_an_open_run(survey, span)
     and survey.sheet.is_free_for(span, parcel)
-    and any other: Span {
-      share_an_edge(other, span) and might_be_another(survey, parcel, length, other)
-    }
+    and ((any path: Path { has_room_for_chain(survey, parcel, path) and path.end() == span })
+      or any other: Span {
+        share_an_edge(other, span) and might_be_another(survey, parcel, length, other)
+      })
+}
+
+// A chain that a player might try. Its bricks may stack a joint, or end where one is ruled out.
+pub spec fn has_room_for_chain(survey: Survey, parcel: Int, path: Path) -> Bool {
+  0 <= parcel < survey.puzzle.slips.size
+    and is_chain(survey.puzzle.slips[parcel], spans_of(survey.laid, parcel), path)
+    and every link in path.links { has_room_for_link(survey, Brick { span: link, parcel }) }
+}
+
+// It fits the wall and any stamp that it covers, crosses no joint, and keeps off the other colors
+// and the other laid bricks.
+pub spec fn has_room_for_link(survey: Survey, link: Brick) -> Bool {
+  length = link.span.end - link.span.start
+  length <= longest_brick
+    and survey.sheet.is_stretch(survey.puzzle.plan, link.span)
+    and survey.sheet.is_free_for(link.span, link.parcel)
+    and (every slip in survey.puzzle.slips {
+      if link.span.covers(slip.stamp) { length == slip.stamped }
+    })
+    and (survey.laid.has(link) or every brick in survey.laid { not brick.span.overlaps(link.span) })
 }
 
 // Whether a parcel could have a brick here, besides a spare of this length.

@@ -7,14 +7,14 @@ import ../wall/shapes { Brick, Seam }
 import ../wall/sheet { Sheet, marks_for }
 import ../works/catalog { houses }
 import ../works/packing { Packing }
-import ./chains { all_spans, reach_of }
+import ./chains { all_spans, loose_reach_of, reach_of }
 import ./deductions { deduce }
 import ./hint { Hint, find_hint }
 import ./wording
 
 // `words` is all that the hint says apart from its dismissals, and `reach` has the places that each
-// parcel can reach.
-data Reading { hint: Hint, words: Text, reach: List<Set<Span>> }
+// parcel can reach. `loose_reach` has those where the question's parcel has room for a chain.
+data Reading { hint: Hint, words: Text, reach: List<Set<Span>>, loose_reach: Set<Span> }
 
 fn reach_of_each(puzzle: Puzzle, sheet: Sheet) -> List<Set<Span>> {
   puzzle.parcels().map(parcel => reach_of(puzzle, sheet, parcel))
@@ -22,7 +22,12 @@ fn reach_of_each(puzzle: Puzzle, sheet: Sheet) -> List<Set<Span>> {
 
 fn unexplained_bricks(hint: Hint, reach: [Set<Span>]) -> List<Brick> {
   words = "{wording.question(hint)} {wording.setting(hint)} {wording.source(hint) else ""}"
-  reading = Reading { hint, words, reach }
+  loose_reach = match hint.deduction.question.asker() {
+    some(parcel) => loose_reach_of(hint.survey.puzzle, hint.survey.sheet, parcel)
+    none => Set<Span>()
+  }
+
+  reading = Reading { hint, words, reach, loose_reach }
   candidates(hint).filter(brick => not reading.accounts_for(brick))
 }
 
@@ -69,7 +74,7 @@ fn Reading.excludes_place(self, brick: Brick) -> Bool {
     and is_inside(span, room_around(survey, span.left().after()))
     and not survey.laid.any(it => it.span.overlaps(span))
   is_clear = span.squares().all(it => not survey.sheet.contradicts(:paint(it, brick.parcel)))
-  has_neighbor = @reach[brick.parcel].keys()
+  has_neighbor = @loose_reach.has(span) or @reach[brick.parcel].keys()
     .any(other => { other.touches(span) and can_be_another(survey, brick, other) })
 
   (@words.contains("fit in the room that's left") and not has_room)
