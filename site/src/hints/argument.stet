@@ -86,7 +86,9 @@ pub spec fn might_take_spare(survey: Survey, parcel: Int, length: Int, span: Spa
     and is_spare(survey.puzzle.slips[parcel], span, length)
     and is_in_an_open_run(survey, span)
     and survey.sheet.is_free_for(span, parcel)
-    and ((any path: Path { has_room_for_chain(survey, parcel, path) and path.end() == span })
+    and ((any path: Path {
+      has_room_for_chain(survey, parcel, path) and path.end() == span
+    })
       or any other: Span {
         share_an_edge(other, span) and might_be_another(survey, parcel, length, other)
       })
@@ -99,17 +101,16 @@ pub spec fn has_room_for_chain(survey: Survey, parcel: Int, path: Path) -> Bool 
     and every link in path.links { has_room_for_link(survey, Brick { span: link, parcel }) }
 }
 
-// It fits the wall and any stamp that it covers, crosses no joint, and keeps off the other colors
-// and the other laid bricks.
+// It's laid or has room, keeps off the other colors, and has the length of any stamp that it
+// covers.
 pub spec fn has_room_for_link(survey: Survey, link: Brick) -> Bool {
   length = link.span.end - link.span.start
   length <= longest_brick
-    and survey.sheet.is_stretch(survey.puzzle.plan, link.span)
+    and (survey.laid.has(link) or survey.has_room_for(link.span))
     and survey.sheet.is_free_for(link.span, link.parcel)
     and (every slip in survey.puzzle.slips {
       if link.span.covers(slip.stamp) { length == slip.stamped }
     })
-    and (survey.laid.has(link) or every brick in survey.laid { not brick.span.overlaps(link.span) })
 }
 
 // Whether a parcel could have a brick here, besides a spare of this length.

@@ -1,11 +1,12 @@
 // The argument for a deduction. It goes through the other bricks that someone might try, and gives
 // the reason that each one fails.
+import ../wall/paths { Path }
 import ../wall/rules { spans_of }
 import ../wall/shapes { Brick, Span, Square, longest_brick }
 import ../wall/sheet { stretch_stays_in_its_run }
 import ./argument {
-  is_in_an_open_run, is_justified, is_out_of_reach, is_whole, is_worth_trying, might_be_another,
-  might_cover, might_take_spare,
+  has_room_for_chain, has_room_for_link, is_in_an_open_run, is_justified, is_out_of_reach, is_whole,
+  is_worth_trying, might_be_another, might_cover, might_take_spare,
 }
 import ./deductions { Deduction, Question }
 import ./flaws { Flaw, find_flaw }
@@ -59,7 +60,7 @@ fn spans_to_try(survey: Survey, question: Question) -> List<Span> {
 
   match question {
     :what_covers(square) => spans_over(survey, square)
-    :where_goes(parcel, length) => spans_beside(survey, parcel, length)
+    :where_goes(parcel, length) => spans_for_spare(survey, parcel, length)
   }
 }
 
@@ -100,8 +101,9 @@ fn spans_over(survey: Survey, square: Square) -> List<Span> {
   spans.filter(span => span.start <= core.start and core.end <= span.end)
 }
 
-// The spans that are free for a parcel, and next to somewhere that another of its bricks could be.
-fn spans_beside(survey: Survey, parcel: Int, length: Int) -> List<Span> {
+// The spans that are free for a parcel, and either in its loose reach or next to somewhere that
+// another of its bricks could be.
+fn spans_for_spare(survey: Survey, parcel: Int, length: Int) -> List<Span> {
   proved require survey.can_spare(parcel, length)
   claim every span: Span {
     if might_take_spare(survey, parcel, length, span) { result.has(span) }
@@ -119,15 +121,40 @@ fn spans_beside(survey: Survey, parcel: Int, length: Int) -> List<Span> {
     if might_be_another(survey, parcel, length, span) { anchors.has(span) }
   }
 
+  linked = loose_reach(survey, parcel)
   open_spans(survey, length)
     .filter(span => survey.sheet.is_free_for(span, parcel) and not span.covers(stamp))
-    .filter(span => anchors.any(anchor => anchor.touches(span)))
+    .filter(span => linked.has(span) or anchors.any(anchor => anchor.touches(span)))
+}
+
+// Where a parcel could reach if its bricks could stack a joint, or end where one is ruled out.
+fn loose_reach(survey: Survey, parcel: Int) -> List<Span> {
+  proved require 0 <= parcel < survey.puzzle.slips.size
+  claim every path: Path {
+    if has_room_for_chain(survey, parcel, path) { result.has(path.end()) }
+  }
+
+  (slip, laid) = (survey.puzzle.slips[parcel], spans_of(survey.laid, parcel))
+  free = List
+    .filled_by(longest_brick, i => i + 1)
+    .flat_map(length => open_spans(survey, length))
+    .filter(span => survey.sheet.is_free_for(span, parcel))
+    .filter(span => not span.covers(slip.stamp) or span.length() == slip.stamped)
+  prove every span: Span {
+    if has_room_for_link(survey, Brick { span, parcel }) { laid.has(span) or free.has(span) }
+  }
+
+  stock.within_reach(slip, laid, free)
 }
 
 fn open_spans(survey: Survey, length: Int) -> List<Span> {
   proved require length > 0
   claim every span: Span {
     result.has(span) == (span.end - span.start == length and is_in_an_open_run(survey, span))
+  }
+
+  claim every span: Span {
+    if span.end - span.start == length and survey.has_room_for(span) { result.has(span) }
   }
 
   survey.open_runs().flat_map(run => run.parts(length))

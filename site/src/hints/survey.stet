@@ -157,6 +157,11 @@ pub spec fn Survey.is_open_run(self, run: Span) -> Bool {
   @sheet.is_run(@puzzle.plan, run) and every brick in @laid { brick.span != run }
 }
 
+// The span fits the wall, crosses no joint, and keeps off the laid bricks.
+pub spec fn Survey.has_room_for(self, span: Span) -> Bool {
+  @sheet.is_stretch(@puzzle.plan, span) and every brick in @laid { not brick.span.overlaps(span) }
+}
+
 pub spec fn Survey.can_spare(self, parcel: Int, length: Int) -> Bool {
   0 <= parcel < @puzzle.slips.size
     and 1 <= length <= longest_brick
@@ -165,8 +170,22 @@ pub spec fn Survey.can_spare(self, parcel: Int, length: Int) -> Bool {
 
 pub fn Survey.open_runs(self) -> List<Span> {
   claim every run: Span { result.has(run) == @is_open_run(run) }
+  claim every span: Span {
+    if @has_room_for(span) {
+      any run in result { run.holds(span) }
+    }
+  }
 
-  @sheet.runs(@puzzle.plan).filter(run => not @laid.any(brick => brick.span == run))
+  runs = @sheet.runs(@puzzle.plan)
+  prove every span: Span {
+    if @sheet.is_stretch(@puzzle.plan, span) {
+      any run in runs { run.holds(span) }
+    }
+  } by {
+    stretch_has_a_run(@sheet, @puzzle.plan, runs, span)
+  }
+
+  runs.filter(run => not @laid.any(brick => brick.span == run))
 }
 
 // The parcels that have a brick of this length to spare.

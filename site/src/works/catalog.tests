@@ -13,11 +13,11 @@ test "every house has exactly one answer" {
   expect all_walls(houses[each(0..12)].puzzle).size == 1
 }
 
-test "hints alone rebuild every house, and none has more than five bricks to dismiss" {
+test "hints alone rebuild every house, and none has more than six bricks to dismiss" {
   puzzle = houses[each(0..12)].puzzle
   var sheet = Sheet(puzzle)
   while find_hint(puzzle, sheet, sheet) is some(next) {
-    expect next.dismissals.size <= 5
+    expect next.dismissals.size <= 6
     for mark in next.deduction.marks { sheet.add(mark) }
   }
 
