@@ -4,7 +4,7 @@ import ../wall/paths { Path }
 import ../wall/rules { spans_of }
 import ../wall/shapes { Brick, Span, Square, longest_brick, share_an_edge }
 import ./deductions { Deduction, Question }
-import ./flaws { has_flaw, is_flawless }
+import ./flaws { Flaw, has_flaw, is_flawless }
 import ./reasons { Dismissal }
 import ./stock { is_chain, is_spare, spares_left }
 import ./survey { Survey, can_reach }
@@ -19,10 +19,12 @@ pub spec fn is_justified(dismissal: Dismissal, survey: Survey, asker: Int?) -> B
       and survey.sheet.has_paint_on(span, second)
     :owner_has_none(owner) =>
       would_own(survey, span, asker, owner) and not survey.can_spare(owner, length)
-    :owner_cannot_reach(owner) => would_own(survey, span, asker, owner)
-      and survey.can_spare(owner, length)
-      and looks_possible(survey, span)
-      and not reaches(survey, span, owner)
+    :owner_cannot_reach(owner) => lacks_only_reach(survey, span, asker, owner)
+    :joints_bar_links(owner) => lacks_only_reach(survey, span, asker, owner) and every path: Path {
+      if has_room_for_chain(survey, owner, path) and path.end() == span {
+        any link in path.links { cannot_end(survey, link) }
+      }
+    }
     :nobody_has_one => every parcel: Int { not survey.can_spare(parcel, length) }
     :nobody_can_reach(holders) => holders.size > 0
       and looks_possible(survey, span)
@@ -30,6 +32,20 @@ pub spec fn is_justified(dismissal: Dismissal, survey: Survey, asker: Int?) -> B
         holders.has(parcel) == survey.can_spare(parcel, length)
           and not reaches(survey, span, parcel)
       }
+  }
+}
+
+spec fn lacks_only_reach(survey: Survey, span: Span, asker: Int?, owner: Int) -> Bool {
+  would_own(survey, span, asker, owner)
+    and survey.can_spare(owner, span.end - span.start)
+    and looks_possible(survey, span)
+    and not reaches(survey, span, owner)
+}
+
+// It would stack a joint, or end where one is ruled out.
+spec fn cannot_end(survey: Survey, span: Span) -> Bool {
+  any flaw: Flaw {
+    (flaw is :stacks(_, _) | :ends_at_tie(_)) and has_flaw(survey.puzzle, survey.sheet, span, flaw)
   }
 }
 

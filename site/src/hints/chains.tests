@@ -20,19 +20,26 @@ pub fn all_spans(plan: Plan) -> List<Span> {
 pub fn reach_of(puzzle: Puzzle, sheet: Sheet, parcel: Int) -> Set<Span> {
   places = all_spans(puzzle.plan)
     .filter(place => fits(puzzle, sheet, place, parcel) and can_end(puzzle.plan, sheet, place))
-  reach_through(places, puzzle, sheet, parcel)
+  reach_through(places, puzzle, sheet, parcel, (a, b) => a.overlaps(b))
 }
 
-// Where a parcel could reach if its bricks could stack a joint, or end where one is ruled out.
+// Where a parcel could reach if its leftovers needed only to fit the wall, cross no joint, and keep
+// off other colors and laid bricks. So they may even overlap each other.
 pub fn loose_reach_of(puzzle: Puzzle, sheet: Sheet, parcel: Int) -> Set<Span> {
   laid = sheet.laid_bricks(puzzle.plan).map(it => it.span)
   places = all_spans(puzzle.plan)
     .filter(place => fits(puzzle, sheet, place, parcel))
     .filter(place => laid.all(it => it == place or not it.overlaps(place)))
-  reach_through(places, puzzle, sheet, parcel)
+  reach_through(places, puzzle, sheet, parcel, (a, b) => a == b)
 }
 
-fn reach_through(places: [Span], puzzle: Puzzle, sheet: Sheet, parcel: Int) -> Set<Span> {
+fn reach_through(
+  places: [Span],
+  puzzle: Puzzle,
+  sheet: Sheet,
+  parcel: Int,
+  clash: fn(Span, Span) -> Bool,
+) -> Set<Span> {
   slip = puzzle.slips[parcel]
   laid = sheet.laid_bricks(puzzle.plan).filter(it => it.parcel == parcel).map(it => it.span)
   var chains = places.filter(place => place.covers(slip.stamp)).map(place => [place].list())
@@ -41,7 +48,7 @@ fn reach_through(places: [Span], puzzle: Puzzle, sheet: Sheet, parcel: Int) -> S
     tip = chain[chain.size - 1]
     reached.add(tip)
     for next in places.filter(place => place.touches(tip)) {
-      if chain.any(link => link.overlaps(next)) { continue }
+      if chain.any(link => clash(link, next)) { continue }
       if is_listed(slip, Set.of(laid + chain + [next]).keys()) { chains.push(chain + [next]) }
     }
   }

@@ -117,7 +117,7 @@ pub fn effort(survey: Survey, deduction: Deduction) -> Int {
 fn weight(reason: Reason) -> Int {
   match reason {
     :nobody_can_reach(_) => 4
-    :owner_cannot_reach(_) => 3
+    :owner_cannot_reach(_) | :joints_bar_links(_) => 3
     :nobody_has_one => 2
     else => 1
   }

@@ -57,7 +57,8 @@ fn is_true(survey: Survey, tried: Span, reason: Reason) -> Bool {
       a != b and [a, b].all(parcel => tried.squares().any(it => sheet.paint(it) == parcel))
     :owner_has_none(owner) =>
       not spare[owner] and tried.squares().any(it => sheet.paint(it) == owner)
-    :owner_cannot_reach(owner) => spare[owner] and not reaches(survey, owner, tried)
+    :owner_cannot_reach(owner) | :joints_bar_links(owner) =>
+      spare[owner] and not reaches(survey, owner, tried)
     :nobody_has_one => not spare.has(true)
     :nobody_can_reach(holders) => holders.all(it => spare[it] and not reaches(survey, it, tried))
       and holders.size == spare.count(it => it)

@@ -22,6 +22,7 @@ pub type Reason =
   | mixes(first: Int, second: Int)
   | owner_has_none(owner: Int)
   | owner_cannot_reach(owner: Int)
+  | joints_bar_links(owner: Int)
   | nobody_has_one
   | nobody_can_reach(holders: List<Int>)
 
@@ -34,7 +35,8 @@ pub fn dismissals(survey: Survey, deduction: Deduction) -> List<Dismissal> {
   claim every it in result { is_out_of_reach(survey, it.span, deduction.question.asker()) }
 
   asker = deduction.question.asker()
-  tried = spans_to_try(survey, deduction.question)
+  linked: List<Span> = if asker is some(parcel) { loose_reach(survey, parcel) } else { [] }
+  tried = spans_to_try(survey, deduction.question, linked)
   var dismissed = List<Dismissal>()
   for done, span in tried {
     invariant every earlier in tried[..done] {
@@ -44,14 +46,16 @@ pub fn dismissals(survey: Survey, deduction: Deduction) -> List<Dismissal> {
 
     if deduction.answers.any(answer => answer.span == span) { continue }
     proof what_is_left_out_cannot_be_reached(survey, deduction, span)
-    dismissed.push(Dismissal { span, reason: reason_against(survey, span, asker) })
+    reason = reason_against(survey, span, asker, linked.has(span))
+    dismissed.push(Dismissal { span, reason })
   }
 
   dismissed
 }
 
-fn spans_to_try(survey: Survey, question: Question) -> List<Span> {
+fn spans_to_try(survey: Survey, question: Question, linked: [Span]) -> List<Span> {
   proved require question.is_open(survey)
+  proved require if question.asker() is some(parcel) { has_loose_reach(survey, parcel, linked) }
   claim every span: Span {
     if is_worth_trying(survey, question, span) { result.has(span) }
   }
@@ -60,7 +64,7 @@ fn spans_to_try(survey: Survey, question: Question) -> List<Span> {
 
   match question {
     :what_covers(square) => spans_over(survey, square)
-    :where_goes(parcel, length) => spans_for_spare(survey, parcel, length)
+    :where_goes(parcel, length) => spans_for_spare(survey, parcel, length, linked)
   }
 }
 
@@ -103,8 +107,8 @@ fn spans_over(survey: Survey, square: Square) -> List<Span> {
 
 // The spans that are free for a parcel, and either in its loose reach or next to somewhere that
 // another of its bricks could be.
-fn spans_for_spare(survey: Survey, parcel: Int, length: Int) -> List<Span> {
-  proved require survey.can_spare(parcel, length)
+fn spans_for_spare(survey: Survey, parcel: Int, length: Int, linked: [Span]) -> List<Span> {
+  proved require survey.can_spare(parcel, length) and has_loose_reach(survey, parcel, linked)
   claim every span: Span {
     if might_take_spare(survey, parcel, length, span) { result.has(span) }
   }
@@ -121,7 +125,6 @@ fn spans_for_spare(survey: Survey, parcel: Int, length: Int) -> List<Span> {
     if might_be_another(survey, parcel, length, span) { anchors.has(span) }
   }
 
-  linked = loose_reach(survey, parcel)
   open_spans(survey, length)
     .filter(span => survey.sheet.is_free_for(span, parcel) and not span.covers(stamp))
     .filter(span => linked.has(span) or anchors.any(anchor => anchor.touches(span)))
@@ -130,9 +133,7 @@ fn spans_for_spare(survey: Survey, parcel: Int, length: Int) -> List<Span> {
 // Where a parcel could reach if its bricks could stack a joint, or end where one is ruled out.
 fn loose_reach(survey: Survey, parcel: Int) -> List<Span> {
   proved require 0 <= parcel < survey.puzzle.slips.size
-  claim every path: Path {
-    if has_room_for_chain(survey, parcel, path) { result.has(path.end()) }
-  }
+  claim has_loose_reach(survey, parcel, result)
 
   (slip, laid) = (survey.puzzle.slips[parcel], spans_of(survey.laid, parcel))
   free = List
@@ -162,7 +163,7 @@ fn open_spans(survey: Survey, length: Int) -> List<Span> {
 
 // Reach is the hardest reason to follow, so it's only given if there's no other. It's always true,
 // since a caller has to prove that no chain leads to the span.
-fn reason_against(survey: Survey, span: Span, asker: Int?) -> Reason {
+fn reason_against(survey: Survey, span: Span, asker: Int?, has_room_for_links: Bool) -> Reason {
   proved require is_out_of_reach(survey, span, asker)
   claim is_justified(Dismissal { span, reason: result }, survey, asker)
 
@@ -171,7 +172,8 @@ fn reason_against(survey: Survey, span: Span, asker: Int?) -> Reason {
   if find_flaw(survey.puzzle, survey.sheet, span) is some(flaw) { return :flawed(flaw) }
   holders = survey.holders_of(span.length())
   if (asker else paints.first()) is some(owner) {
-    return if holders.has(owner) { :owner_cannot_reach(owner) } else { :owner_has_none(owner) }
+    if not holders.has(owner) { return :owner_has_none(owner) }
+    return if has_room_for_links { :joints_bar_links(owner) } else { :owner_cannot_reach(owner) }
   }
 
   if holders.is_empty() { :nobody_has_one } else { :nobody_can_reach(holders) }

@@ -146,6 +146,14 @@ test "no deduction from any true marks rules out a brick without saying why" (se
   for deduction in deduce(survey) {
     hint = Hint { survey, deduction, dismissals: dismissals(survey, deduction) }
     expect unexplained_bricks(hint, reach) == []
+
+    // A brick that would link a spare is blamed just when there's room for one.
+    parcel = deduction.question.asker() else continue
+    linked = loose_reach_of(puzzle, sheet, parcel)
+    for it in hint.dismissals {
+      if it.reason is :owner_cannot_reach(_) { expect not linked.has(it.span) }
+      if it.reason is :joints_bar_links(_) { expect linked.has(it.span) }
+    }
   }
 }
 
@@ -197,7 +205,8 @@ test "the Hod and Trowel's spare 4 has a place that its parcel's other bricks co
   expect hint.places() == [span(0, 0, 4)]
   expect hint.dismissals.map(it => it.span) == [span(2, 0, 4), span(2, 1, 5), span(3, 4, 8)]
   expect wording.objection(hint, hint.dismissals[2])
-    == "A's other bricks couldn't link it to A's stamp."
+    == "A's other bricks couldn't link it to A's stamp. "
+      + "One of them would stack a joint, or end where a joint is ruled out."
 }
 
 test "the Folly's spare 2 has seven places that won't do" {

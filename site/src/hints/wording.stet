@@ -54,12 +54,17 @@ pub fn objection(hint: Hint, dismissal: Dismissal) -> Text {
     :mixes(first, second) => "It would cover squares of both {letter(first)} and {letter(second)}."
     :owner_has_none(owner) =>
       "It would be {letter(owner)}'s, and that slip has no {length} to spare."
-    :owner_cannot_reach(owner) =>
-      "{letter(owner)}'s other bricks couldn't link it to {letter(owner)}'s stamp."
+    :owner_cannot_reach(owner) => cannot_link(owner)
+    :joints_bar_links(owner) =>
+      "{cannot_link(owner)} One of them would stack a joint, or end where a joint is ruled out."
     :nobody_has_one => "No slip has a {length} to spare."
     :nobody_can_reach(holders) =>
       "Only {have(holders)} a {length} to spare, and {cannot(holders)} reach there."
   }
+}
+
+fn cannot_link(owner: Int) -> Text {
+  "{letter(owner)}'s other bricks couldn't link it to {letter(owner)}'s stamp."
 }
 
 fn flaw_in_words(hint: Hint, flaw: Flaw) -> Text {

@@ -9,6 +9,12 @@ spec fn is_asked_about(survey: Survey, question: Question, span: Span) -> Bool {
   }
 }
 
+spec fn has_loose_reach(survey: Survey, parcel: Int, spans: [Span]) -> Bool {
+  every path: Path {
+    if has_room_for_chain(survey, parcel, path) { spans.has(path.end()) }
+  }
+}
+
 proof fn what_is_left_out_cannot_be_reached(survey: Survey, deduction: Deduction, span: Span) {
   require deduction.follows_from(survey) and is_asked_about(survey, deduction.question, span)
   require every answer in deduction.answers { answer.span != span }
