@@ -51,6 +51,21 @@ test "two tabs share a wall, and neither can undo the other's work" {
   expect caption(first) == "The Potting Shed: 2 of 8 bricks laid"
 }
 
+test "Start over asks first, and can be undone once it's accepted" {
+  tab = open_tab("/")
+  take_hint(tab)
+  tab.click("Start over")
+  expect caption(tab) == "The Potting Shed: 1 of 8 bricks laid"
+  tab.click("Keep it")
+  tab.reload()
+  expect caption(tab) == "The Potting Shed: 1 of 8 bricks laid"
+  tab.click("Start over")
+  tab.click("Clear the wall")
+  expect caption(tab) == "The Potting Shed: 0 of 8 bricks laid"
+  tab.click("Undo")
+  expect caption(tab) == "The Potting Shed: 1 of 8 bricks laid"
+}
+
 test "starting over can still be undone after another tab has opened another house" {
   (first, second) = (open_tab("/"), open_tab("/"))
   take_hint(first)
