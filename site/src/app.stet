@@ -16,6 +16,9 @@ import ./desk/toolbar { Toolbar }
 import ./job
 import ./scene/landscape { Textures }
 
+// Start over clears a wall only with the player's consent.
+claim before job.start_over() { dialog.confirm returned true }
+
 view Page() {
   <div class="page light" on.keydown={commands.press(event)}>
     <Textures/>

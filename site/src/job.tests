@@ -66,6 +66,34 @@ test "Start over asks first, and can be undone once it's accepted" {
   expect caption(tab) == "The Potting Shed: 1 of 8 bricks laid"
 }
 
+test "declining to start over changes nothing, whichever keys were pressed meanwhile" {
+  tab = open_tab("/")
+  for _ in 0..3 { take_hint(tab) }
+  for button in ["Undo", "Parcel A", "Start over"] { tab.click(button) }
+  if each(false, true) { tab.press(each("ctrl+z", "ctrl+shift+z", "b")) }
+  if each(false, true) { tab.press("escape") } else { tab.click("Keep it") }
+  expect caption(tab) == "The Potting Shed: 2 of 8 bricks laid" and slip_in_hand(tab) == "A"
+  tab.click("Redo")
+  expect caption(tab) == "The Potting Shed: 3 of 8 bricks laid" and tab.is_disabled("Redo")
+  for _ in 0..3 { tab.click("Undo") }
+  expect caption(tab) == "The Potting Shed: 0 of 8 bricks laid" and tab.is_disabled("Undo")
+}
+
+test "consent to start one house over doesn't clear another that has taken its place" {
+  tab = open_tab("/")
+  (shed, tollhouse) = (houses[0].puzzle, houses[1].puzzle)
+  var saved = Saved { last_opened: order_id, order: Order { model: "shed", slips: shed.slips } }
+  saved.sheets[order_id] = sheet_with(shed, "\nBbb")
+  tab.store(:local, "wall-by-mail", json.encode(saved))
+  tab.reload()
+  tab.click("Start over")
+  saved.order = Order { model: "tollhouse", slips: tollhouse.slips }
+  saved.sheets[order_id] = sheet_with(tollhouse, "Aa")
+  tab.store(:local, "wall-by-mail", json.encode(saved))
+  tab.click("Clear the wall")
+  expect caption(tab) == "Special Order: 2 of 12 bricks laid"
+}
+
 test "starting over can still be undone after another tab has opened another house" {
   (first, second) = (open_tab("/"), open_tab("/"))
   take_hint(first)
