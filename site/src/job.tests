@@ -1,5 +1,5 @@
 import test_tabs { BrowserTab, css, open_tab }
-import ./player { slip_in_hand, take_hint }
+import ./player { clear_wall, slip_in_hand, take_hint }
 import ./wall/puzzle { Slip }
 import ./wall/samples { sheet_with }
 
@@ -59,8 +59,7 @@ test "Start over asks first, and can be undone once it's accepted" {
   tab.click("Keep it")
   tab.reload()
   expect caption(tab) == "The Potting Shed: 1 of 8 bricks laid"
-  tab.click("Start over")
-  tab.click("Clear the wall")
+  clear_wall(tab)
   expect caption(tab) == "The Potting Shed: 0 of 8 bricks laid"
   tab.click("Undo")
   expect caption(tab) == "The Potting Shed: 1 of 8 bricks laid"
@@ -97,7 +96,7 @@ test "consent to start one house over doesn't clear another that has taken its p
 test "starting over can still be undone after another tab has opened another house" {
   (first, second) = (open_tab("/"), open_tab("/"))
   take_hint(first)
-  first.click("Start over")
+  clear_wall(first)
   choose(second, "The Tollhouse")
   expect not first.is_disabled("Undo")
   first.click("Undo")

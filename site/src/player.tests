@@ -53,3 +53,7 @@ pub fn build_shed(tab: BrowserTab) {
 pub fn take_hint(tab: BrowserTab) {
   for button in ["Hint", "Show me", "Mark it"] { tab.click(button) }
 }
+
+pub fn clear_wall(tab: BrowserTab) {
+  for button in ["Start over", "Clear the wall"] { tab.click(button) }
+}

@@ -1,5 +1,7 @@
 import test_tabs { css, open_tab }
-import ../player { bare_shed, build_shed, drag, drawn_wall, point, slip_in_hand, status, tap }
+import ../player {
+  bare_shed, build_shed, clear_wall, drag, drawn_wall, point, slip_in_hand, status, tap,
+}
 
 with test_tabs
 
@@ -48,7 +50,7 @@ test "a stroke is one step to undo, and so is starting over" {
   tap(tab, 2, 2)
   expect tab.is_disabled("Undo") and tab.is_disabled("Start over")
   drag(tab, 1, 0, 2)
-  tab.click("Start over")
+  clear_wall(tab)
   expect drawn_wall(tab) == bare_shed
   tab.click("Undo")
   tab.click("Undo")

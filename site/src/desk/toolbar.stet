@@ -1,4 +1,5 @@
 import icons { Icon }
+import widgets/dialog
 import ../advice
 import ../hand
 import ../job
@@ -10,6 +11,22 @@ table label_of(tool: Tool) -> Str {
   :joint => "Joint"
   :paint => "Paint"
   :erase => "Erase"
+}
+
+action ask_to_start_over() {
+  skip if running
+
+  asked_about = copy job.house
+  agrees = await dialog.confirm(
+    "Start this wall over?",
+    detail: "Every brick and mark on it will be taken off.",
+    accept: "Clear the wall",
+    decline: "Keep it",
+    is_destructive: true,
+  )
+
+  // Another tab may have replaced the special order meanwhile.
+  if agrees and job.house == asked_about { job.start_over() }
 }
 
 pub view Toolbar() {
@@ -46,7 +63,7 @@ pub view Toolbar() {
         aria-label="Start over"
         data-tip="Start over"
         disabled={job.is_blank}
-        on.click={job.start_over()}
+        on.click={ask_to_start_over()}
       >
         <Icon name={icons.rotate_ccw}/>
       </button>
