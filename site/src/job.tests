@@ -1,16 +1,9 @@
-import test_tabs { BrowserTab, css, open_tab }
-import ./player { clear_wall, slip_in_hand, take_hint }
+import test_tabs { css, open_tab }
+import ./player { caption, choose, clear_wall, notices, slip_in_hand, take_hint }
 import ./wall/puzzle { Slip }
 import ./wall/samples { sheet_with }
 
 with test_tabs
-
-fn caption(tab: BrowserTab) -> Text { tab.texts(css(".caption > *")).join(": ") }
-
-fn choose(tab: BrowserTab, name: Str) {
-  tab.click("Catalog")
-  tab.click("Open {name}")
-}
 
 test "each house keeps its own wall, and a reload comes back to the same one" {
   tab = open_tab("/")
@@ -151,8 +144,6 @@ test "a saved order that can't be built is passed over, and the other walls are 
   tab.click("Catalog")
   expect not tab.is_visible("Open Special Order")
 }
-
-fn notices(tab: BrowserTab) -> List<Text> { tab.texts(css("aside [role=alert]")) }
 
 test "a player whose saved order is passed over is told so" {
   tab = open_tab("/")

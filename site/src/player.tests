@@ -1,5 +1,5 @@
 // Steps and questions for the page tests.
-import test_tabs { BrowserTab, css }
+import test_tabs { BrowserTab, css, open_tab }
 
 pub fn point(tab: BrowserTab, row: Int, column: Int) {
   tab.point_at(css(".board .scene"), F64(column * 48 + 20), F64(row * 38 + 19))
@@ -56,4 +56,37 @@ pub fn take_hint(tab: BrowserTab) {
 
 pub fn clear_wall(tab: BrowserTab) {
   for button in ["Start over", "Clear the wall"] { tab.click(button) }
+}
+
+pub fn finish_wall(tab: BrowserTab) {
+  while not tab.is_disabled("Hint") { take_hint(tab) }
+}
+
+pub fn caption(tab: BrowserTab) -> Text { tab.texts(css(".caption > *")).join(": ") }
+
+pub fn choose(tab: BrowserTab, name: Str) {
+  tab.click("Catalog")
+  tab.click("Open {name}")
+}
+
+pub fn notices(tab: BrowserTab) -> List<Text> { tab.texts(css("aside [role=alert]")) }
+
+// What the catalog says under a house's picture.
+pub fn label_of(tab: BrowserTab, id: Str) -> Text {
+  tab.click("Catalog")
+  label = tab.texts(css("#about-{id}")).join("")
+  tab.click("Close")
+  label
+}
+
+// The page wrote this before it kept "Built" labels. The Shed is finished and open, the Tollhouse
+// has been given one brick, and an order is half-built.
+const first_save_bytes: [u8] = embed "first_save.json"
+pub const first_save = first_save_bytes.utf8_lossy()
+
+pub fn open_save(text: Str) -> BrowserTab {
+  tab = open_tab("/")
+  tab.store(:local, "wall-by-mail", text)
+  tab.reload()
+  tab
 }

@@ -1,6 +1,6 @@
 import json
 import test_tabs { BrowserTab, becomes_true, css, open_tab, wait }
-import ../player { take_hint }
+import ../player { clear_wall, finish_wall, label_of, take_hint }
 
 with test_tabs
 
@@ -39,6 +39,27 @@ test "a half-built order is only replaced with the player's consent" {
   tab.click("Send it back")
   await_delivery(tab)
   expect tab.is_disabled("Start over") and tab.is_disabled("Undo")
+}
+
+test "a built order keeps its label until it's replaced, which needs consent if it's half-built" {
+  set_time_limit(120s)
+  tab = open_tab("/")
+  order(tab, "Small")
+  finish_wall(tab)
+  is_played_again = each(true, false)
+  if is_played_again {
+    clear_wall(tab)
+    take_hint(tab)
+  }
+
+  expect label_of(tab, "special") == "Built"
+  for button in ["Catalog", "Small"] { tab.click(button) }
+  expect tab.is_visible("Send it back") == is_played_again
+  if is_played_again { tab.click("Send it back") }
+  await_delivery(tab)
+  tab.reload()
+  (bricks, parcels) = (tab.count(css(".item")), tab.count(css(".slip")))
+  expect label_of(tab, "special") == "{bricks} bricks in {parcels} parcels"
 }
 
 test "keeping an order cancels the one that was being packed in its place" {

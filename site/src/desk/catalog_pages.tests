@@ -1,0 +1,46 @@
+import test_tabs { css, open_tab }
+import ../player {
+  caption, choose, clear_wall, finish_wall, first_save, label_of, notices, open_save, take_hint,
+}
+
+with test_tabs
+
+test "a house that's played again is still built, and Next passes over it" {
+  set_time_limit(120s)
+  tab = open_tab("/")
+  finish_wall(tab)
+  clear_wall(tab)
+  tab.reload()
+  expect caption(tab) == "The Potting Shed: 0 of 8 bricks laid"
+  take_hint(tab)
+  expect caption(tab) == "The Potting Shed: 1 of 8 bricks laid"
+  expect label_of(tab, "shed") == "Built"
+  choose(tab, "Lord Ansty's Folly")
+  finish_wall(tab)
+  expect tab.texts(css(".postcard button")) == ["Next: The Tollhouse"]
+}
+
+test "a built house is pictured as it now stands" {
+  tab = open_save(first_save)
+  (bricks, lights) = (css("[aria-current=true] .brick"), css(".listing .finished"))
+  tab.click("Catalog")
+  expect tab.count(bricks) == 8 and tab.count(lights) == 1
+  tab.click("Close")
+  clear_wall(tab)
+  take_hint(tab)
+  tab.click("Catalog")
+  expect tab.count(bricks) == 1 and tab.count(lights) == 0
+  expect tab.texts(css(".built")) == ["Built"]
+}
+
+test "a save from before the labels opens whole, and its finished wall counts as built" {
+  tab = open_save(first_save)
+  expect caption(tab) == "The Potting Shed: 8 of 8 bricks laid" and notices(tab) == []
+  clear_wall(tab)
+  tab.reload()
+  expect label_of(tab, "shed") == "Built"
+  choose(tab, "The Tollhouse")
+  expect caption(tab) == "The Tollhouse: 2 of 12 bricks laid" and notices(tab) == []
+  choose(tab, "Special Order")
+  expect caption(tab) == "Special Order: 2 of 16 bricks laid" and notices(tab) == []
+}
