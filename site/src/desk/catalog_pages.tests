@@ -1,3 +1,4 @@
+import random
 import test_tabs { css, open_tab }
 import ../player {
   caption, choose, clear_wall, finish_wall, first_save, label_of, notices, open_save, take_hint,
@@ -43,4 +44,32 @@ test "a save from before the labels opens whole, and its finished wall counts as
   expect caption(tab) == "The Tollhouse: 2 of 12 bricks laid" and notices(tab) == []
   choose(tab, "Special Order")
   expect caption(tab) == "Special Order: 2 of 16 bricks laid" and notices(tab) == []
+}
+
+type Step = hint | undo | redo | start_over | reload | work_elsewhere
+
+test "whatever two tabs do to a finished house, it stays built, and no other becomes so" {
+  set_time_limit(120s)
+  first = if each(false, true) { open_save(first_save) } else { open_tab("/") }
+  finish_wall(first)
+  second = open_tab("/")
+  var rng = random.new(each(0..5))
+  for _ in 0..6 {
+    tab = if rng.chance(0.7) { first } else { second }
+    match Step.all[rng.below(Step.all.size)] {
+      :hint => if not tab.is_disabled("Hint") { take_hint(tab) }
+      :undo => if not tab.is_disabled("Undo") { tab.click("Undo") }
+      :redo => if not tab.is_disabled("Redo") { tab.click("Redo") }
+      :start_over => if not tab.is_disabled("Start over") { clear_wall(tab) }
+      :reload => tab.reload()
+      :work_elsewhere => {
+        choose(tab, "Thimble Cottage")
+        take_hint(tab)
+        choose(tab, "The Potting Shed")
+      }
+    }
+  }
+
+  second.click("Catalog")
+  expect second.texts(css(".listing:has(.built) b")) == ["The Potting Shed"]
 }
