@@ -1,18 +1,14 @@
 // The house that's being rebuilt, and the marks on every wall, which are saved in the browser.
-import json { Json }
 import storage
 import extra/undo { History }
 import ./play/faults { find_faults }
 import ./play/moves { tied_off }
 import ./play/tally { tally }
-import ./wall/rules { is_delivered, is_rebuilt, spans_of }
+import ./saves { Saved }
+import ./wall/rules { is_delivered, spans_of }
 import ./wall/sheet { Sheet }
 import ./works/catalog { House, houses }
 import ./works/orders { Order, order_id }
-
-// Houses are known here by their ids.
-data Saved { last_opened: Text = "", sheets: Map<Text, Sheet> = Map(), order: Order? = none }
-Saved is Json
 
 live store = storage.slot("wall-by-mail", Saved {}, on.outside_change: drop_stale_history())
 
@@ -42,7 +38,7 @@ pub live delivered = @puzzle.parcels()
 
 pub live is_blank = @sheet == Sheet(@puzzle)
 pub live faults = find_faults(@puzzle, @sheet)
-pub live is_finished = is_built(@house)
+pub live is_finished = stands_finished(@house)
 
 // Says why the player isn't looking at the wall that they left.
 pub live apology: Text? = if @store.is_unreadable {
@@ -55,23 +51,17 @@ pub live apology: Text? = if @store.is_unreadable {
   none
 }
 
-// A saved sheet is passed over if it was made for some other wall.
-pub fn sheet_of(wanted: House) -> Sheet {
-  if @store.value.sheets.get(wanted.id) is some(saved) and saved.fits(wanted.puzzle) {
-    return saved
-  }
+pub fn sheet_of(wanted: House) -> Sheet { @store.value.sheet_of(wanted) }
 
-  Sheet(wanted.puzzle)
-}
+pub fn stands_finished(wanted: House) -> Bool { @store.value.is_finished(wanted) }
 
-pub fn is_built(wanted: House) -> Bool {
-  is_rebuilt(wanted.puzzle, sheet_of(wanted).laid_bricks(wanted.puzzle.plan))
-}
+// A house stays built even if it's played again.
+pub fn is_built(wanted: House) -> Bool { @store.value.is_built(wanted) }
 
 // A house's sheet, if it's been begun but not finished.
 fn work_on(wanted: House) -> Sheet? {
   marked = sheet_of(wanted)
-  if marked == Sheet(wanted.puzzle) or is_built(wanted) { none } else { marked }
+  if marked == Sheet(wanted.puzzle) or stands_finished(wanted) { none } else { marked }
 }
 
 // The first house after this one that's still to be built, going round the catalog.
@@ -88,15 +78,12 @@ pub fn open(id: Str) {
 
 pub fn receive(order: Order) {
   @history.clear()
-  @store.change(saved => {
-    saved.order = order
-    saved.sheets.retain((id, _) => id != order_id)
-  })
+  @store.change(saved => saved.replace_order(order))
 }
 
 fn save(marked: Sheet) {
-  id = copy @house.id
-  @store.change(saved => saved.sheets[id] = marked)
+  (current, offered) = (copy @house, copy @on_offer)
+  @store.change(saved => saved.put_sheet(current, marked, offered))
   @last_saved = marked
 }
 

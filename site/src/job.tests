@@ -1,3 +1,4 @@
+import json
 import test_tabs { css, open_tab }
 import ./player { caption, choose, clear_wall, notices, slip_in_hand, take_hint }
 import ./wall/puzzle { Slip }

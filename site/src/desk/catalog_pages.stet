@@ -32,7 +32,7 @@ pub view CatalogPages(on.close) {
 
 view Listing(house: House, on.choose) {
   slips = house.puzzle.slips
-  is_built = job.is_built(house)
+  (is_built, is_finished) = (job.is_built(house), job.stands_finished(house))
 
   <button
     class="listing plain"
@@ -42,7 +42,7 @@ view Listing(house: House, on.choose) {
     on.click={on.choose()}
   >
     <span class="picture">
-      <Scene house={house} sheet={job.sheet_of(house)} is_finished={is_built}></Scene>
+      <Scene house={house} sheet={job.sheet_of(house)} is_finished={is_finished}></Scene>
     </span>
     <b>{house.name}</b>
     <small id="about-{house.id}" class.built={is_built}>
