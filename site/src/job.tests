@@ -1,6 +1,8 @@
 import json
 import test_tabs { css, open_tab }
-import ./player { caption, choose, clear_wall, notices, slip_in_hand, take_hint }
+import ./player {
+  caption, choose, clear_wall, finish_wall, label_of, notices, slip_in_hand, take_hint,
+}
 import ./wall/puzzle { Slip }
 import ./wall/samples { sheet_with }
 
@@ -183,4 +185,31 @@ test "however a save is damaged, its open wall comes back or the player is told"
   choose(tab, "The Potting Shed")
   take_hint(tab)
   expect notices(tab) == []
+}
+
+test "a word in one saved wall costs only that wall" {
+  tab = open_tab("/")
+  finish_wall(tab)
+  for name in ["Thimble Cottage", "The Tollhouse"] {
+    choose(tab, name)
+    take_hint(tab)
+  }
+
+  text = tab.stored(:local, "wall-by-mail") else panic("it was saved")
+  (others, some(tollhouse)) = text.cut_text(`"tollhouse":`) else panic("it has a wall")
+  damaged = tollhouse.replace(`"parcel":0`, `"parcel":"first"`)
+  tab.store(:local, "wall-by-mail", others + `"tollhouse":` + damaged)
+  tab.reload()
+
+  // D's stamped 1 is shut in by the door, so even a bare Tollhouse counts it.
+  expect caption(tab) == "The Tollhouse: 1 of 12 bricks laid" and tab.is_disabled("Start over")
+  expect notices(tab) == ["Your saved wall couldn't be read, so this house starts afresh."]
+  take_hint(tab)
+  tab.reload()
+  expect caption(tab) == "The Tollhouse: 2 of 12 bricks laid" and notices(tab) == []
+  choose(tab, "The Potting Shed")
+  expect caption(tab) == "The Potting Shed: 8 of 8 bricks laid"
+  expect label_of(tab, "shed") == "Built"
+  choose(tab, "Thimble Cottage")
+  expect caption(tab) == "Thimble Cottage: 1 of 15 bricks laid"
 }
