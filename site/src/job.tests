@@ -1,7 +1,8 @@
 import json
 import test_tabs { css, open_tab }
 import ./player {
-  caption, choose, clear_wall, finish_wall, label_of, notices, slip_in_hand, take_hint,
+  caption, choose, clear_wall, finish_wall, first_save, label_of, notices, open_save, slip_in_hand,
+  take_hint,
 }
 import ./wall/puzzle { Slip }
 import ./wall/samples { sheet_with }
@@ -212,4 +213,32 @@ test "a word in one saved wall costs only that wall" {
   expect label_of(tab, "shed") == "Built"
   choose(tab, "Thimble Cottage")
   expect caption(tab) == "Thimble Cottage: 1 of 15 bricks laid"
+}
+
+test "damage to one part of a save costs no other, and is told even after other moves" {
+  set_time_limit(120s)
+  part = each("shed", "tollhouse", order_id, "order")
+  (before, some(rest)) = first_save.cut_text("\"{part}\":") else panic("it was saved")
+  (start, some(end)) = rest.cut('[') else panic("it has a list")
+  damage = each(`["word",`, "[null,", "[[],")
+  tab = open_save("{before}\"{part}\":{start}{damage}{end}")
+  choose(tab, "Thimble Cottage")
+  take_hint(tab)
+  tab.reload()
+  for (id, name, count) in [
+    ("shed", "The Potting Shed", "8 of 8"),
+    ("tollhouse", "The Tollhouse", "2 of 12"),
+    (order_id, "Special Order", "2 of 16"),
+  ] {
+    tab.click("Catalog")
+    expect tab.is_visible("Your last order can't be built. Send for another.") == (part == "order")
+    if id == order_id and part == "order" { return }
+    tab.click("Open {name}")
+    expect notices(tab).size == if id == part { 1 } else { 0 }
+    expect if id == part {
+      tab.is_disabled("Start over")
+    } else {
+      caption(tab) == "{name}: {count} bricks laid"
+    }
+  }
 }
