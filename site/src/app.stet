@@ -31,7 +31,7 @@ view Page() {
         <Toolbar/>
       </section>
       <aside>
-        if job.apology is some(apology) { <p class="alert warning" role="alert">{apology}</p> }
+        for apology in job.apologies { <p class="alert warning" role="alert">{apology}</p> }
         if job.is_finished { <Postcard/> }
         <Slips/>
         if advice.shown is some(hint) {

@@ -4,13 +4,18 @@ import extra/undo { History }
 import ./play/faults { find_faults }
 import ./play/moves { tied_off }
 import ./play/tally { tally }
-import ./saves { Saved }
+import ./saves { Saved, lost_sheet, read_save }
 import ./wall/rules { is_delivered, spans_of }
 import ./wall/sheet { Sheet }
 import ./works/catalog { House, houses }
 import ./works/orders { Order, order_id }
 
-live store = storage.slot("wall-by-mail", Saved {}, on.outside_change: drop_stale_history())
+live store = storage.slot(
+  "wall-by-mail",
+  Saved {},
+  from_text: read_save,
+  on.outside_change: drop_stale_history(),
+)
 
 // Each tab has its own house open.
 var open_id = @store.value.last_opened
@@ -41,14 +46,25 @@ pub live faults = find_faults(@puzzle, @sheet)
 pub live is_finished = stands_finished(@house)
 
 // Says why the player isn't looking at the wall that they left.
-pub live apology: Text? = if @store.is_unreadable {
+pub live apologies = [@apology_for_save, @apology_for_order, @apology_for_wall].filter_map(it => it)
+
+live apology_for_save: Text? = if @store.is_unreadable {
   "Your saved walls couldn't be read, so every house starts afresh."
-} else if @has_refused_order and @open_id == order_id {
-  "Your special order can't be built, so it's no longer in the catalog."
-} else if @store.value.sheets.get(@house.id) is some(saved) and saved != @sheet {
-  "Your saved wall doesn't fit this house, so it starts afresh."
 } else {
   none
+}
+
+live apology_for_order: Text? = if @has_refused_order and @open_id == order_id {
+  "Your special order can't be built, so it's no longer in the catalog."
+} else {
+  none
+}
+
+live apology_for_wall: Text? = match @store.value.sheets.get(@house.id) {
+  some(saved) if saved == lost_sheet =>
+    "Your saved wall couldn't be read, so this house starts afresh."
+  some(saved) if saved != @sheet => "Your saved wall doesn't fit this house, so it starts afresh."
+  else => none
 }
 
 pub fn sheet_of(wanted: House) -> Sheet { @store.value.sheet_of(wanted) }

@@ -242,3 +242,25 @@ test "damage to one part of a save costs no other, and is told even after other 
     }
   }
 }
+
+test "a player is told of a lost order, and of the lost wall that opens in its place" {
+  tab = open_save(`{"last_opened":"special","sheets":{"shed":0},"order":0}`)
+  expect notices(tab) == [
+    "Your special order can't be built, so it's no longer in the catalog.",
+    "Your saved wall couldn't be read, so this house starts afresh.",
+  ]
+}
+
+test "a house whose wall is lost is still built" {
+  tab = open_tab("/")
+  finish_wall(tab)
+  text = tab.stored(:local, "wall-by-mail") else panic("it was saved")
+  tab.store(:local, "wall-by-mail", text.replace("tie", "knot"))
+  tab.reload()
+  expect caption(tab) == "The Potting Shed: 0 of 8 bricks laid" and label_of(tab, "shed") == "Built"
+}
+
+test "if nothing in a save can be read, every house starts afresh" {
+  tab = open_save(each("lost in the mail", "[]", first_save[..40]))
+  expect notices(tab) == ["Your saved walls couldn't be read, so every house starts afresh."]
+}

@@ -1,5 +1,6 @@
 // What the browser keeps from one visit to the next.
-import json { Json }
+import json { Json, RawJson }
+import ./wall/puzzle { Plan, Puzzle }
 import ./wall/rules { is_rebuilt }
 import ./wall/sheet { Sheet }
 import ./works/catalog { House }
@@ -13,7 +14,38 @@ pub data Saved {
   built: Set<Text> = Set(),
 }
 
-pub Saved is Json
+pub Saved is Json { is_saved = true }
+
+// These are saved in place of what couldn't be read, so that the player can still be told on a
+// later visit. The one fits no house, and the other can't be built.
+pub const lost_sheet = Sheet(Puzzle { plan: Plan { rows: [] }, slips: [] })
+const lost_order = Order { model: "", slips: [] }
+
+// A save whose walls and order have yet to be read.
+data Parts {
+  last_opened: Text = "",
+  sheets: Map<Text, RawJson> = Map(),
+  order: RawJson? = none,
+  built: Set<Text> = Set(),
+}
+
+Parts is Json
+
+pub fn read_save(text: Str) -> Saved? { json.try_decode<Saved>(text) else read_by_parts(text) }
+
+// Each wall is read by itself, and so is the order.
+fn read_by_parts(text: Str) -> Saved? {
+  parts = try json.try_decode<Parts>(text)
+  var saved = Saved { last_opened: parts.last_opened, built: parts.built }
+  for id, sheet in parts.sheets { saved.sheets[id] = read_sheet(sheet.text()) }
+  if parts.order is some(order) { saved.order = read_order(order.text()) }
+
+  saved
+}
+
+fn read_sheet(text: Str) -> Sheet { json.try_decode<Sheet>(text) else lost_sheet }
+
+fn read_order(text: Str) -> Order? { json.try_decode<Order?>(text) else some(lost_order) }
 
 // A saved sheet is passed over if it was made for some other wall.
 pub fn Saved.sheet_of(self, house: House) -> Sheet {
