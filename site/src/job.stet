@@ -50,6 +50,8 @@ pub live apologies = [@apology_for_save, @apology_for_order, @apology_for_wall].
 
 live apology_for_save: Text? = if @store.is_unreadable {
   "Your saved walls couldn't be read, so every house starts afresh."
+} else if @store.value.is_torn {
+  "Part of your saved work couldn't be read. The rest has been kept."
 } else {
   none
 }
@@ -86,20 +88,28 @@ pub fn next_house() -> House? {
   (houses[after..] + houses[..after]).first_where(it => not is_built(it))
 }
 
+// Once it's been written afresh, a save is no longer torn.
+fn change_save(make_change: pure fn(edit Saved)) {
+  @store.change(saved => {
+    saved.is_torn = false
+    make_change(edit saved)
+  })
+}
+
 pub fn open(id: Str) {
   if id != @house.id { @history.clear() }
   @open_id = id
-  @store.change(saved => saved.last_opened = id)
+  change_save(saved => saved.last_opened = id)
 }
 
 pub fn receive(order: Order) {
   @history.clear()
-  @store.change(saved => saved.replace_order(order))
+  change_save(saved => saved.replace_order(order))
 }
 
 fn save(marked: Sheet) {
   (current, offered) = (copy @house, copy @on_offer)
-  @store.change(saved => saved.put_sheet(current, marked, offered))
+  change_save(saved => saved.put_sheet(current, marked, offered))
   @last_saved = marked
 }
 

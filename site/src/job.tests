@@ -220,7 +220,7 @@ test "damage to one part of a save costs no other, and is told even after other 
   part = each("shed", "tollhouse", order_id, "order")
   (before, some(rest)) = first_save.cut_text("\"{part}\":") else panic("it was saved")
   (start, some(end)) = rest.cut('[') else panic("it has a list")
-  damage = each(`["word",`, "[null,", "[[],")
+  damage = each(`["word",`, "[word,", "[[],")
   tab = open_save("{before}\"{part}\":{start}{damage}{end}")
   choose(tab, "Thimble Cottage")
   take_hint(tab)
@@ -263,4 +263,14 @@ test "a house whose wall is lost is still built" {
 test "if nothing in a save can be read, every house starts afresh" {
   tab = open_save(each("lost in the mail", "[]", first_save[..40]))
   expect notices(tab) == ["Your saved walls couldn't be read, so every house starts afresh."]
+}
+
+test "a save that's cut short keeps its whole walls, and the player is told until the next move" {
+  (kept, _) = first_save.cut_text(`"special"`)
+  tab = open_save(kept)
+  expect caption(tab) == "The Potting Shed: 8 of 8 bricks laid"
+  expect notices(tab) == ["Part of your saved work couldn't be read. The rest has been kept."]
+  if each(false, true) { clear_wall(tab) }
+  choose(tab, "The Tollhouse")
+  expect caption(tab) == "The Tollhouse: 2 of 12 bricks laid" and notices(tab) == []
 }

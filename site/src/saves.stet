@@ -3,18 +3,23 @@ import json { Json, RawJson }
 import ./wall/puzzle { Plan, Puzzle }
 import ./wall/rules { is_rebuilt }
 import ./wall/sheet { Sheet }
-import ./works/catalog { House }
+import ./works/catalog { House, houses }
 import ./works/orders { Order, order_id }
 
-// Houses are known here by their ids. `built` has those that have ever been finished.
+// Houses are known here by their ids. `built` has those that have ever been finished. `is_torn`
+// says that this was pieced together from a save which may have held more.
 pub data Saved {
   last_opened: Text = "",
   sheets: Map<Text, Sheet> = Map(),
   order: Order? = none,
   built: Set<Text> = Set(),
+  is_torn: Bool = false,
 }
 
-pub Saved is Json { is_saved = true }
+pub Saved is Json {
+  is_saved = true
+  skip is_torn
+}
 
 // These are saved in place of what couldn't be read, so that the player can still be told on a
 // later visit. The one fits no house, and the other can't be built.
@@ -31,7 +36,9 @@ data Parts {
 
 Parts is Json
 
-pub fn read_save(text: Str) -> Saved? { json.try_decode<Saved>(text) else read_by_parts(text) }
+pub fn read_save(text: Str) -> Saved? {
+  json.try_decode<Saved>(text) else read_by_parts(text) else piece_together(text)
+}
 
 // Each wall is read by itself, and so is the order.
 fn read_by_parts(text: Str) -> Saved? {
@@ -41,6 +48,43 @@ fn read_by_parts(text: Str) -> Saved? {
   if parts.order is some(order) { saved.order = read_order(order.text()) }
 
   saved
+}
+
+// A stray word or a missing bracket spoils the JSON as a whole, so each part is found by its name.
+// This is none if no work can be read.
+fn piece_together(text: Str) -> Saved? {
+  var saved = Saved { is_torn: true }
+  if value_named(text, "last_opened") is some(id) {
+    saved.last_opened = json.unquote(id.trim()) else ""
+  }
+
+  if value_named(text, "order") is some(order) { saved.order = read_order(order) else lost_order }
+  labels = value_named(text, "built") else ""
+  for id in houses.map(house => house.id) + [order_id] {
+    if value_named(text, id) is some(sheet) { saved.sheets[id] = read_sheet(sheet) }
+    if labels.contains(json.quote(id)) { saved.built.add(id) }
+  }
+
+  has_work = saved.sheets.any((_, sheet) => sheet != lost_sheet)
+    or (saved.order is some(order) and order != lost_order)
+    or not saved.built.is_empty()
+  if has_work { saved } else { none }
+}
+
+// No sound value in a save has a bracket or a comma inside its quotes.
+fn value_named(text: Str, name: Str) -> Str? {
+  (_, some(rest)) = text.cut_text("{json.quote(name)}:") else return none
+  var depth = 0
+  for at, byte in rest.bytes {
+    match byte {
+      ',' | '}' | ']' if depth == 0 => return rest[..at]
+      '{' | '[' => depth += 1
+      '}' | ']' => depth -= 1
+      else => {}
+    }
+  }
+
+  rest
 }
 
 fn read_sheet(text: Str) -> Sheet { json.try_decode<Sheet>(text) else lost_sheet }
