@@ -1,4 +1,5 @@
 import test_tabs { css, open_tab }
+import ./player { take_hint }
 
 with test_tabs
 
@@ -34,6 +35,13 @@ test "the rules are on the desk, except while a hint is" {
   expect tab.is_visible("Each parcel is one patch.")
   tab.click("Hint")
   expect not tab.is_visible("Each parcel is one patch.")
+}
+
+test "the rules say what the = beside a newcomer's first brick means" {
+  tab = open_tab("/")
+  take_hint(tab)
+  expect tab.count(css(".board .implied-tie")) > 0
+  expect tab.is_visible("= means that no joint can go there.")
 }
 
 test "the largest house fits a phone, with a hint open" {

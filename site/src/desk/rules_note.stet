@@ -1,5 +1,5 @@
 // The rules, each with a small picture.
-import ../scene/masonry { Joint, Masonry, Stamps }
+import ../scene/masonry { Joint, Masonry, Stamps, Tie }
 import ../wall/puzzle { Puzzle }
 import ../wall/shapes { Brick, Seam, Span }
 import ../wall/sheet { Sheet, marks_for }
@@ -30,6 +30,15 @@ pub view RulesNote() {
         <p>
           <b>"No joint sits directly above another."</b>
           " The side of a window or a door isn't a joint."
+        </p>
+      </li>
+      <li>
+        <Example puzzle={Puzzle("A###\n####", "22")} bricks={[(0, 0, 2)]}>
+          <Tie seam={Seam { row: 1, column: 2 }}/>
+        </Example>
+        <p>
+          <b>"= means that no joint can go there."</b>
+          " The squares on both sides are one brick. A faint = appears above and below each joint."
         </p>
       </li>
     </ul>
