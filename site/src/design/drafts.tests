@@ -1,0 +1,51 @@
+// Drafts for the other tests.
+import ../wall/puzzle { letter }
+import ../wall/samples { bricks_in, square }
+import ./draft { Draft, Piece }
+import ./facade { Facade, Opening }
+
+pub const kiosk_facade = Facade(7, 3, :gable)
+  .with_opening(Opening { is_door: false, top: 1, left: 1, bottom: 2, right: 2 })
+  .with_opening(Opening { is_door: true, top: 1, left: 5, bottom: 3, right: 6 })
+
+// Lays rows such as "Aaa.Bb", in which X is a brick with no color.
+pub fn with_bricks(take draft: Draft, drawing: Str) -> Draft {
+  var laid = draft
+  for brick in bricks_in(drawing) {
+    parcel = if brick.parcel == Int('X' - 'A') { none } else { some(brick.parcel) }
+    laid = laid.with_piece(Piece { span: brick.span, parcel })
+  }
+
+  laid
+}
+
+// Draws bricks on the Kiosk's plan, and puts the stamps where the Kiosk has them.
+pub fn kiosk_with(drawing: Str) -> Draft {
+  with_bricks(Draft(kiosk_facade), drawing)
+    .with_stamp(square(2, 0))
+    .with_stamp(square(2, 4))
+    .with_stamp(square(2, 6))
+}
+
+pub const kiosk = kiosk_with("BbbCccc\nA.Bbb.C\nAaaaB.C")
+
+// Reads a draft back in the same form, with the plan's own symbols where there's no brick.
+pub fn pictured(draft: Draft) -> Text {
+  var rows = List<Text>()
+  for row, tiles in draft.facade.plan().rows {
+    var line = ""
+    for column, tile in tiles {
+      line.add(match draft.piece_at(square(row, column)) {
+        some(piece) => {
+          name = piece.parcel.map(letter) else "X"
+          if piece.span.start == column { name } else { name.lower_ascii() }
+        }
+        none => if tile == :wall { "#" } else if tile == :door { "=" } else { "o" }
+      })
+    }
+
+    rows.push(line)
+  }
+
+  rows.join("/")
+}
