@@ -1,5 +1,6 @@
 // A wall that a player is designing. It may break the rules, but its parts always fit together.
 import json { Json }
+import ../hints/soundness { has_no_long_bricks }
 import ../wall/puzzle { Puzzle, Slip }
 import ../wall/shapes { Brick, Span, Square, longest_brick }
 import ../works/catalog { Roof }
@@ -60,6 +61,13 @@ fn stamps_on(pieces: [Piece], take stamps: Map<Int, Square>) -> Map<Int, Square>
 
 pub fn Draft.piece_at(self, square: Square) -> Piece? {
   @pieces.first_where(piece => piece.span.covers(square))
+}
+
+pub fn Draft.bare_squares(self) -> List<Square> {
+  List
+    .filled_by(@facade.height, row => Span { row, start: 0, end: @facade.width })
+    .flat_map(row => row.squares())
+    .filter(square => @facade.has_room_for(square.span()) and @piece_at(square) is none)
 }
 
 pub fn Draft.with_roof(self, roof: Roof) -> Draft {
@@ -146,6 +154,9 @@ pub fn Draft.spans_of(self, parcel: Int?) -> List<Span> {
 
 // The lengths of a parcel's bricks apart from the stamped one, from longest to shortest.
 pub fn Draft.spares(self, parcel: Int) -> List<Int> {
+  claim every length in result { 1 <= length <= longest_brick }
+  claim every i in 1..result.size { result[i - 1] >= result[i] }
+
   @spans_of(parcel)
     .filter(span => not (@stamps.get(parcel) is some(stamp) and span.covers(stamp)))
     .map(span => span.length())
@@ -162,6 +173,8 @@ pub fn Draft.slip(self, parcel: Int) -> Slip? {
 
 // What goes in the mail, where the letters close up.
 pub fn Draft.puzzle(self) -> Puzzle {
+  claim has_no_long_bricks(result)
+
   Puzzle { plan: @facade.plan(), slips: @parcels().filter_map(parcel => @slip(parcel)) }
 }
 

@@ -1,6 +1,8 @@
 // Drafts for the other tests.
+import random { Rng }
 import ../wall/puzzle { letter }
 import ../wall/samples { bricks_in, square }
+import ../works/packing { Packing }
 import ./draft { Draft, Piece }
 import ./facade { Facade, Opening }
 
@@ -28,6 +30,25 @@ pub fn kiosk_with(drawing: Str) -> Draft {
 }
 
 pub const kiosk = kiosk_with("BbbCccc\nA.Bbb.C\nAaaaB.C")
+
+pub const kiosk_with_two_answers = kiosk.with_stamp(square(1, 3))
+pub const kiosk_beyond_hints = kiosk.with_stamp(square(0, 3))
+
+// However this is stamped, it has several answers.
+pub const hopeless_kiosk = kiosk_with("AaaaCcc\nA.Aaa.C\nBBbbB.C").with_stamp(square(0, 0))
+
+// A draft with no plain fault, whose stamps are put down at random.
+pub fn random_draft(facade: Facade, parcel_size: Int, edit rng: Rng) -> Draft {
+  packing = Packing(facade.plan(), parcel_size, edit rng)
+  var draft = Draft(facade)
+  for brick in packing.bricks() {
+    draft = draft.with_piece(Piece { span: brick.span, parcel: brick.parcel })
+  }
+
+  for slip in packing.puzzle().slips { draft = draft.with_stamp(slip.stamp) }
+
+  draft
+}
 
 // Reads a draft back in the same form, with the plan's own symbols where there's no brick.
 pub fn pictured(draft: Draft) -> Text {

@@ -139,7 +139,7 @@ fn cannot(parcels: [Int]) -> Text {
   if parcels.size == 1 { "its patch can't" } else { "their patches can't" }
 }
 
-fn listed(items: [Text], last_link: Str) -> Text {
+pub fn listed(items: [Text], last_link: Str) -> Text {
   if items.size == 1 { return items[0] }
   "{items[..items.size - 1].join(", ")} {last_link} {items[items.size - 1]}"
 }
