@@ -137,6 +137,15 @@ pub fn Draft.with_stamp(self, square: Square) -> Draft {
   stamped
 }
 
+pub fn Draft.with_stamps(self, squares: [Square]) -> Draft {
+  claim result.facade == @facade and result.pieces == @pieces
+
+  var stamped = copy self
+  for square in squares { stamped = stamped.with_stamp(square) }
+
+  stamped
+}
+
 pub fn Draft.without_stamp(self, square: Square) -> Draft {
   var unstamped = copy self
   unstamped.stamps.retain((_, stamp) => stamp != square)
