@@ -27,27 +27,31 @@ fn Stroke.is_tap(self) -> Bool {
 }
 
 // A quick drag jumps over squares, so this fills in the ones between.
-fn Stroke.squares(self, plan: Plan) -> List<Square> {
-  var squares: List<Square> = [@first.square], at = @first.square
-  for spot in @rest {
-    while at != spot.square {
-      at.row += (spot.square.row - at.row).clamp(-1, 1)
-      at.column += (spot.square.column - at.column).clamp(-1, 1)
+pub fn squares_along(first: Square, rest: [Square]) -> List<Square> {
+  var squares: List<Square> = [first], at = first
+  for next in rest {
+    while at != next {
+      at.row += (next.row - at.row).clamp(-1, 1)
+      at.column += (next.column - at.column).clamp(-1, 1)
       squares.push_unique(at)
     }
   }
 
-  squares.filter(square => plan.is_wall(square.row, square.column))
+  squares
+}
+
+fn Stroke.squares(self, plan: Plan) -> List<Square> {
+  squares_along(@first.square, @rest.map(spot => spot.square))
+    .filter(square => plan.is_wall(square.row, square.column))
 }
 
 // The brick that a drag marks out. It stays in its first row, and stops at a gap or at full length.
-fn Stroke.span(self, plan: Plan) -> Span {
-  target = @last().square.column
-  var span = @first.square.span()
+pub fn dragged_span(plan: Plan, first: Square, last: Square) -> Span {
+  var span = first.span()
   while span.length() < longest_brick {
-    if target >= span.end and plan.is_inner(span.right()) {
+    if last.column >= span.end and plan.is_inner(span.right()) {
       span.end += 1
-    } else if target < span.start and plan.is_inner(span.left()) {
+    } else if last.column < span.start and plan.is_inner(span.left()) {
       span.start -= 1
     } else {
       break
@@ -56,6 +60,8 @@ fn Stroke.span(self, plan: Plan) -> Span {
 
   span
 }
+
+fn Stroke.span(self, plan: Plan) -> Span { dragged_span(plan, @first.square, @last().square) }
 
 // Laying a brick over a stamp, or painting from one, picks up that stamp's slip.
 pub fn Stroke.slip_after(self, puzzle: Puzzle, sheet: Sheet) -> Int? {
