@@ -4,22 +4,18 @@ import ../commands
 import ../hand
 import ../job
 import ../play/strokes { Spot }
-import ../scene/layout { frame_of, frame_of_wall, spot_at }
+import ../scene/layout { frame_of }
 import ../scene/masonry { Joint }
 import ../scene/scene { Scene }
 import ../wall/puzzle { letter }
 import ../wall/shapes { Square }
+import ./easel { Cursor, Easel, Pad }
 import ./hint_chalk { HintChalk }
 
-const main_button = 0
-const right_button = 2
-
 pub view Board() {
-  <div
-    class="board"
-    role="application"
+  <Easel
     aria-label="The wall"
-    tabindex="0"
+    spoken={commands.cursor.map(square => spoken(square)) else ""}
     on.keydown={commands.press_on_wall(event)}
     on.pointerdown={commands.hide_cursor()}
   >
@@ -28,14 +24,22 @@ pub view Board() {
       if advice.shown is some(hint) { <HintChalk hint={hint}/> }
       if commands.cursor is some(square) {
         <Aim spot={commands.spot_on(square)}/>
-        <path class="cursor" d={frame_of(square.span()).path()}/>
+        <Cursor square={square}/>
       }
-      <Pad/>
+      <Pad
+        plan={job.puzzle.plan}
+        is_mid_stroke={hand.stroke is not none}
+        on.begin={hand.begin_stroke(value.spot, if value.is_right { :joint } else { hand.tool })}
+        on.extend={hand.extend_stroke(value)}
+        on.end={hand.end_stroke()}
+        on.cancel={hand.cancel_stroke()}
+      >
+        view aim(spot) {
+          if not job.is_finished { <Aim spot={spot}/> }
+        }
+      </Pad>
     </Scene>
-    <p class="sr-only" aria-live="polite">
-      {commands.cursor.map(square => spoken(square)) else ""}
-    </p>
-  </div>
+  </Easel>
 }
 
 // Describes a square for a screen reader.
@@ -64,44 +68,6 @@ view Faults() {
       for j, seam in fault.joints key j { <Joint seam={seam}/> }
     </g>
   }
-}
-
-// An unseen sheet over the wall, which hears the pointer.
-view Pad() {
-  var hovered: Spot? = none
-  var pointer_id = 0
-
-  fn press(event: PointerEvent) {
-    // A second finger means a pinch, and not a brick.
-    if hand.stroke is not none { return hand.cancel_stroke() }
-    @pointer_id = event.id
-    if event.button == main_button { hand.begin_stroke(spot_under(event), hand.tool) }
-    if event.button == right_button { hand.begin_stroke(spot_under(event), :joint) }
-  }
-
-  fn follow(event: PointerEvent) {
-    @hovered = if event.touch { none } else { spot_under(event) }
-    if event.id == @pointer_id { hand.extend_stroke(spot_under(event)) }
-  }
-
-  wall = frame_of_wall(job.puzzle.plan)
-
-  if @hovered is some(spot) and hand.stroke is none and not job.is_finished { <Aim spot={spot}/> }
-  <rect
-    class="pad"
-    width={wall.width}
-    height={wall.height}
-    on.pointerdown={press(event)}
-    on.pointermove={follow(event)}
-    on.pointerup={if event.id == @pointer_id { hand.end_stroke() }}
-    on.pointercancel={hand.cancel_stroke()}
-    on.pointerleave={@hovered = none}
-    on.contextmenu={event.prevent_default()}
-  />
-}
-
-fn spot_under(event: PointerEvent) -> Spot {
-  spot_at(job.puzzle.plan, event.x / event.width, event.y / event.height)
 }
 
 // Shows what a press would act on.

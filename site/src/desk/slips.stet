@@ -5,14 +5,25 @@ import ../scene/stamp { Stamp }
 import ../wall/puzzle { letter }
 
 pub view Slips() {
-  <div class="slips" role="group" aria-label="Packing slips">
-    for parcel, items in job.tallies key parcel { <PackingSlip parcel={parcel} items={items}/> }
-  </div>
+  <Pile>
+    for parcel, items in job.tallies key parcel {
+      <PackingSlip
+        parcel={parcel}
+        items={items}
+        is_delivered={job.delivered.has(parcel)}
+        aria-pressed={hand.slip == parcel}
+        on.click={hand.toggle_slip(parcel)}
+      />
+    }
+  </Pile>
 }
 
-view PackingSlip(parcel: Int, items: [Item]) {
+pub view Pile(children: view()) {
+  <div class="slips" role="group" aria-label="Packing slips">children()</div>
+}
+
+pub view PackingSlip(parcel: Int, items: [Item], is_delivered: Bool = false, ...button) {
   name = letter(parcel)
-  is_delivered = job.delivered.has(parcel)
 
   <button
     class="slip plain"
@@ -20,8 +31,7 @@ view PackingSlip(parcel: Int, items: [Item]) {
     data-parcel={name}
     aria-label="Parcel {name}"
     aria-describedby="contents-{parcel}"
-    aria-pressed={hand.slip == parcel}
-    on.click={hand.toggle_slip(parcel)}
+    ...
   >
     <span class="address">"Parcel " <b>{name}</b></span>
     <svg viewBox="-18 -16 36 32"><Stamp parcel={parcel} length={items[0].length}/></svg>

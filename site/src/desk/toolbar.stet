@@ -4,6 +4,7 @@ import ../advice
 import ../hand
 import ../job
 import ../play/strokes { Tool }
+import ./controls { Bar, HistoryButtons, Tools }
 import ./inspection
 
 table label_of(tool: Tool) -> Str {
@@ -30,44 +31,21 @@ action ask_to_start_over() {
 }
 
 pub view Toolbar() {
-  <div class="toolbar">
-    <div class="tools" role="group" aria-label="Tools">
-      for tool in Tool.all {
-        <button aria-pressed={hand.tool == tool} on.click={hand.choose_tool(tool)}>
-          <ToolIcon tool={tool}/>
-          {label_of(tool)}
-        </button>
+  <Bar>
+    <Tools tools={Tool.all} chosen={hand.tool} on.choose={hand.choose_tool(value)}>
+      view label(tool) {
+        <ToolIcon tool={tool}/>
+        {label_of(tool)}
       }
-    </div>
-    <div class="history">
-      <button
-        class="icon ghost"
-        aria-label="Undo"
-        data-tip="Undo"
-        disabled={not job.history.can_undo()}
-        on.click={job.undo_move()}
-      >
-        <Icon name={icons.undo_2}/>
-      </button>
-      <button
-        class="icon ghost"
-        aria-label="Redo"
-        data-tip="Redo"
-        disabled={not job.history.can_redo()}
-        on.click={job.redo_move()}
-      >
-        <Icon name={icons.redo_2}/>
-      </button>
-      <button
-        class="icon ghost"
-        aria-label="Start over"
-        data-tip="Start over"
-        disabled={job.is_blank}
-        on.click={ask_to_start_over()}
-      >
-        <Icon name={icons.rotate_ccw}/>
-      </button>
-    </div>
+    </Tools>
+    <HistoryButtons
+      can_undo={job.history.can_undo()}
+      can_redo={job.history.can_redo()}
+      is_blank={job.is_blank}
+      on.undo={job.undo_move()}
+      on.redo={job.redo_move()}
+      on.start_over={ask_to_start_over()}
+    />
     <button
       class="ghost"
       disabled={job.is_blank or job.is_finished}
@@ -78,7 +56,7 @@ pub view Toolbar() {
     <button class="primary" disabled={job.is_finished} on.click={advice.ask()}>
       <Icon name={icons.lightbulb}/>"Hint"
     </button>
-  </div>
+  </Bar>
 }
 
 view ToolIcon(tool: Tool) {

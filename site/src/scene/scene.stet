@@ -1,6 +1,7 @@
 // The picture of a house. `children` are drawn over its wall, and under its stamps.
+import ../wall/puzzle { Plan }
 import ../wall/sheet { Sheet }
-import ../works/catalog { House }
+import ../works/catalog { House, Roof }
 import ./landscape { Landscape }
 import ./layout { frame_of_wall }
 import ./masonry { Masonry, Stamps }
@@ -8,10 +9,20 @@ import ./openings { Openings }
 import ./roofs { Roofs, headroom }
 
 pub view Scene(house: House, sheet: Sheet, is_finished: Bool, children: view()) {
-  wall = frame_of_wall(house.puzzle.plan)
+  <Plot plan={house.puzzle.plan} roof={house.roof} is_finished={is_finished}>
+    <Masonry puzzle={house.puzzle} sheet={sheet}/>
+    <Openings plan={house.puzzle.plan}/>
+    children()
+    <Stamps puzzle={house.puzzle}/>
+  </Plot>
+}
+
+// The countryside and the roof, with `children` for the wall.
+pub view Plot(plan: Plan, roof: Roof, is_finished: Bool, children: view()) {
+  wall = frame_of_wall(plan)
 
   // A small house gets more sky, so that it isn't blown up to fill the picture.
-  sky = max(headroom(house.roof), 310 - wall.height)
+  sky = max(headroom(roof), 310 - wall.height)
 
   <svg
     class="scene"
@@ -21,10 +32,7 @@ pub view Scene(house: House, sheet: Sheet, is_finished: Bool, children: view()) 
     aria-hidden="true"
   >
     <Landscape wall={wall}/>
-    <Roofs plan={house.puzzle.plan} roof={house.roof}/>
-    <Masonry puzzle={house.puzzle} sheet={sheet}/>
-    <Openings plan={house.puzzle.plan}/>
+    <Roofs plan={plan} roof={roof}/>
     children()
-    <Stamps puzzle={house.puzzle}/>
   </svg>
 }

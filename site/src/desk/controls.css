@@ -1,6 +1,6 @@
 .toolbar { display: flex; flex-wrap: wrap; align-items: center; gap: 6px }
 .history { display: flex; margin-right: auto }
-button { min-height: 40px }
+.toolbar :global(button) { min-height: 40px }
 
 .tools {
   display: flex;

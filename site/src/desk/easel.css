@@ -1,0 +1,7 @@
+.board { border-radius: 2px; overflow: hidden; touch-action: pinch-zoom }
+.pad { fill: none; pointer-events: all; cursor: pointer; -webkit-tap-highlight-color: transparent }
+.cursor { fill: none; stroke: var(--ink); stroke-width: 2.5; stroke-linejoin: round }
+
+@media (min-width: 561px) {
+  .board { height: clamp(330px, 100dvh - 240px, 760px) }
+}
