@@ -6,6 +6,8 @@ import ./advice
 import ./commands
 import ./desk/board { Board }
 import ./desk/catalog_pages { CatalogPages }
+import ./desk/draft_toolbar { DraftToolbar, Measurements }
+import ./desk/drawing_board { DrawingBoard }
 import ./desk/help { Help }
 import ./desk/hint_note { HintNote }
 import ./desk/postcard { Postcard }
@@ -13,38 +15,65 @@ import ./desk/rules_note { RulesNote }
 import ./desk/slips { Slips }
 import ./desk/status { Status }
 import ./desk/toolbar { Toolbar }
+import ./drafting
 import ./job
 import ./scene/landscape { Textures }
 
-// Start over clears a wall only with the player's consent.
+// Start over clears a wall or a draft only with the player's consent.
 claim before job.start_over() { dialog.confirm returned true }
+claim before drafting.start_over() { dialog.confirm returned true }
 
 view Page() {
-  <div class="page light" on.keydown={commands.press(event)}>
+  <div class="page light" on.keydown={if not drafting.is_open { commands.press(event) }}>
     <Textures/>
     <Masthead/>
-    <main>
-      <section class="site">
-        <Caption/>
-        <Board/>
-        <Status/>
-        <Toolbar/>
-      </section>
-      <aside>
-        for apology in job.apologies { <p class="alert warning" role="alert">{apology}</p> }
-        if job.is_finished { <Postcard/> }
-        <Slips/>
-        if advice.shown is some(hint) {
-          <HintNote hint={hint}/>
-        } else if not job.is_finished {
-          <RulesNote/>
-        }
-      </aside>
-    </main>
+    if drafting.is_open { <Designing/> } else { <Building/> }
     <dialog.ConfirmDialog/>
     <toasts.ToastList/>
     <tooltips.Tooltips/>
   </div>
+}
+
+view Building() {
+  <main>
+    <section class="site">
+      <Caption/>
+      <Board/>
+      <Status/>
+      <Toolbar/>
+    </section>
+    <aside>
+      for apology in job.apologies { <p class="alert warning" role="alert">{apology}</p> }
+      if job.is_finished { <Postcard/> }
+      <Slips/>
+      if advice.shown is some(hint) {
+        <HintNote hint={hint}/>
+      } else if not job.is_finished {
+        <RulesNote/>
+      }
+    </aside>
+  </main>
+}
+
+view Designing() {
+  <main class="designing">
+    <section class="site">
+      <div class="caption">
+        <h2>"The drawing board"</h2>
+        <button class="link" on.click={drafting.close()}>"Back to building"</button>
+      </div>
+      <DrawingBoard/>
+      <DraftToolbar/>
+    </section>
+    <aside>
+      if drafting.is_lost {
+        <p class="alert warning" role="alert">
+          "Your saved draft couldn't be read, so the board starts afresh."
+        </p>
+      }
+      <Measurements/>
+    </aside>
+  </main>
 }
 
 view Masthead() {

@@ -1,15 +1,18 @@
 // The mail-order catalog, in which each house is pictured as it stands so far.
 import icons { Icon }
 import widgets/dialog
+import ../drafting
 import ../job
 import ../scene/scene { Scene }
 import ../works/catalog { House }
 import ../works/orders { order_id }
+import ./offer { Offer }
 import ./order_form { OrderForm }
 
 pub view CatalogPages(on.close) {
   fn choose(id: Str) {
     job.open(id)
+    drafting.close()
     on.close()
   }
 
@@ -24,10 +27,25 @@ pub view CatalogPages(on.close) {
       </button>
     </header>
     <OrderForm on.arrive={choose(order_id)}/>
+    <Offer title="Your own design" status={invitation(drafting.is_lost)}>
+      <button
+        on.click={
+          drafting.open()
+          on.close()
+        }
+      >
+        "Drawing board"
+      </button>
+    </Offer>
     <div class="listings">
       for house in job.on_offer { <Listing house={house} on.choose={choose(house.id)}/> }
     </div>
   </dialog.Dialog>
+}
+
+table invitation(is_draft_lost: Bool) -> Str {
+  false => "Draw a wall, and mail it to a friend."
+  true  => "Your saved draft couldn't be read. Draw another."
 }
 
 view Listing(house: House, on.choose) {

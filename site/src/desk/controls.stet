@@ -11,7 +11,14 @@ pub view Tools<T: Equal + Copy + Owned>(tools: [T], chosen: T, label: view(T), o
   </div>
 }
 
-pub view HistoryButtons(can_undo: Bool, can_redo: Bool, is_blank: Bool, on.undo, on.redo, on.start_over) {
+pub view HistoryButtons(
+  can_undo: Bool,
+  can_redo: Bool,
+  is_blank: Bool,
+  on.undo,
+  on.redo,
+  on.start_over,
+) {
   <div class="history">
     <button
       class="icon ghost"

@@ -3,5 +3,5 @@
 .cursor { fill: none; stroke: var(--ink); stroke-width: 2.5; stroke-linejoin: round }
 
 @media (min-width: 561px) {
-  .board { height: clamp(330px, 100dvh - 240px, 760px) }
+  .board { height: clamp(330px, 100dvh - 240px - var(--under-board, 0px), 760px) }
 }

@@ -3,6 +3,7 @@ import ../job
 import ../works/catalog { houses }
 import ../works/orders { Order, OrderSize, models_per_size }
 import ../works/workshop { Workshop }
+import ./offer { Offer }
 
 pub view OrderForm(on.arrive) {
   var wanted: OrderSize? = none
@@ -33,21 +34,19 @@ pub view OrderForm(on.arrive) {
     await on.arrive()
   }
 
-  <div class="order-form">
-    <h3>"Special order"</h3>
-    <p role="status">
-      if @wanted is not none {
-        "Packing your parcels…"
-      } else if job.has_refused_order {
-        "Your last order can't be built. Send for another."
-      } else {
-        "Send for a newly packed wall."
-      }
-    </p>
+  live status = if @wanted is not none {
+    "Packing your parcels…"
+  } else if job.has_refused_order {
+    "Your last order can't be built. Send for another."
+  } else {
+    "Send for a newly packed wall."
+  }
+
+  <Offer title="Special order" status={@status}>
     for size in OrderSize.all {
       <button aria-busy={@wanted == size} on.click={send_for(size)}>{size.label}</button>
     }
-  </div>
+  </Offer>
 }
 
 fn may_replace_order() -> Bool {

@@ -1,8 +1,9 @@
 // The wall itself: its grid, and the marks that have been made on it.
-import ../wall/puzzle { Plan, Puzzle, letter }
+import ../design/draft { Draft }
+import ../wall/puzzle { Plan, Puzzle, Slip, letter }
 import ../wall/shapes { Seam, Span, Square }
 import ../wall/sheet { Sheet }
-import ./layout { frame_of, square_height, square_width }
+import ./layout { frame_of, frame_of_wall, square_height, square_width }
 import ./stamp { Stamp }
 
 pub view Masonry(puzzle: Puzzle, sheet: Sheet) {
@@ -28,12 +29,36 @@ pub view Masonry(puzzle: Puzzle, sheet: Sheet) {
 }
 
 pub view Stamps(puzzle: Puzzle) {
-  for parcel, slip in puzzle.slips key parcel {
-    frame = frame_of(slip.stamp.span())
-    <g transform="translate({frame.x + frame.width / 2} {frame.y + frame.height / 2})">
-      <Stamp parcel={parcel} length={slip.stamped}/>
-    </g>
+  for parcel, slip in puzzle.slips key parcel { <PlacedStamp parcel={parcel} slip={slip}/> }
+}
+
+// Unlike a sheet, a draft can tell a bare square from an uncolored 1.
+pub view DraftMasonry(draft: Draft) {
+  <path class="outline" d={frame_of_wall(draft.facade.plan()).path()}/>
+  for square in draft.bare_squares() key (square.row, square.column) {
+    <Blank square={square} parcel={none}/>
   }
+  for piece in draft.pieces key (piece.span.row, piece.span.start, piece.span.end) {
+    <LaidBrick
+      span={piece.span}
+      parcel={piece.parcel}
+      is_stamped={draft.stamps.any((_, stamp) => piece.span.covers(stamp))}
+    />
+  }
+}
+
+pub view DraftStamps(draft: Draft) {
+  for parcel in draft.parcels() {
+    if draft.slip(parcel) is some(slip) { <PlacedStamp parcel={parcel} slip={slip}/> }
+  }
+}
+
+view PlacedStamp(parcel: Int, slip: Slip) {
+  frame = frame_of(slip.stamp.span())
+
+  <g transform="translate({frame.x + frame.width / 2} {frame.y + frame.height / 2})">
+    <Stamp parcel={parcel} length={slip.stamped}/>
+  </g>
 }
 
 view LaidBrick(span: Span, parcel: Int?, is_stamped: Bool) {

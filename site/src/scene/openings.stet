@@ -44,7 +44,7 @@ view Door(frame: Frame) {
       <circle
         class="knob"
         cx={if leaf == 0 { left + leaf_width - 5 } else { left + 5 }}
-        cy={frame.height - 36}
+        cy={max(frame.height - 36, 22)}
         r="2.4"
       />
     }

@@ -9,4 +9,4 @@
 
 h3 { font: 700 16px var(--font-heading) }
 p { flex: 1 1 15em; font: 14px var(--font-typed) }
-button { background: var(--desk) }
+.order-form :global(button) { background: var(--desk) }

@@ -1,0 +1,50 @@
+// Steps and questions for the page tests of the drawing board.
+import json
+import test_tabs { BrowserTab, open_tab }
+import ./design/draft { Draft }
+import ./design/drafts { pictured }
+import ./player { drag, tap }
+import ./wall/puzzle { letter }
+import ./wall/samples { bricks_in }
+
+pub const draft_key = "wall-by-mail-draft"
+
+pub fn go_to_board(tab: BrowserTab) {
+  for button in ["Catalog", "Drawing board"] { tab.click(button) }
+}
+
+// Opens the board on a saved draft, which is quicker than drawing it.
+pub fn open_draft(draft: Draft) -> BrowserTab {
+  tab = open_tab("/")
+  tab.store(:local, draft_key, json.encode(draft))
+  go_to_board(tab)
+  tab
+}
+
+pub fn saved_draft(tab: BrowserTab) -> Draft {
+  json.try_decode<Draft>(tab.stored(:local, draft_key) else "") else panic("a draft was saved")
+}
+
+pub fn saved_picture(tab: BrowserTab) -> Text { pictured(saved_draft(tab)) }
+
+pub fn hold(tab: BrowserTab, name: Str) {
+  if tab.attribute("Color {name}", "aria-pressed") != "true" { tab.click("Color {name}") }
+}
+
+// Draws the Kiosk's plan and stamps by hand, with bricks such as "Aaa.Bb".
+pub fn draw_kiosk(tab: BrowserTab, bricks: Str = "BbbCccc\nA.Bbb.C\nAaaaB.C") {
+  tab.type("Width", "7")
+  tab.type("Height", "3")
+  for brick in bricks_in(bricks) {
+    hold(tab, letter(brick.parcel))
+    drag(tab, brick.span.row, brick.span.start, brick.span.end - 1)
+  }
+
+  for (pen, row, column) in [("Window", 1, 1), ("Door", 1, 5)] {
+    tab.click(pen)
+    tap(tab, row, column)
+  }
+
+  tab.click("Stamp")
+  for column in [0, 4, 6] { tap(tab, 2, column) }
+}
