@@ -6,6 +6,7 @@ import ./advice
 import ./commands
 import ./desk/board { Board }
 import ./desk/catalog_pages { CatalogPages }
+import ./desk/draft_notes { DraftSlips, Standing }
 import ./desk/draft_toolbar { DraftToolbar, Measurements }
 import ./desk/drawing_board { DrawingBoard }
 import ./desk/help { Help }
@@ -72,6 +73,8 @@ view Designing() {
         </p>
       }
       <Measurements/>
+      <Standing/>
+      <DraftSlips/>
     </aside>
   </main>
 }

@@ -1,6 +1,6 @@
 // Steps and questions for the page tests of the drawing board.
 import json
-import test_tabs { BrowserTab, open_tab }
+import test_tabs { BrowserTab, css, open_tab }
 import ./design/draft { Draft }
 import ./design/drafts { pictured }
 import ./player { drag, tap }
@@ -47,4 +47,24 @@ pub fn draw_kiosk(tab: BrowserTab, bricks: Str = "BbbCccc\nA.Bbb.C\nAaaaB.C") {
 
   tab.click("Stamp")
   for column in [0, 4, 6] { tap(tab, 2, column) }
+}
+
+pub fn standing(tab: BrowserTab) -> List<Text> {
+  tab.texts(css(".standing [role=status] :is(h3, p, li)"))
+}
+
+// Each slip's letter and lengths, as in "A41".
+pub fn slips_shown(tab: BrowserTab) -> Text {
+  tab.texts(css(".slip b"))
+    .map(name => name + tab.texts(css(".slip[data-parcel={name}] .item")).join(""))
+    .join(" ")
+}
+
+// Whether the board marks just these spans, as faults of this kind. Each has a row, a start and an
+// end.
+pub fn marks_just(tab: BrowserTab, kind: Str, spans: [(Int, Int, Int)]) -> Bool {
+  tab.count(css(".undone > *, .wrong > *")) == spans.size and spans.all(((row, start, end)) => {
+    place = "[x='{start * 48 + 3}'][y='{row * 38 + 3}'][width='{(end - start) * 48 - 6}']"
+    tab.count(css(".{kind} > {place}")) == 1
+  })
 }

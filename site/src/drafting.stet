@@ -4,6 +4,7 @@ import storage
 import extra/undo { History }
 import ./design/draft { Draft }
 import ./design/facade { Facade }
+import ./design/verdict { judge }
 
 const blank = Draft(Facade(7, 4, :gable))
 
@@ -17,6 +18,7 @@ pub var history = History<Draft>.new()
 pub live is_open = @place.value
 pub live current = @store.value
 pub live is_blank = @current == blank
+pub live standing = judge(@current)
 pub live is_lost = @store.is_unreadable
 
 pub fn open() { @place.set(true) }

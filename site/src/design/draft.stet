@@ -112,7 +112,7 @@ pub fn Draft.with_opening(self, opening: Opening) -> Draft {
 }
 
 // A brick takes the place of any that it overlaps.
-pub fn Draft.with_piece(self, added: Piece) -> Draft {
+pub fn Draft.with_piece(take self, added: Piece) -> Draft {
   require added.fits(@facade)
 
   if @pieces.has(added) { return self }
@@ -121,7 +121,7 @@ pub fn Draft.with_piece(self, added: Piece) -> Draft {
 }
 
 // Takes away the brick or the opening that's on a square.
-pub fn Draft.erased(self, square: Square) -> Draft {
+pub fn Draft.erased(take self, square: Square) -> Draft {
   pieces = @pieces.filter(piece => not piece.span.covers(square))
   facade = @facade.without_openings_on(square.span())
   Draft { facade, pieces, stamps: stamps_on(pieces, @stamps) }

@@ -1,11 +1,12 @@
 // The picture of the draft, and the pointer's work on it.
+import ../drafting
 import ../pencil
 import ../scene/layout { frame_of }
-import ../scene/masonry { DraftMasonry, DraftStamps }
+import ../scene/masonry { DraftMasonry, DraftStamps, Joint }
 import ../scene/openings { Openings }
 import ../scene/scene { Plot }
 import ../wall/puzzle { letter }
-import ../wall/shapes { Square }
+import ../wall/shapes { Span, Square }
 import ./easel { Easel, Pad }
 
 pub view DrawingBoard() {
@@ -15,6 +16,7 @@ pub view DrawingBoard() {
     <Plot plan={plan} roof={pencil.preview.facade.roof} is_finished={false}>
       <DraftMasonry draft={pencil.preview}/>
       <Openings plan={plan}/>
+      if pencil.gesture is none { <Marks/> }
       <Pad
         plan={plan}
         is_mid_stroke={pencil.gesture is not none}
@@ -28,6 +30,35 @@ pub view DrawingBoard() {
       <DraftStamps draft={pencil.preview}/>
     </Plot>
   </Easel>
+}
+
+// What's still to be done is marked more gently than what's wrong.
+view Marks() {
+  match drafting.standing {
+    :faulty(faults) => {
+      <g class="undone bare"><Outlines spans={faults.bare}/></g>
+      <g class="undone uncolored"><Outlines spans={faults.uncolored}/></g>
+      <g class="undone unstamped"><Outlines spans={spans_in(faults.unstamped)}/></g>
+      <g class="wrong split"><Outlines spans={spans_in(faults.split)}/></g>
+      <g class="wrong overfull"><Outlines spans={spans_in(faults.overfull)}/></g>
+      <g class="wrong stacked">
+        for seam in faults.stacked key (seam.row, seam.column) { <Joint seam={seam}/> }
+      </g>
+    }
+    :unclear(spans) => <g class="wrong unclear"><Outlines spans={spans}/></g>
+    :ready => {}
+  }
+}
+
+fn spans_in(parcels: [Int]) -> List<Span> {
+  parcels.flat_map(parcel => drafting.current.spans_of(parcel))
+}
+
+view Outlines(spans: [Span]) {
+  for span in spans key (span.row, span.start) {
+    frame = frame_of(span)
+    <rect x={frame.x + 3} y={frame.y + 3} width={frame.width - 6} height={frame.height - 6} rx="3"/>
+  }
 }
 
 // Shows what a press would act on.

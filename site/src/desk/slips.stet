@@ -22,7 +22,13 @@ pub view Pile(children: view()) {
   <div class="slips" role="group" aria-label="Packing slips">children()</div>
 }
 
-pub view PackingSlip(parcel: Int, items: [Item], is_delivered: Bool = false, ...button) {
+pub view PackingSlip(
+  parcel: Int,
+  items: [Item],
+  is_stamped: Bool = true,
+  is_delivered: Bool = false,
+  ...button,
+) {
   name = letter(parcel)
 
   <button
@@ -34,12 +40,14 @@ pub view PackingSlip(parcel: Int, items: [Item], is_delivered: Bool = false, ...
     ...
   >
     <span class="address">"Parcel " <b>{name}</b></span>
-    <svg viewBox="-18 -16 36 32"><Stamp parcel={parcel} length={items[0].length}/></svg>
+    if is_stamped {
+      <svg viewBox="-18 -16 36 32"><Stamp parcel={parcel} length={items[0].length}/></svg>
+    }
     <span class="items">
       for i, item in items key i {
         <span
           class="item"
-          class.stamped={i == 0}
+          class.stamped={is_stamped and i == 0}
           class.laid={item.is_laid}
           style.width="{3 + item.length * 6}%"
         >
@@ -48,11 +56,11 @@ pub view PackingSlip(parcel: Int, items: [Item], is_delivered: Bool = false, ...
       }
     </span>
     if is_delivered { <span class="postmark">"All laid"</span> }
-    <span id="contents-{parcel}" class="sr-only">{spoken(items)}</span>
+    <span id="contents-{parcel}" class="sr-only">{spoken(items, is_stamped)}</span>
   </button>
 }
 
-fn spoken(items: [Item]) -> Text {
-  "Stamped "
+fn spoken(items: [Item], is_stamped: Bool) -> Text {
+  (if is_stamped { "Stamped " } else { "Unstamped " })
     + items.map(it => if it.is_laid { "{it.length} laid" } else { "{it.length}" }).join(", ")
 }

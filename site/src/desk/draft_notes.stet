@@ -1,0 +1,48 @@
+// Where the draft stands, and the slips that it would be mailed with.
+import ../design/draft { Draft }
+import ../drafting
+import ../pencil
+import ../play/tally { Item }
+import ./slips { PackingSlip, Pile }
+
+pub view Standing() {
+  <article class="note standing" class.ready={drafting.standing == :ready}>
+    <div role="status">
+      match drafting.standing {
+        :faulty(faults) => {
+          <h3>"Not ready yet"</h3>
+          <ul>
+            for line in faults.in_words() { <li>{line}</li> }
+          </ul>
+        }
+        :unclear(spans) => {
+          <h3>"Hints can't finish it"</h3>
+          <p>"They can't lay the {spans.size.with_noun("marked brick", "marked bricks")}."</p>
+        }
+        :ready => {
+          <h3>"Ready to mail"</h3>
+          <p>"It has one answer, and hints can reach it."</p>
+        }
+      }
+    </div>
+  </article>
+}
+
+pub view DraftSlips() {
+  <Pile>
+    for parcel in drafting.current.parcels() {
+      <PackingSlip
+        parcel={parcel}
+        items={items_of(drafting.current, parcel)}
+        is_stamped={drafting.current.stamps.has(parcel)}
+        aria-pressed={pencil.color == parcel}
+        on.click={pencil.toggle_color(parcel)}
+      />
+    }
+  </Pile>
+}
+
+fn items_of(draft: Draft, parcel: Int) -> List<Item> {
+  lengths = draft.slip(parcel).map(slip => slip.lengths()) else draft.spares(parcel)
+  lengths.map(length => Item { length, is_laid: false })
+}
