@@ -16,6 +16,7 @@ import ./desk/rules_note { RulesNote }
 import ./desk/slips { Slips }
 import ./desk/status { Status }
 import ./desk/toolbar { Toolbar }
+import ./draft_commands
 import ./drafting
 import ./job
 import ./scene/landscape { Textures }
@@ -25,7 +26,10 @@ claim before job.start_over() { dialog.confirm returned true }
 claim before drafting.start_over() { dialog.confirm returned true }
 
 view Page() {
-  <div class="page light" on.keydown={if not drafting.is_open { commands.press(event) }}>
+  <div
+    class="page light"
+    on.keydown={if drafting.is_open { draft_commands.press(event) } else { commands.press(event) }}
+  >
     <Textures/>
     <Masthead/>
     if drafting.is_open { <Designing/> } else { <Building/> }

@@ -4,7 +4,7 @@ import ./advice
 import ./hand
 import ./job
 import ./play/strokes { Spot, Tool }
-import ./wall/puzzle { letter }
+import ./wall/puzzle { Plan, letter }
 import ./wall/shapes { Square, longest_brick }
 
 pub type Action = lay(length: Int) | slip(parcel: Int) | next_tool | put_down | ask | undo | redo
@@ -18,11 +18,11 @@ pub const general: List<Command<Action>> = [
 ]
 
 live available = general
-  + List.filled_by(longest_brick, i => unlisted(:lay(i + 1), "{i + 1}"))
-  + job.puzzle.parcels().map(parcel => unlisted(:slip(parcel), letter(parcel).lower_ascii()))
+  + List.filled_by(longest_brick, i => unlisted(Action.lay(i + 1), "{i + 1}"))
+  + job.puzzle.parcels().map(parcel => unlisted(Action.slip(parcel), letter(parcel).lower_ascii()))
 
 // The help describes the digits and the letters in a sentence, so they need no labels.
-fn unlisted(id: Action, key: Text) -> Command<Action> {
+pub fn unlisted<T>(take id: T, key: Text) -> Command<T> {
   Command { id, label: "", keys: Keys.of(key) else panic("a digit or a letter is a key") }
 }
 
@@ -30,10 +30,9 @@ var listener = shortcuts.Listener()
 var last_square: Square? = none
 
 // The square that the keys act on. There's none until an arrow key is pressed.
-pub live cursor = @last_square.map(square => within_plan(square))
+pub live cursor = @last_square.map(square => within_plan(job.puzzle.plan, square))
 
-fn within_plan(square: Square) -> Square {
-  plan = job.puzzle.plan
+pub fn within_plan(plan: Plan, square: Square) -> Square {
   Square {
     row: square.row.clamp(0, plan.height() - 1),
     column: square.column.clamp(0, plan.width() - 1),
@@ -57,20 +56,26 @@ pub fn press(event: KeyEvent) {
 
 // These keys have their usual meanings unless the wall has the focus.
 pub fn press_on_wall(event: KeyEvent) {
-  match event.key {
-    "ArrowUp" => move_cursor(-1, 0)
-    "ArrowDown" => move_cursor(1, 0)
-    "ArrowLeft" => move_cursor(0, -1)
-    "ArrowRight" => move_cursor(0, 1)
-    " " | "Enter" => use_tool()
-    else => return
+  if event.key is " " | "Enter" {
+    use_tool()
+  } else {
+    @last_square = after_arrow(@cursor, event.key) else return
   }
 
   event.prevent_default()
 }
 
-fn move_cursor(down: Int, across: Int) {
-  @last_square = match @cursor {
+// Where a key takes a cursor, or none if it isn't an arrow.
+pub fn after_arrow(from: Square?, key: Str) -> Square? {
+  (down, across) = match key {
+    "ArrowUp" => (-1, 0)
+    "ArrowDown" => (1, 0)
+    "ArrowLeft" => (0, -1)
+    "ArrowRight" => (0, 1)
+    else => return none
+  }
+
+  match from {
     some(square) => Square { row: square.row + down, column: square.column + across }
     none => Square { row: 0, column: 0 }
   }

@@ -27,7 +27,7 @@ test "a finger draws too, unless it's interrupted" {
   tab.finger_move(scene, 120.0, 57.0)
   is_interrupted = each(false, true)
   if is_interrupted { tab.cancel_touch() } else { tab.finger_up() }
-  expect drawn_wall(tab, columns: 7).contains("/Aaa..../") == not is_interrupted
+  expect drawn_wall(tab, columns: 7).contains("/Xxx..../") == not is_interrupted
 }
 
 test "a new size or roof is one step to undo and redo" {

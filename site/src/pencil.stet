@@ -5,7 +5,7 @@ import ./drafting
 import ./wall/shapes { Square }
 
 pub var pen = Pen.lay
-pub var color: Int? = 0
+pub var color: Int? = none
 pub var gesture: Gesture? = none
 
 // The draft as it would be if the gesture ended now.
@@ -23,7 +23,6 @@ pub fn choose_pen(chosen: Pen) { (@pen, @gesture) = (chosen, none) }
 // Picks up a color, or puts it down if it's already in hand.
 pub fn toggle_color(parcel: Int) {
   @color = if @color == parcel { none } else { parcel }
-  if @color is not none and @pen is not :lay { choose_pen(:paint) }
 }
 
 pub fn begin_gesture(first: Square, using: Pen) {
@@ -35,6 +34,11 @@ pub fn extend_gesture(square: Square) {
 }
 
 pub fn cancel_gesture() { @gesture = none }
+
+// Gives up the gesture if there is one, and otherwise the color.
+pub fn let_go() {
+  if @gesture.take() is none { @color = none }
+}
 
 pub fn end_gesture() {
   if @gesture.take() is some(ended) { drafting.revise(ended.draft_after(drafting.current)) }

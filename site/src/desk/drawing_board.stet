@@ -1,4 +1,6 @@
 // The picture of the draft, and the pointer's work on it.
+import ../design/draft { Draft }
+import ../draft_commands
 import ../drafting
 import ../pencil
 import ../scene/layout { frame_of }
@@ -7,16 +9,25 @@ import ../scene/openings { Openings }
 import ../scene/scene { Plot }
 import ../wall/puzzle { letter }
 import ../wall/shapes { Span, Square }
-import ./easel { Easel, Pad }
+import ./easel { Cursor, Easel, Pad }
 
 pub view DrawingBoard() {
   plan = pencil.preview.facade.plan()
 
-  <Easel aria-label="The draft" spoken="">
+  <Easel
+    aria-label="The draft"
+    spoken={draft_commands.cursor.map(square => spoken(pencil.preview, square)) else ""}
+    on.keydown={draft_commands.press_on_draft(event)}
+    on.pointerdown={draft_commands.hide_cursor()}
+  >
     <Plot plan={plan} roof={pencil.preview.facade.roof} is_finished={false}>
       <DraftMasonry draft={pencil.preview}/>
       <Openings plan={plan}/>
       if pencil.gesture is none { <Marks/> }
+      if draft_commands.cursor is some(square) {
+        <Aim square={square}/>
+        <Cursor square={square}/>
+      }
       <Pad
         plan={plan}
         is_mid_stroke={pencil.gesture is not none}
@@ -30,6 +41,20 @@ pub view DrawingBoard() {
       <DraftStamps draft={pencil.preview}/>
     </Plot>
   </Easel>
+}
+
+// Describes a square for a screen reader.
+fn spoken(draft: Draft, square: Square) -> Text {
+  what: Text = if draft.piece_at(square) is some(piece) {
+    owner = piece.parcel.map(parcel => "of parcel {letter(parcel)}") else "with no color"
+    stamp = if draft.stamps.values().has(square) { ", stamped here" } else { "" }
+    "a {piece.span.length()} {owner}{stamp}"
+  } else {
+    tile = draft.facade.plan().tile(square.row, square.column)
+    if tile == :wall { "bare" } else { tile.name }
+  }
+
+  "Row {square.row + 1}, column {square.column + 1}: {what}"
 }
 
 // What's still to be done is marked more gently than what's wrong.

@@ -30,7 +30,7 @@ pub view Pad(
   on.cancel,
 ) {
   var hovered: Spot? = none
-  var pointer_id = 0
+  var pointer_id: Int? = none
 
   fn spot_under(event: PointerEvent) -> Spot {
     spot_at(plan, event.x / event.width, event.y / event.height)
@@ -50,6 +50,13 @@ pub view Pad(
     if event.id == @pointer_id { on.extend(spot_under(event)) }
   }
 
+  // Once it's lifted, a mouse mustn't steer a stroke that the keys began.
+  fn lift(event: PointerEvent) {
+    if event.id != @pointer_id { return }
+    @pointer_id = none
+    on.end()
+  }
+
   wall = frame_of_wall(plan)
 
   if @hovered is some(spot) and not is_mid_stroke { aim(spot) }
@@ -59,7 +66,7 @@ pub view Pad(
     height={wall.height}
     on.pointerdown={press(event)}
     on.pointermove={follow(event)}
-    on.pointerup={if event.id == @pointer_id { on.end() }}
+    on.pointerup={lift(event)}
     on.pointercancel={on.cancel()}
     on.pointerleave={@hovered = none}
     on.contextmenu={event.prevent_default()}

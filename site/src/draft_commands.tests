@@ -1,0 +1,54 @@
+import test_tabs { BrowserTab, css }
+import ./design/draft { Draft }
+import ./design/drafts { kiosk }
+import ./design/facade { Facade }
+import ./designer { open_draft, saved_draft, saved_picture, standing }
+import ./player { point, tap }
+
+with test_tabs
+
+// Presses each key in turn, with the focus on the draft.
+fn press_all(tab: BrowserTab, keys: Str) {
+  tab.focus(css(".board"))
+  for key in keys.words() { tab.press(key) }
+}
+
+test "the Kiosk can be drawn by the keys alone" {
+  tab = open_draft(Draft(Facade(7, 3, :gable)))
+  press_all(tab, "a down down 1 down 4 b up up 3 down right right 3 down right right 1")
+  press_all(tab, "c right right 1 up 1 up left left left 4")
+  press_all(tab, "t t down down space right space right right space")
+  press_all(tab, "t up left left left left left space space t right right right right enter enter")
+  expect saved_picture(tab) == "BbbCccc/AoBbb=C/AaaaB=C" and standing(tab)[0] == "Ready to mail"
+  expect tab.texts(css(".board .sr-only")) == ["Row 2, column 6: door"]
+  press_all(tab, "ctrl+z ctrl+z ctrl+shift+z")
+  expect saved_picture(tab) == "BbbCccc/AoBbb#C/AaaaB#C"
+  expect tab.texts(css(".board .sr-only")) == ["Row 2, column 6: bare"]
+  press_all(tab, "down left")
+  expect tab.texts(css(".board .sr-only")) == ["Row 3, column 5: a 1 of parcel B, stamped here"]
+}
+
+test "a window reaches from one press to the next, wherever the mouse goes meanwhile" {
+  tab = open_draft(kiosk)
+  tab.click("Window")
+  tap(tab, 1, 1)
+  press_all(tab, "down space down right")
+  point(tab, 2, 4)
+  tab.press("space")
+  expect saved_picture(tab) == "oo#Cccc/ooBbb=C/AaaaB=C"
+}
+
+test "Escape gives up an opening, and then the color" {
+  tab = open_draft(kiosk)
+  for button in ["Door", "Color A"] { tab.click(button) }
+  press_all(tab, "down space right escape")
+  expect saved_draft(tab) == kiosk and tab.count(css(".door")) == 1
+  press_all(tab, "escape 1")
+  expect saved_picture(tab) == "#X#Cccc/AoBbb=C/AaaaB=C"
+}
+
+test "the help at the board is about designing" {
+  tab = open_draft(kiosk)
+  tab.click("Controls")
+  expect tab.has_text(css(".help"), "press Space at two corners")
+}
