@@ -4,16 +4,23 @@ import storage
 import extra/undo { History }
 import ./design/draft { Draft }
 import ./design/facade { Facade }
+import ./design/restamping { Restamping }
 import ./design/verdict { judge }
+
+// This leaves time for a last slow try, or a hidden tab's late timer, within ten seconds.
+const longest_search = 8s
+
+pub type Search = idle | running | given_up
 
 const blank = Draft(Facade(7, 4, :gable))
 
-live store = storage.slot("wall-by-mail-draft", blank, on.outside_change: @history.clear())
+live store = storage.slot("wall-by-mail-draft", blank, on.outside_change: yield_to_other_tab())
 
 // Each tab is either at the board or at its house, and a reload leaves it there.
 live place = storage.slot("wall-by-mail-at-board", false, area: :session, shows_notice: false)
 
 pub var history = History<Draft>.new()
+pub var search = Search.idle
 
 pub live is_open = @place.value
 pub live current = @store.value
@@ -23,22 +30,55 @@ pub live is_lost = @store.is_unreadable
 
 pub fn open() { @place.set(true) }
 
-pub fn close() { @place.set(false) }
+pub fn close() {
+  @place.set(false)
+  @search = :idle
+}
+
+fn save(changed: Draft) {
+  @store.set(changed)
+  @search = :idle
+}
+
+fn yield_to_other_tab() {
+  @history.clear()
+  @search = :idle
+}
 
 pub fn revise(revised: Draft) {
   if revised == @current { return }
   @history.record(@current)
-  @store.set(revised)
+  save(revised)
 }
 
 pub fn undo_step() {
   var restored = copy @current
-  if @history.undo(edit restored) { @store.set(restored) }
+  if @history.undo(edit restored) { save(restored) }
 }
 
 pub fn redo_step() {
   var restored = copy @current
-  if @history.redo(edit restored) { @store.set(restored) }
+  if @history.redo(edit restored) { save(restored) }
 }
 
 pub fn start_over() { revise(blank) }
+
+pub fn move_stamps() { @search = :running }
+
+task look_for_stamps {
+  run while @search == :running
+
+  deadline = Clock.monotonic() + longest_search
+  var hunt = Restamping.of(@current, Random.below(1_000_000_000))
+    else panic("a search is only offered when hints can't finish the draft")
+  while Clock.monotonic() < deadline {
+    await sleep(4ms)
+    match hunt.work() {
+      :found(ready) => return revise(ready)
+      :nothing_left => break
+      :still_looking => {}
+    }
+  }
+
+  @search = :given_up
+}

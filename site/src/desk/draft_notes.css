@@ -1,4 +1,4 @@
-.standing { border-top: 5px solid var(--red) }
+.standing { border-top: 5px solid var(--red); outline: none }
 .ready { border-top-color: var(--green) }
 .ready h3 { color: var(--green) }
 [role="status"] { display: grid; gap: 4px }

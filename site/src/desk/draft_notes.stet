@@ -1,12 +1,12 @@
 // Where the draft stands, and the slips that it would be mailed with.
 import ../design/draft { Draft }
-import ../drafting
+import ../drafting { Search }
 import ../pencil
 import ../play/tally { Item }
 import ./slips { PackingSlip, Pile }
 
 pub view Standing() {
-  <article class="note standing" class.ready={drafting.standing == :ready}>
+  <article class="note standing" tabindex="-1" class.ready={drafting.standing == :ready}>
     <div role="status">
       match drafting.standing {
         :faulty(faults) => {
@@ -18,6 +18,7 @@ pub view Standing() {
         :unclear(spans) => {
           <h3>"Hints can't finish it"</h3>
           <p>"They can't lay the {spans.size.with_noun("marked brick", "marked bricks")}."</p>
+          <p class="search">{progress(drafting.search)}</p>
         }
         :ready => {
           <h3>"Ready to mail"</h3>
@@ -25,7 +26,24 @@ pub view Standing() {
         }
       }
     </div>
+    if drafting.standing is :unclear(_) {
+      <footer>
+        <button
+          class="primary"
+          aria-busy={drafting.search == :running}
+          on.click={drafting.move_stamps()}
+        >
+          "Move the stamps"
+        </button>
+      </footer>
+    }
   </article>
+}
+
+table progress(search: Search) -> Str {
+  :idle     => "Other stamps may be all that it needs."
+  :running  => "Looking for better stamps…"
+  :given_up => "The search gave up, and changed nothing. Try other bricks or colors."
 }
 
 pub view DraftSlips() {
