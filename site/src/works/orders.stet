@@ -44,7 +44,7 @@ pub fn Order.house(self) -> House? {
 }
 
 // Whether it's safe to reason about a puzzle. A huge parcel would have too many chains to try.
-fn is_well_packed(puzzle: Puzzle) -> Bool {
+pub fn is_well_packed(puzzle: Puzzle) -> Bool {
   claim if result { has_no_long_bricks(puzzle) }
   claim if result {
     puzzle.slips.size > 0 and puzzle.slips.all_distinct(slip => slip.stamp)

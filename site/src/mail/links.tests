@@ -1,0 +1,27 @@
+import ./presents { zoes_kiosk }
+
+test "any words come through a link unchanged, and the link needs no escapes" (words: Words) {
+  gift = Gift { ..zoes_kiosk, words }
+  expect unpack(pack(gift)) == gift
+  expect pack(gift).bytes.all(it => it is 'a'..='z' | 'A'..='Z' | '0'..='9' | '-' | '_')
+}
+
+test "a link is refused wherever it's cut, and whichever character is lost or changed" {
+  link = pack(zoes_kiosk)
+  for at in 0..link.size {
+    expect unpack(link[..at]) is none
+    for other in ["", "A", "a", "0", "_", "é", "%"] {
+      garbled = link[..at] + other + link[at + 1..]
+      expect garbled == link or unpack(garbled) is none
+    }
+  }
+
+  expect unpack(link + "0") is none
+}
+
+test "a link that has already been mailed still opens" {
+  link = "g2gDM7k99qMDxg1gwFfqgt8ndVkAAgRBAYLfJ3VZBAIBQgMDgt8ndVkGAgFCBAGEsgr_blLRmPvAfrEDogWNJQZV"
+    + "LHuoijr-AgIBAAEDBgEBBQeDFizfMDp0WDBUZWEgYXQgNCwgInNoYXJwIiAmIDxiPjEwMCU8L2I-IFt5b3Vyc10g"
+    + "IzE_IPCfp7FMWm_DqydzIEtpb3NrRue-juWSsg90901ac1e312b35abc9f70260e258197"
+  expect unpack(link) == zoes_kiosk
+}

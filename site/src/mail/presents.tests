@@ -1,0 +1,24 @@
+// Gifts for the other tests.
+import ../design/draft { Draft }
+import ../design/drafts { kiosk }
+import ./gifts { Gift, Words }
+import ./links { pack }
+
+pub const zoes_words = Words {
+  name: "Zoë's Kiosk",
+  sender: "美咲",
+  message: `Tea at 4, "sharp" & <b>100%</b> [yours] #1? 🧱`,
+}
+
+// Unlike the board, this wraps anything.
+pub fn gift_of(draft: Draft, words: Words) -> Gift {
+  Gift { words, facade: draft.facade, slips: draft.puzzle().slips }
+}
+
+pub const zoes_kiosk = gift_of(kiosk, zoes_words)
+
+pub fn numbered_kiosk(number: Int) -> Gift {
+  gift_of(kiosk, Words { name: "Kiosk {number}", sender: "Ann", message: "Enjoy" })
+}
+
+pub fn link_to(gift: Gift) -> Text { "/#{pack(gift)}" }
