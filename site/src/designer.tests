@@ -3,6 +3,7 @@ import json
 import test_tabs { BrowserTab, css, open_tab }
 import ./design/draft { Draft }
 import ./design/drafts { pictured }
+import ./mail/gifts { Words }
 import ./player { drag, tap }
 import ./wall/puzzle { letter }
 import ./wall/samples { bricks_in }
@@ -67,4 +68,18 @@ pub fn marks_just(tab: BrowserTab, kind: Str, spans: [(Int, Int, Int)]) -> Bool 
     place = "[x='{start * 48 + 3}'][y='{row * 38 + 3}'][width='{(end - start) * 48 - 6}']"
     tab.count(css(".{kind} > {place}")) == 1
   })
+}
+
+pub fn address(tab: BrowserTab, words: Words) {
+  tab.type("The house's name", words.name)
+  tab.type("Your name", words.sender)
+  tab.type("Postcard message", words.message)
+  tab.click("Get the link")
+}
+
+// The link that's on show, without its site.
+pub fn link_shown(tab: BrowserTab) -> Text {
+  (site, some(carried)) = tab.value("Link").cut_text("/#") else panic("a link has a fragment")
+  expect site.starts_with("http")
+  "/#{carried}"
 }

@@ -3,6 +3,7 @@ import ../design/draft { Draft }
 import ../drafting { Search }
 import ../pencil
 import ../play/tally { Item }
+import ./mail_form { MailForm }
 import ./slips { PackingSlip, Pile }
 
 pub view Standing() {
@@ -26,6 +27,7 @@ pub view Standing() {
         }
       }
     </div>
+    if drafting.standing == :ready { <Mailing/> }
     if drafting.standing is :unclear(_) {
       <footer>
         <button
@@ -38,6 +40,14 @@ pub view Standing() {
       </footer>
     }
   </article>
+}
+
+// The form goes with this, if another tab spoils the draft.
+view Mailing() {
+  var shows_form = false
+
+  <footer><button class="primary" on.click={@shows_form = true}>"Mail it"</button></footer>
+  if @shows_form { <MailForm on.close={@shows_form = false}/> }
 }
 
 table progress(search: Search) -> Str {
