@@ -40,7 +40,7 @@ pub view MailForm(on.close) {
 
   <dialog.Dialog class="mail" aria-label="Mail your house" on.close={on.close()}>
     <h2>"Mail your house"</h2>
-    <form on.submit={make_link()}>
+    <form on.submit={make_link()} on.input={@mailed = none}>
       <label>
         "The house's name"
         <input dir="auto" autocomplete="off" value={edit @words.name}/>

@@ -51,6 +51,14 @@ test "a link is taken down when the words change, or another tab changes the dra
   expect not tab.is_visible("Copy the link") and tab.count(css(".address[readonly]")) == 0
 }
 
+test "typing the same words again doesn't bring the link back, and take the focus" {
+  tab = open_draft(kiosk)
+  tab.click("Mail it")
+  address(tab, zoes_words)
+  tab.type("Your name", "美咲さん")
+  expect tab.value("Your name") == "美咲さん" and tab.is_focused("Your name")
+}
+
 test "the form and its link fit a phone" {
   tab = open_draft(kiosk)
   tab.resize(320, 640)
