@@ -10,7 +10,7 @@ aside { display: flex; flex-direction: column; gap: 14px }
 .designing { --under-board: 46px }
 .site { padding: 10px 12px 12px; border-radius: 4px; background: var(--paper); box-shadow: var(--lifted) }
 .caption { display: flex; align-items: baseline; justify-content: space-between; gap: 8px; margin: 0 2px 8px }
-h2 { font: 700 20px / 1.3 var(--font-heading) }
+h2 { overflow-wrap: anywhere; font: 700 20px / 1.3 var(--font-heading) }
 .count { font: 14px var(--font-typed); white-space: nowrap }
 
 @media (min-width: 1001px) {

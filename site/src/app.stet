@@ -19,6 +19,7 @@ import ./desk/toolbar { Toolbar }
 import ./draft_commands
 import ./drafting
 import ./job
+import ./mailbox
 import ./scene/landscape { Textures }
 
 // Start over clears a wall or a draft only with the player's consent.
@@ -31,7 +32,8 @@ view Page() {
     on.keydown={if drafting.is_open { draft_commands.press(event) } else { commands.press(event) }}
   >
     <Textures/>
-    <Masthead/>
+    // A delivery closes the catalog and the help, which would hide it.
+    <Masthead key={mailbox.deliveries}/>
     if drafting.is_open { <Designing/> } else { <Building/> }
     <dialog.ConfirmDialog/>
     <toasts.ToastList/>
@@ -102,7 +104,7 @@ view Caption() {
   items = job.tallies.flatten()
 
   <div class="caption">
-    <h2>{job.house.name}</h2>
+    <h2 dir="auto">{job.house.name}</h2>
     <p class="count">"{items.count(item => item.is_laid)} of {items.size} bricks laid"</p>
   </div>
 }

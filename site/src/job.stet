@@ -1,10 +1,11 @@
 // The house that's being rebuilt, and the marks on every wall, which are saved in the browser.
 import storage
 import extra/undo { History }
+import ./mail/gifts { Gift }
 import ./play/faults { find_faults }
 import ./play/moves { tied_off }
 import ./play/tally { tally }
-import ./saves { Saved, lost_sheet, read_save }
+import ./saves { Saved, friends_houses, lost_sheet, read_save }
 import ./wall/rules { is_delivered, spans_of }
 import ./wall/sheet { Sheet }
 import ./works/catalog { House, houses }
@@ -28,10 +29,17 @@ live ordered: House? = if @saved_order is some(order) { order.house() } else { n
 pub live has_refused_order = @saved_order is not none and @ordered is none
 pub live on_offer = if @ordered is some(special) { [special] + houses } else { houses }
 
+// The same goes for the houses from friends.
+live saved_gifts = @store.value.gifts
+pub live from_friends = friends_houses(@saved_gifts)
+
 // The work that a new order would do away with.
 pub live order_underway: Sheet? = if @ordered is some(special) { work_on(special) } else { none }
 
-pub live house = @on_offer.first_where(it => it.id == @open_id) else houses[0]
+pub live house = @on_offer.first_where(it => it.id == @open_id)
+  else @from_friends.first_where(it => it.id == @open_id)
+  else houses[0]
+
 pub live puzzle = @house.puzzle
 pub live sheet = sheet_of(@house)
 
@@ -89,7 +97,7 @@ pub fn next_house() -> House? {
 }
 
 // Once it's been written afresh, a save is no longer torn.
-fn change_save(make_change: pure fn(edit Saved)) {
+fn change_save<E>(make_change: pure fn(edit Saved) fails E) fails E {
   @store.change(saved => {
     saved.is_torn = false
     make_change(edit saved)
@@ -105,6 +113,18 @@ pub fn open(id: Str) {
 pub fn receive(order: Order) {
   @history.clear()
   change_save(saved => saved.replace_order(order))
+}
+
+// Opens a friend's house, which is added to the catalog if it's new. This fails if there's no room.
+pub fn take_in(gift: Gift, arrived: House) {
+  was_open = copy @house.id
+  change_save(saved => {
+    saved.take_in(gift, arrived)
+    saved.last_opened = arrived.id
+  })
+
+  if arrived.id != was_open { @history.clear() }
+  @open_id = arrived.id
 }
 
 fn save(marked: Sheet) {

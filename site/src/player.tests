@@ -90,3 +90,11 @@ pub fn open_save(text: Str) -> BrowserTab {
   tab.reload()
   tab
 }
+
+// The names and senders that the catalog has under "From friends".
+pub fn friends(tab: BrowserTab) -> List<Text> {
+  tab.click("Catalog")
+  (names, senders) = (tab.texts(css(".friends .listing b")), tab.texts(css(".friends .sender")))
+  tab.click("Close")
+  List.filled_by(names.size, i => "{names[i]} {senders[i]}")
+}

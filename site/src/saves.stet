@@ -1,18 +1,23 @@
 // What the browser keeps from one visit to the next.
 import json { Json, RawJson }
+import ./mail/gifts { Gift }
 import ./wall/puzzle { Plan, Puzzle }
 import ./wall/rules { is_rebuilt }
 import ./wall/sheet { Sheet }
 import ./works/catalog { House, houses }
 import ./works/orders { Order, order_id }
 
-// Houses are known here by their ids. `built` has those that have ever been finished. `is_torn`
-// says that this was pieced together from a save which may have held more.
+pub const most_gifts = 20
+
+// Houses are known here by their ids. `built` has those that have ever been finished, and `gifts`
+// those from friends. `is_torn` says that this was pieced together from a save which may have held
+// more.
 pub data Saved {
   last_opened: Text = "",
   sheets: Map<Text, Sheet> = Map(),
   order: Order? = none,
   built: Set<Text> = Set(),
+  gifts: Map<Text, Gift> = Map(),
   is_torn: Bool = false,
 }
 
@@ -136,4 +141,41 @@ pub fn Saved.replace_order(edit self, order: Order) {
   @order = order
   @sheets.retain((id, _) => id != order_id)
   _ = @built.swap_remove(order_id)
+}
+
+// A gift that's been altered in the save no longer matches its id, and is passed over.
+pub fn friends_houses(kept: Map<Text, Gift>) -> List<House> {
+  var found = List<House>()
+  for id, gift in kept {
+    if gift.house() is some(house) and house.id == id { found.push(house) }
+  }
+
+  found
+}
+
+// Whether a house has the same wall, the same label and the same gift in both saves.
+spec fn is_untouched(before: Saved, after: Saved, id: Str) -> Bool {
+  after.sheets.get(id) == before.sheets.get(id)
+    and after.built.has(id) == before.built.has(id)
+    and after.gifts.get(id) == before.gifts.get(id)
+}
+
+pub data NoRoom {}
+
+// `house` is the gift's. It gets a bare wall at once, since a few are finished by their stamps.
+pub fn Saved.take_in(edit self, gift: Gift, house: House) {
+  claim fails == (old friends_houses(@gifts).count(it => it.id != house.id) >= most_gifts)
+  claim if fails { identical(self, old self) } else { @gifts.get(house.id) == gift }
+  claim if succeeds and not old @sheets.has(house.id) {
+    @sheets.get(house.id) == Sheet(house.puzzle)
+  }
+
+  // A link costs nothing, not even the work on its own house.
+  claim @order == old @order and @built == old @built
+  claim every id, sheet in old @sheets { @sheets.get(id) == sheet }
+  claim every id: Text { id == house.id or is_untouched(old self, self, id) }
+
+  if friends_houses(@gifts).count(it => it.id != house.id) >= most_gifts { fail NoRoom {} }
+  @gifts[house.id] = gift
+  if not @sheets.has(house.id) { @sheets[house.id] = Sheet(house.puzzle) }
 }

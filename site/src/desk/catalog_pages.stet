@@ -37,6 +37,17 @@ pub view CatalogPages(on.close) {
         "Drawing board"
       </button>
     </Offer>
+    if not job.from_friends.is_empty() {
+      <section class="friends" aria-labelledby="from-friends">
+        <h3 id="from-friends">"From friends"</h3>
+        <div class="listings">
+          for house in job.from_friends {
+            <Listing house={house} is_gift={true} on.choose={choose(house.id)}/>
+          }
+        </div>
+      </section>
+      <h3>"From the Brickworks"</h3>
+    }
     <div class="listings">
       for house in job.on_offer { <Listing house={house} on.choose={choose(house.id)}/> }
     </div>
@@ -48,26 +59,30 @@ table invitation(is_draft_lost: Bool) -> Str {
   true  => "Your saved draft couldn't be read. Draw another."
 }
 
-view Listing(house: House, on.choose) {
+view Listing(house: House, is_gift: Bool = false, on.choose) {
   slips = house.puzzle.slips
   (is_built, is_finished) = (job.is_built(house), job.stands_finished(house))
 
   <button
     class="listing plain"
     aria-label="Open {house.name}"
-    aria-describedby="about-{house.id}"
+    aria-describedby="sender-{house.id} about-{house.id}"
     aria-current={house.id == job.house.id}
     on.click={on.choose()}
   >
     <span class="picture">
       <Scene house={house} sheet={job.sheet_of(house)} is_finished={is_finished}></Scene>
     </span>
-    <b>{house.name}</b>
+    <b dir="auto">{house.name}</b>
+    if is_gift {
+      <span id="sender-{house.id}" class="sender">"from "<bdi>{house.owner}</bdi></span>
+    }
     <small id="about-{house.id}" class.built={is_built}>
       if is_built {
         "Built"
       } else {
-        "{slips.sum(slip => slip.lengths().size)} bricks in {slips.size} parcels"
+        bricks = slips.sum(slip => slip.lengths().size)
+        "{bricks.with_noun("brick", "bricks")} in {slips.size.with_noun("parcel", "parcels")}"
       }
     </small>
   </button>

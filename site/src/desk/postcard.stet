@@ -9,8 +9,8 @@ pub view Postcard() {
       <text x="88" y="36">"BUILT"</text>
     </svg>
     <h3>"Dear Mason,"</h3>
-    <p>{job.house.thanks}</p>
-    <p class="signature">"— {job.house.owner}"</p>
+    <p class="message" dir="auto">{job.house.thanks}</p>
+    <p class="signature">"— "<bdi>{job.house.owner}</bdi></p>
     if job.next_house() is some(next) {
       <footer>
         <button class="primary" on.click={job.open(next.id)}>"Next: {next.name}"</button>

@@ -1,0 +1,154 @@
+import json
+import test_tabs { BrowserTab, css, open_tab, wait }
+import ./design/draft { Draft }
+import ./design/drafts { kiosk, kiosk_beyond_hints, kiosk_with_two_answers, with_bricks }
+import ./design/facade { Facade, Opening }
+import ./designer {
+  address, draft_key, draw_kiosk, go_to_board, link_shown, open_draft, saved_draft, slips_shown,
+}
+import ./mail/gifts { Words }
+import ./mail/presents { gift_of, link_to, numbered_kiosk, zoes_kiosk, zoes_words }
+import ./player {
+  caption, choose, drag, drawn_wall, finish_wall, first_save, friends, label_of, open_save,
+  take_hint,
+}
+import ./saves { Saved }
+import ./wall/samples { square }
+
+with test_tabs
+
+fn refusals(tab: BrowserTab) -> List<Text> { tab.texts(css(".toast[data-kind=error]")) }
+
+fn saved_work(tab: BrowserTab) -> List<Text?> {
+  [tab.stored(:local, "wall-by-mail"), tab.stored(:local, draft_key)]
+}
+
+test "a house that's drawn in one browser is built in another, and costs nothing there" {
+  set_time_limit(120s)
+  designer = open_tab("/", browser: "designer")
+  go_to_board(designer)
+  draw_kiosk(designer, bricks: "BbbDddd\nA.Bbb.D\nAaaaB.D")
+  designer.click("Mail it")
+  address(designer, zoes_words)
+
+  _ = open_save(first_save)
+  tab = open_tab(link_shown(designer))
+  expect tab.texts(css(".caption h2")) == ["Zoë's Kiosk"] and tab.is_disabled("Start over")
+  expect slips_shown(tab) == "A41 B133 C141" and not tab.screen().contains("Tea at 4")
+  finish_wall(tab)
+  expect drawn_wall(tab, columns: 7, rows: 3) == "BbbCccc/A.Bbb.C/AaaaB.C"
+  expect tab.texts(css(".postcard :is(p, button)"))
+    == [zoes_words.message, "— 美咲", "Next: The Tollhouse"]
+  expect friends(tab) == ["Zoë's Kiosk from 美咲"]
+  expect label_of(tab, zoes_kiosk.id()) == "Built" and label_of(tab, "shed") == "Built"
+  choose(tab, "The Potting Shed")
+  expect caption(tab) == "The Potting Shed: 8 of 8 bricks laid"
+  choose(tab, "Special Order")
+  expect caption(tab) == "Special Order: 2 of 16 bricks laid"
+}
+
+test "the same link opens the house as it was left, and a reload delivers nothing" {
+  tab = open_tab(link_to(zoes_kiosk))
+  drag(tab, 2, 0, 3)
+  choose(tab, "The Tollhouse")
+  tab.reload()
+  expect caption(tab).starts_with("The Tollhouse") and tab.address() == "/"
+  tab.visit(link_to(zoes_kiosk))
+  expect drawn_wall(tab, columns: 7, rows: 3).contains("/Aaaa") and friends(tab).size == 1
+  tab.visit(link_to(gift_of(kiosk, Words { ..zoes_words, message: "Tea at 5" })))
+  expect tab.is_disabled("Start over") and tab.is_disabled("Undo") and friends(tab).size == 2
+}
+
+test "a link takes the place of the board or the catalog, and leaves the draft alone" {
+  tab = open_draft(kiosk_with_two_answers)
+  tab.click(each("Catalog", "Start over", "Move the stamps"))
+  tab.visit(link_to(zoes_kiosk))
+  expect tab.texts(css(".caption h2")) == ["Zoë's Kiosk"] and tab.count(css("dialog[open]")) == 0
+  wait(10s)
+  expect saved_draft(tab) == kiosk_with_two_answers
+}
+
+test "a question about one wall isn't left open over the house that a link brings" {
+  tab = open_tab(link_to(zoes_kiosk))
+  take_hint(tab)
+  tab.visit(link_to(numbered_kiosk(1)))
+  drag(tab, 0, 0, 1)
+  tab.click(each("Check", "Start over"))
+  tab.visit(link_to(zoes_kiosk))
+  expect tab.count(css("dialog[open]")) == 0 and not tab.is_disabled("Start over")
+}
+
+test "a link that's cut short, garbled or not ready is refused, and changes nothing" {
+  link = link_to(zoes_kiosk)
+  middle = link.size / 2
+  tab = open_save(first_save)
+  tab.store(:local, draft_key, json.encode(kiosk))
+  before = saved_work(tab)
+  tab.visit(
+    each(
+      link[..link.size - 1],
+      link[..middle],
+      link[..middle] + "!" + link[middle + 1..],
+      link[..middle] + (if link[middle] == 'A' { "B" } else { "A" }) + link[middle + 1..],
+      link[..middle] + "%E0%A4%A",
+      link_to(gift_of(kiosk_with_two_answers, zoes_words)),
+      link_to(gift_of(kiosk_beyond_hints, zoes_words)),
+    )
+  )
+  expect refusals(tab).size == 1 and saved_work(tab) == before
+  expect caption(tab) == "The Potting Shed: 8 of 8 bricks laid"
+  tab.visit(link)
+  expect refusals(tab) == [] and caption(tab).starts_with("Zoë's Kiosk")
+}
+
+fn open_with_20_gifts() -> BrowserTab {
+  var saved = Saved {}
+  for gift in List.filled_by(19, numbered_kiosk) { saved.gifts[gift.id()] = gift }
+
+  tab = open_save(json.encode(saved))
+  tab.visit(link_to(numbered_kiosk(19)))
+  tab
+}
+
+test "a 21st house is refused, but the first of the 20 still opens by its link" {
+  tab = open_with_20_gifts()
+  before = saved_work(tab)
+  tab.visit(link_to(zoes_kiosk))
+  expect refusals(tab) is [refusal] and refusal.contains("Throw one out")
+  expect caption(tab).starts_with("Kiosk 19:") and saved_work(tab) == before
+  tab.visit(link_to(numbered_kiosk(0)))
+  expect caption(tab).starts_with("Kiosk 0:") and friends(tab).size == 20
+}
+
+test "links that are opened in two tabs both arrive, and end no other tab's Undo" {
+  first = open_tab(link_to(numbered_kiosk(1)))
+  take_hint(first)
+  second = open_tab(link_to(numbered_kiosk(2)))
+  _ = open_tab(link_to(numbered_kiosk(1)))
+  expect friends(first) == ["Kiosk 1 from Ann", "Kiosk 2 from Ann"]
+  expect caption(second).starts_with("Kiosk 2:") and not first.is_disabled("Undo")
+}
+
+test "a house whose stamps leave nothing to lay arrives built" {
+  pillars = Draft(Facade(4, 3, :spire))
+    .with_opening(Opening { is_door: true, top: 0, left: 1, bottom: 3, right: 4 })
+  tab = open_tab(
+    link_to(
+      gift_of(
+        with_bricks(pillars, "A\nB\nC").with_stamps([square(0, 0), square(1, 0), square(2, 0)]),
+        zoes_words,
+      )
+    )
+  )
+  expect tab.is_visible("— 美咲")
+}
+
+test "the longest words fit a phone" {
+  words = Words { name: "W".repeat(40), sender: "W".repeat(40), message: "W".repeat(200) }
+  tab = open_tab(link_to(gift_of(kiosk, words)))
+  tab.resize(320, 640)
+  finish_wall(tab)
+  expect not tab.overflows_horizontally(css("html"))
+  tab.click("Catalog")
+  expect not tab.overflows_horizontally(css(".catalog"))
+}
