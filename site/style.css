@@ -56,3 +56,6 @@ body {
 }
 
 :where(.note) h3 { font: 700 17px / 1.3 var(--font-heading) }
+
+/* A question may name a friend's house. */
+dialog.confirm { overflow-wrap: anywhere }

@@ -26,6 +26,9 @@ import ./scene/landscape { Textures }
 claim before job.start_over() { dialog.confirm returned true }
 claim before drafting.start_over() { dialog.confirm returned true }
 
+// So does throwing out a friend's house.
+claim before job.throw_out(_) { dialog.confirm returned true }
+
 view Page() {
   <div
     class="page light"

@@ -21,7 +21,7 @@ live store = storage.slot(
 // Each tab has its own house open.
 var open_id = @store.value.last_opened
 pub var history = History<Sheet>.new()
-var last_saved: Sheet? = none
+var last_saved: (Text, Sheet)? = none
 
 // The order is a value of its own, so that it isn't reasoned out again whenever a move is saved.
 live saved_order = @store.value.order
@@ -127,15 +127,21 @@ pub fn take_in(gift: Gift, arrived: House) {
   @open_id = arrived.id
 }
 
+pub fn throw_out(id: Str) {
+  if id == @open_id { open(houses[0].id) }
+  change_save(saved => saved.throw_out(id))
+}
+
 fn save(marked: Sheet) {
   (current, offered) = (copy @house, copy @on_offer)
   change_save(saved => saved.put_sheet(current, marked, offered))
-  @last_saved = marked
+  @last_saved = (current.id, marked)
 }
 
-// Undo mustn't wipe out what another tab has done to this wall.
+// Undo mustn't wipe out what another tab has done to this wall, or act on a house that has taken
+// this one's place.
 fn drop_stale_history() {
-  if @last_saved != @sheet { @history.clear() }
+  if @last_saved != (copy @house.id, copy @sheet) { @history.clear() }
 }
 
 pub fn mark_up(marked: Sheet) {

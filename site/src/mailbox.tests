@@ -6,7 +6,7 @@ import ./design/facade { Facade, Opening }
 import ./designer {
   address, draft_key, draw_kiosk, go_to_board, link_shown, open_draft, saved_draft, slips_shown,
 }
-import ./mail/gifts { Words }
+import ./mail/gifts { Gift, Words }
 import ./mail/presents { gift_of, link_to, numbered_kiosk, zoes_kiosk, zoes_words }
 import ./player {
   caption, choose, drag, drawn_wall, finish_wall, first_save, friends, label_of, open_save,
@@ -14,6 +14,7 @@ import ./player {
 }
 import ./saves { Saved }
 import ./wall/samples { square }
+import ./works/catalog { houses }
 
 with test_tabs
 
@@ -150,5 +151,74 @@ test "the longest words fit a phone" {
   finish_wall(tab)
   expect not tab.overflows_horizontally(css("html"))
   tab.click("Catalog")
-  expect not tab.overflows_horizontally(css(".catalog"))
+  tab.click("Throw out {words.name}")
+  expect not tab.overflows_horizontally(css("dialog[open]"))
+}
+
+fn throw_out(tab: BrowserTab, name: Str) {
+  for button in ["Catalog", "Throw out {name}", "Throw it out", "Close"] { tab.click(button) }
+}
+
+test "a house is only thrown out after a yes, and its namesake stays" {
+  tab = open_tab(link_to(zoes_kiosk))
+  drag(tab, 2, 0, 3)
+  tab.visit(link_to(gift_of(kiosk, Words { ..zoes_words, message: "Tea at 5" })))
+  tab.click("Catalog")
+  newer = css(".gift:nth-child(2) > [aria-label^=Throw]")
+  for button in [newer, "Keep it"] { tab.click(button) }
+  expect tab.count(css(".gift")) == 2
+  for button in [newer, "Throw it out"] { tab.click(button) }
+  tab.reload()
+  expect caption(tab).starts_with("The Potting Shed") and friends(tab).size == 1
+  choose(tab, "Zoë's Kiosk")
+  expect drawn_wall(tab, columns: 7, rows: 3).contains("/Aaaa")
+}
+
+test "a house's wall and label are thrown out with it" {
+  tab = open_tab(link_to(zoes_kiosk))
+  finish_wall(tab)
+  throw_out(tab, "Zoë's Kiosk")
+  expect not (tab.stored(:local, "wall-by-mail") else "").contains(zoes_kiosk.id())
+  tab.visit(link_to(zoes_kiosk))
+  expect tab.is_disabled("Start over") and label_of(tab, zoes_kiosk.id()) == "8 bricks in 3 parcels"
+}
+
+test "throwing one of 20 out makes room" {
+  tab = open_with_20_gifts()
+  throw_out(tab, "Kiosk 7")
+  tab.visit(link_to(zoes_kiosk))
+  expect caption(tab).starts_with("Zoë's Kiosk") and friends(tab).size == 20
+}
+
+test "Undo doesn't carry one house's work to another, when a house goes or comes back" {
+  shed = houses[0].puzzle
+  facade = Facade(6, 4, :gable)
+    .with_opening(Opening { is_door: false, top: 2, left: 2, bottom: 3, right: 3 })
+    .with_opening(Opening { is_door: true, top: 2, left: 5, bottom: 4, right: 6 })
+  copy_of_shed = link_to(Gift { words: zoes_words, facade, slips: shed.slips })
+  (tab, other) = (open_tab("/"), open_tab("/"))
+  take_hint(tab)
+  tab.visit(copy_of_shed)
+  take_hint(tab)
+  throw_out(if each(false, true) { tab } else { other }, "Zoë's Kiosk")
+  expect caption(tab) == "The Potting Shed: 1 of 8 bricks laid" and tab.is_disabled("Undo")
+  take_hint(tab)
+  tab.visit(copy_of_shed)
+  expect caption(tab) == "Zoë's Kiosk: 0 of 8 bricks laid" and tab.is_disabled("Undo")
+}
+
+test "a yes about a house that another tab has thrown out does nothing to the one in its place" {
+  (tab, other) = (open_tab("/"), open_tab("/"))
+  for link in ["/", link_to(zoes_kiosk)] {
+    tab.visit(link)
+    tab.press_in(css(".board"), "up")
+    tab.press("1")
+  }
+
+  (question, yes) = each(("Check", "Rub them out"), ("Start over", "Clear the wall"))
+  tab.click(question)
+  throw_out(other, "Zoë's Kiosk")
+  before = saved_work(tab)
+  tab.click(yes)
+  expect saved_work(tab) == before and caption(tab).starts_with("The Potting Shed")
 }

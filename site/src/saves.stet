@@ -179,3 +179,12 @@ pub fn Saved.take_in(edit self, gift: Gift, house: House) {
   @gifts[house.id] = gift
   if not @sheets.has(house.id) { @sheets[house.id] = Sheet(house.puzzle) }
 }
+
+pub fn Saved.throw_out(edit self, id: Str) {
+  claim not @gifts.has(id) and not @sheets.has(id) and not @built.has(id) and @order == old @order
+  claim every other: Text { other == id or is_untouched(old self, self, other) }
+
+  @gifts.retain((other, _) => other != id)
+  @sheets.retain((other, _) => other != id)
+  _ = @built.swap_remove(id)
+}

@@ -20,6 +20,8 @@ h3 { margin: 10px 6px 2px; font: 700 18px var(--font-heading); color: var(--red)
   &[aria-current="true"] { box-shadow: 0 0 0 2px var(--blue) }
 }
 
+.gift { display: grid; grid-template-rows: 1fr auto; min-width: 0 }
+.gift > .ghost { justify-self: start; color: var(--faded) }
 .picture { height: 132px; margin-bottom: 3px }
 b { font: 700 14px var(--font-heading) }
 .sender { font: italic 13px var(--font-heading) }

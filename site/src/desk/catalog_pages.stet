@@ -42,7 +42,10 @@ pub view CatalogPages(on.close) {
         <h3 id="from-friends">"From friends"</h3>
         <div class="listings">
           for house in job.from_friends {
-            <Listing house={house} is_gift={true} on.choose={choose(house.id)}/>
+            <div class="gift">
+              <Listing house={house} is_gift={true} on.choose={choose(house.id)}/>
+              <ThrowOut id={house.id} name={house.name}/>
+            </div>
           }
         </div>
       </section>
@@ -57,6 +60,25 @@ pub view CatalogPages(on.close) {
 table invitation(is_draft_lost: Bool) -> Str {
   false => "Draw a wall, and mail it to a friend."
   true  => "Your saved draft couldn't be read. Draw another."
+}
+
+action ask_to_throw_out(id: Text, name: Text) {
+  skip if running
+
+  agrees = await dialog.confirm(
+    "Throw out {name}?",
+    detail: "Its wall and its label will go with it.",
+    accept: "Throw it out",
+    decline: "Keep it",
+    is_destructive: true,
+  )
+  if agrees { job.throw_out(id) }
+}
+
+view ThrowOut(id: Str, name: Str) {
+  <button class="small ghost" aria-label="Throw out {name}" on.click={ask_to_throw_out(id, name)}>
+    <Icon name={icons.trash}/>"Throw out"
+  </button>
 }
 
 view Listing(house: House, is_gift: Bool = false, on.choose) {

@@ -11,11 +11,14 @@ pub action inspect() {
     return toasts.show("Every mark so far is right.", kind: :success, duration: 3s)
   }
 
+  asked_about = copy job.house
   wants_help = await dialog.confirm(
     "Something on this wall isn't right.",
     detail: "You can have the wrong marks rubbed out, or look for them yourself.",
     accept: "Rub them out",
     decline: "I'll find them",
   )
-  if wants_help { job.mark_up(advice.settled) }
+
+  // Another tab may have thrown the house out meanwhile.
+  if wants_help and job.house == asked_about { job.mark_up(advice.settled) }
 }
