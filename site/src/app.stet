@@ -76,6 +76,7 @@ view Designing() {
       <DraftToolbar/>
     </section>
     <aside>
+      for apology in job.general_apologies { <p class="alert warning" role="alert">{apology}</p> }
       if drafting.is_lost {
         <p class="alert warning" role="alert">
           "Your saved draft couldn't be read, so the board starts afresh."

@@ -33,6 +33,9 @@ pub live on_offer = if @ordered is some(special) { [special] + houses } else { h
 live saved_gifts = @store.value.gifts
 pub live from_friends = friends_houses(@saved_gifts)
 
+pub live lost_gifts =
+  @store.value.friends_ids().filter(id => not @from_friends.any(it => it.id == id))
+
 // The work that a new order would do away with.
 pub live order_underway: Sheet? = if @ordered is some(special) { work_on(special) } else { none }
 
@@ -54,7 +57,14 @@ pub live faults = find_faults(@puzzle, @sheet)
 pub live is_finished = stands_finished(@house)
 
 // Says why the player isn't looking at the wall that they left.
-pub live apologies = [@apology_for_save, @apology_for_order, @apology_for_wall].filter_map(it => it)
+pub live apologies =
+  @general_apologies + [@apology_for_order, @apology_for_wall].filter_map(it => it)
+
+pub live general_apologies =
+  [@apology_for_save else @apology_owed, @apology_for_gifts].filter_map(it => it)
+
+// A link writes the save afresh as the page opens, before the player can have read about it.
+var apology_owed: Text? = none
 
 live apology_for_save: Text? = if @store.is_unreadable {
   "Your saved walls couldn't be read, so every house starts afresh."
@@ -62,6 +72,12 @@ live apology_for_save: Text? = if @store.is_unreadable {
   "Part of your saved work couldn't be read. The rest has been kept."
 } else {
   none
+}
+
+live apology_for_gifts: Text? = match @lost_gifts.size {
+  0 => none
+  1 => "A friend's house couldn't be read. Open its link again, or throw it out in the catalog."
+  else => "Some friends' houses couldn't be read. Open their links again, or throw them out in the catalog."
 }
 
 live apology_for_order: Text? = if @has_refused_order and @open_id == order_id {
@@ -102,6 +118,8 @@ fn change_save<E>(make_change: pure fn(edit Saved) fails E) fails E {
     saved.is_torn = false
     make_change(edit saved)
   })
+
+  @apology_owed = none
 }
 
 pub fn open(id: Str) {
@@ -117,14 +135,14 @@ pub fn receive(order: Order) {
 
 // Opens a friend's house, which is added to the catalog if it's new. This fails if there's no room.
 pub fn take_in(gift: Gift, arrived: House) {
-  was_open = copy @house.id
+  (was_open, owed) = (copy @house.id, copy @apology_for_save)
   change_save(saved => {
     saved.take_in(gift, arrived)
     saved.last_opened = arrived.id
   })
 
   if arrived.id != was_open { @history.clear() }
-  @open_id = arrived.id
+  (@open_id, @apology_owed) = (arrived.id, owed)
 }
 
 pub fn throw_out(id: Str) {

@@ -9,7 +9,7 @@ import ./designer {
 import ./mail/gifts { Gift, Words }
 import ./mail/presents { gift_of, link_to, numbered_kiosk, zoes_kiosk, zoes_words }
 import ./player {
-  caption, choose, drag, drawn_wall, finish_wall, first_save, friends, label_of, open_save,
+  caption, choose, drag, drawn_wall, finish_wall, first_save, friends, label_of, notices, open_save,
   take_hint,
 }
 import ./saves { Saved }
@@ -221,4 +221,79 @@ test "a yes about a house that another tab has thrown out does nothing to the on
   before = saved_work(tab)
   tab.click(yes)
   expect saved_work(tab) == before and caption(tab).starts_with("The Potting Shed")
+}
+
+const lost_house =
+  "A friend's house couldn't be read. Open its link again, or throw it out in the catalog."
+
+// The Shed is built, there's a draft, and each of two friends' houses has a brick. Then the first
+// one's slips get `damage` in place of a length.
+fn open_with_damaged_gift(damage: Str) -> BrowserTab {
+  tab = open_save(first_save)
+  tab.store(:local, draft_key, json.encode(kiosk))
+  for gift in [numbered_kiosk(1), zoes_kiosk] {
+    tab.visit(link_to(gift))
+    take_hint(tab)
+  }
+
+  text = tab.stored(:local, "wall-by-mail") else panic("it was saved")
+  (start, some(rest)) = text.cut_text("Kiosk 1") else panic("it has the gift")
+  (middle, some(end)) = rest.cut_text(`"stamped":4`) else panic("it has slips")
+  tab.store(:local, "wall-by-mail", "{start}Kiosk 1{middle}\"stamped\":{damage}{end}")
+  tab.reload()
+  tab
+}
+
+test "a word in one friend's slips costs only that house, and the player is told" {
+  set_time_limit(120s)
+  tab = open_with_damaged_gift(each("four", `"four"`, "3"))
+  expect notices(tab).has(lost_house) and friends(tab) == ["Zoë's Kiosk from 美咲"]
+
+  // C's stamped 1 is shut in by the door, so even a bare Kiosk counts it.
+  expect caption(tab) == "Zoë's Kiosk: 2 of 8 bricks laid" and not tab.is_disabled("Start over")
+  finish_wall(tab)
+  tab.reload()
+  expect tab.texts(css(".postcard p")) == [zoes_words.message, "— 美咲"]
+  choose(tab, "The Potting Shed")
+  expect caption(tab) == "The Potting Shed: 8 of 8 bricks laid"
+  go_to_board(tab)
+  expect slips_shown(tab) == "A41 B133 C141" and notices(tab) == [lost_house]
+}
+
+test "a damaged house comes back with its wall by its link, or can be thrown out" {
+  tab = open_with_damaged_gift("four")
+  choose(tab, "The Tollhouse")
+  is_wanted = each(false, true)
+  if is_wanted {
+    tab.visit(link_to(numbered_kiosk(1)))
+  } else {
+    throw_out(tab, "the damaged house")
+  }
+
+  tab.reload()
+  expect notices(tab) == [] and friends(tab).size == if is_wanted { 2 } else { 1 }
+  expect caption(tab).starts_with("Kiosk 1") == is_wanted and not tab.is_disabled("Start over")
+}
+
+test "a damaged house takes up no room" {
+  tab = open_with_20_gifts()
+  text = tab.stored(:local, "wall-by-mail") else panic("it was saved")
+  tab.store(:local, "wall-by-mail", text.replace("Kiosk 7", "Kiosk seven"))
+  tab.visit(link_to(zoes_kiosk))
+  expect caption(tab).starts_with("Zoë's Kiosk") and notices(tab) == [lost_house]
+}
+
+test "a link doesn't hide the news of a damaged save" {
+  (text, news) = each(
+    (
+      first_save.cut_text(`"special"`).0,
+      "Part of your saved work couldn't be read. The rest has been kept.",
+    ),
+    ("lost in the mail", "Your saved walls couldn't be read, so every house starts afresh."),
+  )
+  open_save(text).close()
+  tab = open_tab(link_to(zoes_kiosk))
+  expect caption(tab).starts_with("Zoë's Kiosk") and notices(tab) == [news]
+  take_hint(tab)
+  expect notices(tab) == []
 }

@@ -1,6 +1,8 @@
 // What the browser keeps from one visit to the next.
+import codec
 import json { Json, RawJson }
-import ./mail/gifts { Gift }
+import ./design/facade { Facade }
+import ./mail/gifts { Gift, Words, friend_prefix, seal_size }
 import ./wall/puzzle { Plan, Puzzle }
 import ./wall/rules { is_rebuilt }
 import ./wall/sheet { Sheet }
@@ -27,16 +29,18 @@ pub Saved is Json {
 }
 
 // These are saved in place of what couldn't be read, so that the player can still be told on a
-// later visit. The one fits no house, and the other can't be built.
+// later visit. The sheet fits no house, and the others can't be built.
 pub const lost_sheet = Sheet(Puzzle { plan: Plan { rows: [] }, slips: [] })
 const lost_order = Order { model: "", slips: [] }
+const lost_gift = Gift { words: Words {}, facade: Facade(4, 3, :gable), slips: [] }
 
-// A save whose walls and order have yet to be read.
+// A save whose walls, order and gifts have yet to be read.
 data Parts {
   last_opened: Text = "",
   sheets: Map<Text, RawJson> = Map(),
   order: RawJson? = none,
   built: Set<Text> = Set(),
+  gifts: Map<Text, RawJson> = Map(),
 }
 
 Parts is Json
@@ -45,12 +49,15 @@ pub fn read_save(text: Str) -> Saved? {
   json.try_decode<Saved>(text) else read_by_parts(text) else piece_together(text)
 }
 
-// Each wall is read by itself, and so is the order.
+// Each wall is read by itself, and so are the order and each gift.
 fn read_by_parts(text: Str) -> Saved? {
   parts = try json.try_decode<Parts>(text)
   var saved = Saved { last_opened: parts.last_opened, built: parts.built }
   for id, sheet in parts.sheets { saved.sheets[id] = read_sheet(sheet.text()) }
   if parts.order is some(order) { saved.order = read_order(order.text()) }
+  for id, gift in parts.gifts {
+    saved.gifts[id] = json.try_decode<Gift>(gift.text()) else lost_gift
+  }
 
   saved
 }
@@ -58,38 +65,69 @@ fn read_by_parts(text: Str) -> Saved? {
 // A stray word or a missing bracket spoils the JSON as a whole, so each part is found by its name.
 // This is none if no work can be read.
 fn piece_together(text: Str) -> Saved? {
+  // The gifts come last. Once damaged, a friend's words could look like any other part.
+  (own, _) = text.cut_text(`"gifts":`)
   var saved = Saved { is_torn: true }
-  if value_named(text, "last_opened") is some(id) {
+  if value_named(own, "last_opened") is some(id) {
     saved.last_opened = json.unquote(id.trim()) else ""
   }
 
-  if value_named(text, "order") is some(order) { saved.order = read_order(order) else lost_order }
-  labels = value_named(text, "built") else ""
-  for id in houses.map(house => house.id) + [order_id] {
-    if value_named(text, id) is some(sheet) { saved.sheets[id] = read_sheet(sheet) }
+  if value_named(own, "order") is some(order) { saved.order = read_order(order) else lost_order }
+  labels = value_named(own, "built") else ""
+  friends = friends_named(text)
+  for id in houses.map(house => house.id) + [order_id] + friends {
+    if value_named(own, id) is some(sheet) { saved.sheets[id] = read_sheet(sheet) }
     if labels.contains(json.quote(id)) { saved.built.add(id) }
+  }
+
+  // A friend's house is named twice, for its wall and its gift. The wall shows if the gift is lost.
+  for id in friends {
+    for value in values_named(text, id) {
+      if json.try_decode<Gift>(value) is some(gift) { saved.gifts[id] = gift }
+    }
   }
 
   has_work = saved.sheets.any((_, sheet) => sheet != lost_sheet)
     or (saved.order is some(order) and order != lost_order)
+    or not saved.gifts.is_empty()
     or not saved.built.is_empty()
   if has_work { saved } else { none }
 }
 
-// No sound value in a save has a bracket or a comma inside its quotes.
-fn value_named(text: Str, name: Str) -> Str? {
-  (_, some(rest)) = text.cut_text("{json.quote(name)}:") else return none
-  var depth = 0
-  for at, byte in rest.bytes {
+fn friends_named(text: Str) -> List<Text> {
+  var ids = List<Text>()
+  for rest in text.split_text("\"{friend_prefix}").list()[1..] {
+    (seal, _) = rest.cut_text(`":`)
+    if seal.size == seal_size and codec.from_hex(seal) is not none {
+      ids.push_unique(friend_prefix + seal)
+    }
+  }
+
+  ids
+}
+
+fn values_named(text: Str, name: Str) -> List<Str> {
+  text.split_text("{json.quote(name)}:").list()[1..].map(rest => first_value(rest))
+}
+
+fn value_named(text: Str, name: Str) -> Str? { values_named(text, name).first() }
+
+fn first_value(text: Str) -> Str {
+  var depth = 0, is_quoted = false, is_escaped = false
+  for at, byte in text.bytes {
     match byte {
-      ',' | '}' | ']' if depth == 0 => return rest[..at]
+      _ if is_escaped => is_escaped = false
+      '\\' if is_quoted => is_escaped = true
+      '"' => is_quoted = not is_quoted
+      _ if is_quoted => {}
+      ',' | '}' | ']' if depth == 0 => return text[..at]
       '{' | '[' => depth += 1
       '}' | ']' => depth -= 1
       else => {}
     }
   }
 
-  rest
+  text
 }
 
 fn read_sheet(text: Str) -> Sheet { json.try_decode<Sheet>(text) else lost_sheet }
@@ -151,6 +189,11 @@ pub fn friends_houses(kept: Map<Text, Gift>) -> List<House> {
   }
 
   found
+}
+
+// The friends' houses that have left a gift or a wall in the save, whether or not they can be read.
+pub fn Saved.friends_ids(self) -> List<Text> {
+  Set.of(@gifts.keys() + @sheets.keys().filter(id => id.starts_with(friend_prefix))).keys()
 }
 
 // Whether a house has the same wall, the same label and the same gift in both saves.

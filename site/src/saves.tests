@@ -1,3 +1,4 @@
+import ./mail/presents { numbered_kiosk, zoes_kiosk }
 import ./player { first_save }
 
 fn whole_save() -> Saved {
@@ -74,4 +75,76 @@ test "a bad label, or a bad name for the open house, costs no wall and no other 
 test "an order that's garbled into a null is known to be lost" {
   text = json.encode(whole_save()).replace(`"order":`, `"order":null]}`)
   expect read_save(text)?.order == some(lost_order)
+}
+
+// Its words are all that a search for names and brackets could trip over.
+const awkward_gift = Gift {
+  ..zoes_kiosk,
+  words: Words {
+    name: "shed",
+    sender: `}]\`,
+    message: `"order":null,"inn":{"built":["folly"],"gifts":"friend-0123456789abcdef0123456789abcdef":`,
+  },
+}
+
+const three_gifts = [numbered_kiosk(1), awkward_gift, zoes_kiosk]
+
+fn save_with_gifts() -> Saved {
+  var saved = whole_save()
+  for gift in three_gifts {
+    saved.take_in(gift, gift.house() else panic("it's sound")) catch _ { panic("there's room") }
+  }
+
+  saved.built.add(zoes_kiosk.id())
+  saved
+}
+
+type GiftNumber = Int where 0 <= it < 3
+
+test "whatever is done to the text of one gift, it's whole or known to be lost, and all else is read" (
+  number: GiftNumber,
+  at: u16,
+  cut: u8,
+  scraps: List<Scrap>,
+) {
+  (whole, hit) = (save_with_gifts(), three_gifts[number])
+  sound = json.encode(hit)
+  (before, after) =
+    (sound.first_bytes(Int(at) % sound.size), sound.first_bytes(Int(at) % sound.size + cut))
+  damaged = before + scraps.map(text_of).join("") + sound[after.size..]
+  found = read_save(json.encode(whole).replace(sound, damaged)) else panic("the rest can be read")
+  expect found.sheets == whole.sheets and found.order == whole.order and found.built == whole.built
+  expect found.friends_ids().sorted() == three_gifts.map(gift => gift.id()).sorted()
+  is_whole = found.gifts.get(hit.id()) == hit
+  expect friends_houses(found.gifts)
+    == three_gifts.filter(gift => gift != hit or is_whole).filter_map(gift => gift.house())
+}
+
+test "damage that joins a friend's words to a name makes up no wall" {
+  whole = save_with_gifts()
+  text = json.encode(whole).replace(`\"folly\"`, `\"folly":`)
+  expect read_save(text) is some(found) and found.is_torn and found.sheets == whole.sheets
+}
+
+test "damage to a wall, the order or the labels costs no gift, and makes none built" {
+  whole = save_with_gifts()
+  (part, damaged) = each(
+    (`"tollhouse":{`, `"tollhouse":{"`),
+    (zoes_kiosk.id() + `":{"rows"`, zoes_kiosk.id() + `":{rows`),
+    (`"model":"cottage"`, `"model":"cottage`),
+    (`],"gifts"`, `,"gifts"`),
+    (`"built":[`, `"built":["`),
+  )
+  expect json.encode(whole).contains(part)
+  found = read_save(json.encode(whole).replace(part, damaged)) else panic("the rest can be read")
+  expect found.gifts == whole.gifts and found.built == whole.built
+}
+
+test "a gift whose name is garbled is known to be lost" {
+  whole = save_with_gifts()
+  text =
+    json.encode(whole).replace("{zoes_kiosk.id()}\":\{\"words", each("\":\{\"words", "\{\"words"))
+  found = read_save(text) else panic("the rest can be read")
+  expect found.friends_ids().has(zoes_kiosk.id()) and found.sheets == whole.sheets
+  expect friends_houses(found.gifts).map(house => house.name) == ["Kiosk 1", "shed"]
 }

@@ -37,18 +37,8 @@ pub view CatalogPages(on.close) {
         "Drawing board"
       </button>
     </Offer>
-    if not job.from_friends.is_empty() {
-      <section class="friends" aria-labelledby="from-friends">
-        <h3 id="from-friends">"From friends"</h3>
-        <div class="listings">
-          for house in job.from_friends {
-            <div class="gift">
-              <Listing house={house} is_gift={true} on.choose={choose(house.id)}/>
-              <ThrowOut id={house.id} name={house.name}/>
-            </div>
-          }
-        </div>
-      </section>
+    if not job.from_friends.is_empty() or not job.lost_gifts.is_empty() {
+      <FromFriends on.choose={choose(value)}/>
       <h3>"From the Brickworks"</h3>
     }
     <div class="listings">
@@ -60,6 +50,26 @@ pub view CatalogPages(on.close) {
 table invitation(is_draft_lost: Bool) -> Str {
   false => "Draw a wall, and mail it to a friend."
   true  => "Your saved draft couldn't be read. Draw another."
+}
+
+view FromFriends(on.choose: Text) {
+  <section class="friends" aria-labelledby="from-friends">
+    <h3 id="from-friends">"From friends"</h3>
+    <div class="listings">
+      for house in job.from_friends {
+        <div class="gift">
+          <Listing house={house} is_gift={true} on.choose={on.choose(house.id)}/>
+          <ThrowOut id={house.id} name={house.name}/>
+        </div>
+      }
+      for id in job.lost_gifts {
+        <div class="gift">
+          <p class="empty">"This house couldn't be read. Its link will bring it back."</p>
+          <ThrowOut id={id} name="the damaged house"/>
+        </div>
+      }
+    </div>
+  </section>
 }
 
 action ask_to_throw_out(id: Text, name: Text) {
