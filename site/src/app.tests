@@ -1,4 +1,6 @@
 import test_tabs { css, open_tab }
+import ./design/drafts { kiosk_with_two_answers }
+import ./designer { open_draft }
 import ./player { take_hint }
 
 with test_tabs
@@ -56,4 +58,9 @@ test "the largest house fits a phone, with a hint open" {
 test "clicking about at random never breaks the page" {
   set_time_limit(120s)
   open_tab("/").run_random_steps(150)
+}
+
+test "clicking about at random never breaks the drawing board" {
+  set_time_limit(120s)
+  open_draft(kiosk_with_two_answers).run_random_steps(80)
 }

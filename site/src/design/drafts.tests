@@ -1,10 +1,13 @@
 // Drafts for the other tests.
 import random { Rng }
+import ../play/strokes { dragged_span }
 import ../wall/puzzle { letter }
 import ../wall/samples { bricks_in, square }
 import ../works/packing { Packing }
 import ./draft { Draft, Piece }
 import ./facade { Facade, Opening }
+import ./gestures { Gesture, Pen }
+import ./verdict { judge }
 
 pub const kiosk_facade = Facade(7, 3, :gable)
   .with_opening(Opening { is_door: false, top: 1, left: 1, bottom: 2, right: 2 })
@@ -48,6 +51,37 @@ pub fn random_draft(facade: Facade, parcel_size: Int, edit rng: Rng) -> Draft {
   for slip in packing.puzzle().slips { draft = draft.with_stamp(slip.stamp) }
 
   draft
+}
+
+// The same, on a small house of any shape, and with parcels that the workshop wouldn't pack.
+pub fn odd_draft(edit rng: Rng) -> Draft {
+  loop {
+    (width, height) = (4 + rng.below(4), 3 + rng.below(3))
+    var draft = Draft(Facade(width, height, :gable))
+    for _ in 0..rng.below(6) {
+      corners = List.filled_by(2, _ => square(rng.below(height), rng.below(width)))
+      pen: Pen = if rng.chance(0.3) { :door } else { :window }
+      draft = Gesture { pen, parcel: none, first: corners[0], rest: corners[1..] }.draft_after(draft)
+    }
+
+    while draft.bare_squares().first() is some(first) {
+      span = dragged_span(draft.facade.plan(), first, square(0, first.column + rng.below(4)))
+      neighbor = rng.choice(draft.pieces.filter(piece => piece.span.touches(span)))
+      parcel = if neighbor is some(piece) and rng.chance(0.7) {
+        piece.parcel
+      } else {
+        some(draft.parcels().size % 12)
+      }
+
+      draft = draft.with_piece(Piece { span, parcel })
+    }
+
+    for piece in rng.sample(draft.pieces, draft.pieces.size) {
+      draft = draft.with_stamp(piece.span.squares()[rng.below(piece.span.length())])
+    }
+
+    if judge(draft) is not :faulty(_) { return draft }
+  }
 }
 
 // Reads a draft back in the same form, with the plan's own symbols where there's no brick.

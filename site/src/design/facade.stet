@@ -36,6 +36,20 @@ pub fn Opening.is_clear_of(self, other: Opening) -> Bool {
       and (@bottom == other.top or other.bottom == @top))
 }
 
+pub spec fn Opening.covers(self, row: Int, column: Int) -> Bool {
+  @top <= row < @bottom and @left <= column < @right
+}
+
+// No square of one opening is in another, or beside, above or below one of its squares.
+pub proof fn openings_share_no_edge(facade: Facade, i: Int, j: Int, row: Int, column: Int) {
+  require 0 <= i < facade.openings.size and 0 <= j < facade.openings.size and i != j
+  claim if facade.openings[i].covers(row, column) {
+    not facade.openings[j].covers(row, column)
+      and not facade.openings[j].covers(row + 1, column)
+      and not facade.openings[j].covers(row, column + 1)
+  }
+}
+
 pub fn Opening.lowered(self, rows: Int) -> Opening {
   Opening { ..self, top: @top + rows, bottom: @bottom + rows }
 }

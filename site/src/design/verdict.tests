@@ -5,8 +5,8 @@ import ../wall/samples { seam, span, square }
 import ../wall/sheet { Sheet }
 import ./draft { Piece }
 import ./drafts {
-  kiosk, kiosk_beyond_hints, kiosk_facade, kiosk_with, kiosk_with_two_answers, random_draft,
-  with_bricks,
+  kiosk, kiosk_beyond_hints, kiosk_facade, kiosk_with, kiosk_with_two_answers, odd_draft,
+  random_draft, with_bricks,
 }
 import ./facade { Opening }
 
@@ -64,7 +64,12 @@ test "the unclear bricks are just those that a player who takes every hint is le
   seed: u16,
 ) {
   var rng = random.new(seed)
-  draft = random_draft(kiosk_facade.resized(7, 3 + rng.below(2)), 2 + rng.below(3), edit rng)
+  draft = if rng.chance(0.5) {
+    odd_draft(edit rng)
+  } else {
+    random_draft(kiosk_facade.resized(7, 3 + rng.below(2)), 2 + rng.below(3), edit rng)
+  }
+
   puzzle = draft.puzzle()
   var sheet = Sheet(puzzle)
   while find_hint(puzzle, sheet, sheet) is some(hint) {

@@ -6,7 +6,7 @@ import ../wall/shapes { Brick, Span, Square }
 import ../wall/sheet { Mark, Sheet, marks_for }
 import ./counting
 import ./soundness { bears, completes, has_no_long_bricks, is_the_only_answer, is_true_of, solves }
-import ./stock { is_spare }
+import ./stock { count_left, is_spare }
 import ./survey { Survey }
 
 part proofs/deductions
@@ -152,6 +152,7 @@ pub fn reason_out(puzzle: Puzzle) -> Sheet {
       if solves(wall, puzzle) { is_true_of(sheet, wall) }
     }
 
+    if is_overdrawn(puzzle, sheet) { return sheet }
     marks = deduce(Survey(puzzle, sheet)).flat_map(deduction => deduction.marks)
     if marks.is_empty() { return sheet }
 
@@ -163,6 +164,18 @@ pub fn reason_out(puzzle: Puzzle) -> Sheet {
       soundness.true_marks_keep_it_true(before, marks, sheet, wall)
     }
   }
+}
+
+// Whether a parcel has a brick laid that isn't on its slip. Only slips with no answer lead to that,
+// and there'd be too many chains to try through a parcel that had grown past its slip.
+fn is_overdrawn(puzzle: Puzzle, sheet: Sheet) -> Bool {
+  laid = sheet.laid_bricks(puzzle.plan)
+  for parcel, slip in puzzle.slips {
+    own = spans_of(laid, parcel)
+    if own.any(span => count_left(slip, own, span.length()) < 0) { return true }
+  }
+
+  false
 }
 
 // The finished wall, if reasoning finds all of it.

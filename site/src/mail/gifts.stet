@@ -9,8 +9,8 @@ import ../design/verdict { judge }
 import ../hints/deductions { reasoned_wall }
 import ../hints/soundness { is_the_only_answer }
 import ../wall/puzzle { Puzzle, Slip }
-import ../works/catalog { House }
-import ../works/orders { is_well_packed }
+import ../works/catalog { House, houses }
+import ../works/orders { is_well_packed, order_id }
 
 pub const longest_name = 40
 pub const longest_message = 200
@@ -51,6 +51,11 @@ pub fn Gift.seal(self) -> Text {
 }
 
 pub fn Gift.id(self) -> Text { friend_prefix + @seal() }
+
+// So nothing that's saved for a friend's house can be mistaken for another house's.
+pub proof fn gift_has_an_id_of_its_own(gift: Gift) {
+  claim gift.id() != order_id and every house in houses { gift.id() != house.id }
+}
 
 // A link or a save could hold anything, so this is none unless the board would have mailed it.
 pub fn Gift.house(self) -> House? {

@@ -1,9 +1,14 @@
 import random
 import ../design/drafts {
-  kiosk, kiosk_beyond_hints, kiosk_facade, kiosk_with_two_answers, random_draft,
+  kiosk, kiosk_beyond_hints, kiosk_facade, kiosk_with_two_answers, odd_draft, random_draft,
 }
+import ../hints/deductions { reason_out }
+import ../hints/hint { find_hint, settled_marks }
 import ../hints/search { all_walls }
+import ../hints/wording
+import ../play/moves { make_move }
 import ../wall/samples { square }
+import ../wall/sheet { Sheet }
 import ./presents { gift_of, zoes_kiosk, zoes_words }
 
 test is_name {
@@ -63,4 +68,51 @@ test "whatever is ready makes a house, whose one answer a plain search finds to 
   if house is some(opened) {
     expect all_walls(opened.puzzle).map(wall => Set.of(wall)) == [Set.of(draft.wall())]
   }
+}
+
+test "hints have words for a friend's house of any shape, and finish it even after mistakes" (
+  seed: u16,
+) {
+  var rng = random.new(seed)
+  draft = odd_draft(edit rng)
+  gift = wrap(draft, zoes_words) else return
+  puzzle = gift.house()?.puzzle else panic("whatever the board mails can be opened")
+  var sheet = Sheet(puzzle)
+  spans = [1, 2, 3].flat_map(n => sheet.runs(puzzle.plan).flat_map(run => run.parts(n)))
+  for span in rng.sample(spans, min(rng.below(4), spans.size)) {
+    make_move(puzzle, edit sheet, :lay(span, rng.below(puzzle.slips.size)))
+  }
+
+  reasoned = reason_out(puzzle)
+  while find_hint(puzzle, settled_marks(puzzle, sheet, reasoned), sheet) is some(hint) {
+    said = [wording.question(hint), wording.setting(hint), wording.conclusion(hint)]
+      + hint.dismissals.map(it => wording.objection(hint, it))
+      + [wording.source(hint)].filter_map(it => it)
+    expect said.all(line => line.ends_with(".") or line.ends_with("?"))
+    sheet = sheet.with_marks(hint.deduction.marks)
+  }
+
+  expect Set.of(sheet.laid_bricks(puzzle.plan)) == Set.of(draft.wall())
+}
+
+// Slips that contradict each other mustn't have the reasoning undo its own marks for ever.
+test "reasoning about any slips comes to an end, on a wall of any size" (seed: u16) {
+  var rng = random.new(seed)
+  facade = Facade(4 + rng.below(9), 3 + rng.below(7), :gable)
+  squares = rng.sample(Draft(facade).bare_squares(), 1 + rng.below(12))
+  slips = squares.map(stamp => {
+    others = List.filled_by(rng.below(5), _ => 1 + rng.below(4)).sorted().reversed()
+    Slip { stamp, stamped: 1 + rng.below(4), others }
+  })
+
+  house = Gift { words: zoes_words, facade, slips }.house()
+  expect house is none or slips.sum(slip => slip.lengths().sum()) == facade.width * facade.height
+}
+
+test "slips that lead reasoning to lay more bricks than they list are refused promptly" {
+  slips = [
+    Slip { stamp: square(4, 3), stamped: 1, others: [3, 2, 2, 1] },
+    Slip { stamp: square(1, 9), stamped: 4, others: [3] },
+  ]
+  expect Gift { words: zoes_words, facade: Facade(11, 9, :gable), slips }.house() is none
 }
