@@ -61,7 +61,8 @@ pub fn odd_draft(edit rng: Rng) -> Draft {
     for _ in 0..rng.below(6) {
       corners = List.filled_by(2, _ => square(rng.below(height), rng.below(width)))
       pen: Pen = if rng.chance(0.3) { :door } else { :window }
-      draft = Gesture { pen, parcel: none, first: corners[0], rest: corners[1..] }.draft_after(draft)
+      draft =
+        Gesture { pen, parcel: none, first: corners[0], rest: corners[1..] }.draft_after(draft)
     }
 
     while draft.bare_squares().first() is some(first) {
