@@ -9,4 +9,5 @@
 
 h3 { font: 700 16px var(--font-heading) }
 p { flex: 1 1 15em; font: 14px var(--font-typed) }
+.buttons { display: flex; gap: 6px }
 .order-form :global(button) { background: var(--desk) }

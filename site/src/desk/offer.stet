@@ -1,8 +1,8 @@
-// A box at the top of the catalog, with `children` for its buttons.
+// A box at the top of the catalog, with `children` for its buttons, which share a line.
 pub view Offer(title: Str, status: Str, children: view()) {
   <div class="order-form">
     <h3>{title}</h3>
     <p role="status">{status}</p>
-    children()
+    <div class="buttons">children()</div>
   </div>
 }

@@ -26,6 +26,19 @@ test "an order of any size outlasts a reload, and hints can finish it" {
   expect tab.is_visible("— The Brickworks")
 }
 
+test "the three sizes stay on one line on a phone, even while one is being packed" {
+  tab = open_tab("/")
+  tab.resize(each(320, 360, 390, 430), 740)
+  tab.click("Catalog")
+  for is_packing in [false, true] {
+    if is_packing { tab.click("Large") }
+    tops = ["Small", "Medium", "Large"].map(size => tab.bounding_box(size).y)
+    expect tops.all(top => top == tops[0])
+    expect not tab.overflows_horizontally(css(".order-form:has([aria-busy])"))
+    expect tab.is_visible("Packing your parcels…") == is_packing
+  }
+}
+
 test "a half-built order is only replaced with the player's consent" {
   tab = open_tab("/")
   order(tab, "Small")
