@@ -11,6 +11,8 @@ aside { display: flex; flex-direction: column; gap: 14px }
 .site { padding: 10px 12px 12px; border-radius: 4px; background: var(--paper); box-shadow: var(--lifted) }
 .caption { display: flex; align-items: baseline; justify-content: space-between; gap: 8px; margin: 0 2px 8px }
 h2 { overflow-wrap: anywhere; font: 700 20px / 1.3 var(--font-heading) }
+hgroup { display: flex; flex-wrap: wrap; align-items: baseline; gap: 0 8px }
+.sender { overflow-wrap: anywhere; font: italic 14px var(--font-heading); color: var(--faded) }
 .count { font: 14px var(--font-typed); white-space: nowrap }
 
 @media (min-width: 1001px) {

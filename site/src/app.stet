@@ -108,7 +108,10 @@ view Caption() {
   items = job.tallies.flatten()
 
   <div class="caption">
-    <h2 dir="auto">{job.house.name}</h2>
+    <hgroup>
+      <h2 dir="auto">{job.house.name}</h2>
+      if job.is_from_friend { <p class="sender">"from "<bdi>{job.house.owner}</bdi></p> }
+    </hgroup>
     <p class="count">"{items.count(item => item.is_laid)} of {items.size} bricks laid"</p>
   </div>
 }

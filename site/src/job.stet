@@ -43,6 +43,7 @@ pub live house = @on_offer.first_where(it => it.id == @open_id)
   else @from_friends.first_where(it => it.id == @open_id)
   else houses[0]
 
+pub live is_from_friend = @from_friends.any(it => it.id == @house.id)
 pub live puzzle = @house.puzzle
 pub live sheet = sheet_of(@house)
 

@@ -10,7 +10,7 @@ import ./mail/gifts { Gift, Words }
 import ./mail/presents { gift_of, link_to, numbered_kiosk, zoes_kiosk, zoes_words }
 import ./player {
   caption, choose, drag, drawn_wall, finish_wall, first_save, friends, label_of, notices, open_save,
-  take_hint,
+  sender_shown, take_hint,
 }
 import ./saves { Saved }
 import ./wall/samples { square }
@@ -58,6 +58,14 @@ test "the same link opens the house as it was left, and a reload delivers nothin
   expect drawn_wall(tab, columns: 7, rows: 3).contains("/Aaaa") and friends(tab).size == 1
   tab.visit(link_to(gift_of(kiosk, Words { ..zoes_words, message: "Tea at 5" })))
   expect tab.is_disabled("Start over") and tab.is_disabled("Undo") and friends(tab).size == 2
+}
+
+test "a friend's house names its sender above the wall, and no other house does" {
+  tab = open_save(first_save)
+  tab.visit(link_to(zoes_kiosk))
+  expect sender_shown(tab) == "from 美咲" and not tab.screen().contains("Tea at 4")
+  choose(tab, each("The Potting Shed", "Special Order"))
+  expect sender_shown(tab) is none
 }
 
 test "a link takes the place of the board or the catalog, and leaves the draft alone" {
@@ -148,6 +156,13 @@ test "the longest words fit a phone" {
   words = Words { name: "W".repeat(40), sender: "W".repeat(40), message: "W".repeat(200) }
   tab = open_tab(link_to(gift_of(kiosk, words)))
   tab.resize(320, 640)
+  expect caption(tab).starts_with(words.name) and sender_shown(tab) == "from {words.sender}"
+  wall = tab.bounding_box(css(".board"))
+  for box in tab.bounding_boxes(css(".caption :is(h2, .sender, .count)")) {
+    expect box.x >= 0.0 and box.x + box.width <= 320.0 and box.y + box.height <= wall.y
+  }
+
+  expect not tab.overflows_horizontally(css("html"))
   finish_wall(tab)
   expect not tab.overflows_horizontally(css("html"))
   tab.click("Catalog")

@@ -62,7 +62,9 @@ pub fn finish_wall(tab: BrowserTab) {
   while not tab.is_disabled("Hint") { take_hint(tab) }
 }
 
-pub fn caption(tab: BrowserTab) -> Text { tab.texts(css(".caption > *")).join(": ") }
+pub fn caption(tab: BrowserTab) -> Text { tab.texts(css(".caption :is(h2, .count)")).join(": ") }
+
+pub fn sender_shown(tab: BrowserTab) -> Text? { tab.texts(css(".caption .sender")).first() }
 
 pub fn choose(tab: BrowserTab, name: Str) {
   tab.click("Catalog")
