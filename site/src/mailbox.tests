@@ -48,6 +48,18 @@ test "a house that's drawn in one browser is built in another, and costs nothing
   expect caption(tab) == "Special Order: 2 of 16 bricks laid"
 }
 
+// The page wrote this before houses could be passed on. Zoë's Kiosk is built, and Kiosk 1 has had
+// one hint.
+const gifted_save: [u8] = embed "gifted_save.json"
+
+test "friends' houses from an earlier save open whole, and their links still lead to them" {
+  tab = open_save(gifted_save.utf8_lossy())
+  expect caption(tab) == "Kiosk 1: 2 of 8 bricks laid" and notices(tab) == []
+  tab.visit(link_to(zoes_kiosk))
+  expect tab.texts(css(".postcard p")) == [zoes_words.message, "— 美咲"]
+  expect friends(tab) == ["Zoë's Kiosk from 美咲", "Kiosk 1 from Ann"]
+}
+
 test "the same link opens the house as it was left, and a reload delivers nothing" {
   tab = open_tab(link_to(zoes_kiosk))
   drag(tab, 2, 0, 3)
