@@ -1,4 +1,4 @@
-import ./mail/presents { numbered_kiosk, zoes_kiosk }
+import ./mail/presents { anns_chapel, numbered_kiosk, zoes_kiosk }
 import ./player { first_save }
 
 fn whole_save() -> Saved {
@@ -87,11 +87,11 @@ const awkward_gift = Gift {
   },
 }
 
-const three_gifts = [numbered_kiosk(1), awkward_gift, zoes_kiosk]
+const four_gifts = [numbered_kiosk(1), awkward_gift, anns_chapel, zoes_kiosk]
 
 fn save_with_gifts() -> Saved {
   var saved = whole_save()
-  for gift in three_gifts {
+  for gift in four_gifts {
     saved.take_in(gift, gift.house() else panic("it's sound")) catch _ { panic("there's room") }
   }
 
@@ -99,7 +99,7 @@ fn save_with_gifts() -> Saved {
   saved
 }
 
-type GiftNumber = Int where 0 <= it < 3
+type GiftNumber = Int where 0 <= it < 4
 
 test "whatever is done to the text of one gift, it's whole or known to be lost, and all else is read" (
   number: GiftNumber,
@@ -107,17 +107,17 @@ test "whatever is done to the text of one gift, it's whole or known to be lost, 
   cut: u8,
   scraps: List<Scrap>,
 ) {
-  (whole, hit) = (save_with_gifts(), three_gifts[number])
+  (whole, hit) = (save_with_gifts(), four_gifts[number])
   sound = json.encode(hit)
   (before, after) =
     (sound.first_bytes(Int(at) % sound.size), sound.first_bytes(Int(at) % sound.size + cut))
   damaged = before + scraps.map(text_of).join("") + sound[after.size..]
   found = read_save(json.encode(whole).replace(sound, damaged)) else panic("the rest can be read")
   expect found.sheets == whole.sheets and found.order == whole.order and found.built == whole.built
-  expect found.friends_ids().sorted() == three_gifts.map(gift => gift.id()).sorted()
+  expect found.friends_ids().sorted() == four_gifts.map(gift => gift.id()).sorted()
   is_whole = found.gifts.get(hit.id()) == hit
   expect friends_houses(found.gifts)
-    == three_gifts.filter(gift => gift != hit or is_whole).filter_map(gift => gift.house())
+    == four_gifts.filter(gift => gift != hit or is_whole).filter_map(gift => gift.house())
 }
 
 test "damage that joins a friend's words to a name makes up no wall" {
@@ -146,5 +146,5 @@ test "a gift whose name is garbled is known to be lost" {
     json.encode(whole).replace("{zoes_kiosk.id()}\":\{\"words", each("\":\{\"words", "\{\"words"))
   found = read_save(text) else panic("the rest can be read")
   expect found.friends_ids().has(zoes_kiosk.id()) and found.sheets == whole.sheets
-  expect friends_houses(found.gifts).map(house => house.name) == ["Kiosk 1", "shed"]
+  expect friends_houses(found.gifts).map(house => house.name) == ["Kiosk 1", "shed", "The Chapel"]
 }

@@ -8,8 +8,8 @@ import ../design/facade { Facade }
 import ../design/verdict { judge }
 import ../hints/deductions { reasoned_wall }
 import ../hints/soundness { is_the_only_answer }
-import ../wall/puzzle { Puzzle, Slip }
-import ../works/catalog { House, houses }
+import ../wall/puzzle { Plan, Puzzle, Slip }
+import ../works/catalog { House, Roof, houses }
 import ../works/orders { is_well_packed, order_id }
 
 pub const longest_name = 40
@@ -32,9 +32,30 @@ pub fn Words.can_be_mailed(self) -> Bool {
   is_name(@name) and is_name(@sender) and is_message(@message)
 }
 
-// Links and ids are made from a gift's bytes, so any change to this type would spoil the old ones.
-pub data Gift { words: Words, facade: Facade, slips: List<Slip> }
+// A facade is always a rectangle, but the catalog has towers and wings. So a house that wasn't
+// drawn on the board has a `model` instead, which is the id of the house whose plan and roof it
+// has.
+pub data Gift { words: Words, facade: Facade? = none, model: Text? = none, slips: List<Slip> }
+  where (facade is none) != (model is none)
+
 pub Gift is Json, Bytes
+
+// A gift with a facade is written as this, as it was before there were models.
+pub data DrawnGift { words: Words, facade: Facade, slips: List<Slip> }
+pub DrawnGift is Bytes
+
+// Links and ids are made from these bytes, so any change to either type would spoil the old ones.
+pub fn Gift.encoded(self) -> List<u8> {
+  facade = @facade else return bytes.encode(self)
+  bytes.encode(DrawnGift { words: @words, facade, slips: @slips })
+}
+
+// This is none if the catalog has no such model.
+pub fn Gift.plan_and_roof(self) -> (Plan, Roof)? {
+  if @facade is some(facade) { return (facade.plan(), facade.roof) }
+  model = try houses.first_where(house => house.id == @model)
+  (model.puzzle.plan, model.roof)
+}
 
 pub fn wrap(draft: Draft, words: Words) -> Gift? {
   claim (result is not none) == (judge(draft) == :ready and words.can_be_mailed())
@@ -47,7 +68,7 @@ pub fn wrap(draft: Draft, words: Words) -> Gift? {
 pub fn Gift.seal(self) -> Text {
   claim result.size == seal_size
 
-  codec.hex(sha256.sha256(bytes.encode(self))[..seal_size / 2])
+  codec.hex(sha256.sha256(@encoded())[..seal_size / 2])
 }
 
 pub fn Gift.id(self) -> Text { friend_prefix + @seal() }
@@ -57,30 +78,26 @@ pub proof fn gift_has_an_id_of_its_own(gift: Gift) {
   claim gift.id() != order_id and every house in houses { gift.id() != house.id }
 }
 
-// A link or a save could hold anything, so this is none unless the board would have mailed it.
+// A link or a save could hold anything, so this is none unless it could have been mailed.
 pub fn Gift.house(self) -> House? {
   claim if result is some(house) {
     house.id == @id()
       and Words { name: house.name, sender: house.owner, message: house.thanks } == @words
-      and house.roof == @facade.roof
-      and house.puzzle == Puzzle { plan: @facade.plan(), slips: @slips }
+      and @plan_and_roof() == some((house.puzzle.plan, house.roof))
+      and house.puzzle.slips == @slips
   }
 
   claim if result is some(house) {
     reasoned_wall(house.puzzle) is some(wall) and is_the_only_answer(wall, house.puzzle)
   }
 
-  puzzle = Puzzle { plan: @facade.plan(), slips: @slips }
-  is_sound = @words.can_be_mailed()
-    and is_well_packed(puzzle)
-    and @slips.all(slip => slip.others == slip.others.sorted().reversed())
+  (plan, roof) = try @plan_and_roof()
+  puzzle = Puzzle { plan, slips: @slips }
+
+  // The board sorts each slip, but a special order is accepted with its lengths in any order.
+  is_in_order =
+    @facade is none or @slips.all(slip => slip.others == slip.others.sorted().reversed())
+  is_sound = @words.can_be_mailed() and is_well_packed(puzzle) and is_in_order
   if not is_sound or reasoned_wall(puzzle) is none { return none }
-  House {
-    id: @id(),
-    name: @words.name,
-    roof: @facade.roof,
-    owner: @words.sender,
-    thanks: @words.message,
-    puzzle,
-  }
+  House { id: @id(), name: @words.name, roof, owner: @words.sender, thanks: @words.message, puzzle }
 }

@@ -1,4 +1,5 @@
-import random
+import json
+import random { Rng }
 import ../design/drafts {
   kiosk, kiosk_beyond_hints, kiosk_facade, kiosk_with_two_answers, odd_draft, random_draft,
 }
@@ -8,8 +9,9 @@ import ../hints/search { all_walls }
 import ../hints/wording
 import ../play/moves { make_move }
 import ../wall/samples { square }
+import ../wall/shapes { Square }
 import ../wall/sheet { Sheet }
-import ./presents { gift_of, zoes_kiosk, zoes_words }
+import ./presents { anns_chapel, gift_of, zoes_kiosk, zoes_words }
 
 test is_name {
   ""              => false
@@ -58,6 +60,20 @@ test "a gift makes no house if the board wouldn't have written its slips" {
   expect gift.house() is none
 }
 
+test "a gift has its model's plan and roof, and makes no house if its slips don't suit them" {
+  house = anns_chapel.house() else panic("it's sound")
+  expect house.puzzle == houses[7].puzzle and house.roof == :spire and house.id != "chapel"
+  expect Gift { ..anns_chapel, model: each("fire", "shed", "demolished", order_id, "") }.house()
+    is none
+}
+
+test "a gift can't be read with both a facade and a model, or with neither" {
+  text = json.encode(zoes_kiosk)
+  expect json.try_decode<Gift>(text) == zoes_kiosk
+  changed = each(`"model":"shed","facade":`, `"facet":`)
+  expect json.try_decode<Gift>(text.replace(`"facade":`, changed)) is none
+}
+
 test "whatever is ready makes a house, whose one answer a plain search finds to be the draft" (
   seed: u16,
 ) {
@@ -95,18 +111,29 @@ test "hints have words for a friend's house of any shape, and finish it even aft
   expect Set.of(sheet.laid_bricks(puzzle.plan)) == Set.of(draft.wall())
 }
 
+fn random_slips(squares: [Square], edit rng: Rng) -> List<Slip> {
+  rng.sample(squares, 1 + rng.below(12)).map(stamp => {
+    others = List.filled_by(rng.below(5), _ => 1 + rng.below(4)).sorted().reversed()
+    Slip { stamp, stamped: 1 + rng.below(4), others }
+  })
+}
+
 // Slips that contradict each other mustn't have the reasoning undo its own marks for ever.
 test "reasoning about any slips comes to an end, on a wall of any size" (seed: u16) {
   var rng = random.new(seed)
   facade = Facade(4 + rng.below(9), 3 + rng.below(7), :gable)
-  squares = rng.sample(Draft(facade).bare_squares(), 1 + rng.below(12))
-  slips = squares.map(stamp => {
-    others = List.filled_by(rng.below(5), _ => 1 + rng.below(4)).sorted().reversed()
-    Slip { stamp, stamped: 1 + rng.below(4), others }
-  })
-
+  slips = random_slips(Draft(facade).bare_squares(), edit rng)
   house = Gift { words: zoes_words, facade, slips }.house()
   expect house is none or slips.sum(slip => slip.lengths().sum()) == facade.width * facade.height
+}
+
+test "it comes to an end on any of the catalog's plans too" (seed: u16) {
+  var rng = random.new(seed)
+  model = houses[rng.below(houses.size)]
+  squares = Sheet(model.puzzle).runs(model.puzzle.plan).flat_map(run => run.squares())
+  slips = random_slips(squares, edit rng)
+  house = Gift { words: zoes_words, model: model.id, slips }.house()
+  expect house is none or slips.sum(slip => slip.lengths().sum()) == squares.size
 }
 
 test "slips that lead reasoning to lay more bricks than they list are refused promptly" {

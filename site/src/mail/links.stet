@@ -4,24 +4,39 @@ import codec
 import ../design/draft { Draft }
 import ../hints/deductions { reasoned_wall }
 import ../hints/soundness { is_the_only_answer }
-import ./gifts { Gift, Words, seal_size, wrap }
+import ./gifts { DrawnGift, Gift, Words, seal_size, wrap }
 
-pub fn pack(gift: Gift) -> Text { codec.base64_url(bytes.encode(gift)) + gift.seal() }
+// This comes first if the gift has a model. It's not in base64, so no other link begins with it.
+const model_mark = "."
+
+pub fn pack(gift: Gift) -> Text {
+  sealed = codec.base64_url(gift.encoded()) + gift.seal()
+  if gift.model is none { sealed } else { model_mark + sealed }
+}
 
 // This is none unless the text is exactly what `pack` writes for some gift.
 pub fn unpack(text: Str) -> Gift? {
   claim if result is some(gift) { text == pack(gift) }
 
   if text.size < seal_size { return none }
-  carried = try codec.from_base64_exact(text.bytes[..text.size - seal_size], codec.base64_url_safe)
-  gift = try bytes.try_decode<Gift>(carried)
+  gift = try read_gift(text.bytes[..text.size - seal_size])
   if pack(gift) == text { gift } else { none }
+}
+
+fn read_gift(carried: [u8]) -> Gift? {
+  if carried.strip_prefix(model_mark) is some(rest) {
+    return bytes.try_decode<Gift>(try codec.from_base64_exact(rest, codec.base64_url_safe))
+  }
+
+  drawn =
+    try bytes.try_decode<DrawnGift>(try codec.from_base64_exact(carried, codec.base64_url_safe))
+  Gift { words: drawn.words, facade: drawn.facade, slips: drawn.slips }
 }
 
 pub proof fn link_reads_back(gift: Gift) {
   claim unpack(pack(gift)) == gift
 
-  codec.base64_round_trip(bytes.encode(gift), codec.base64_url_safe)
+  codec.base64_round_trip(gift.encoded(), codec.base64_url_safe)
 }
 
 // A link that opens gives the house that was mailed, word for word. Its one answer is the

@@ -1,6 +1,7 @@
 // Gifts for the other tests.
 import ../design/draft { Draft }
 import ../design/drafts { kiosk }
+import ../works/catalog { houses }
 import ./gifts { Gift, Words }
 import ./links { pack }
 
@@ -16,6 +17,13 @@ pub fn gift_of(draft: Draft, words: Words) -> Gift {
 }
 
 pub const zoes_kiosk = gift_of(kiosk, zoes_words)
+
+// The Chapel has a tower and a wing, so no facade could stand for it.
+pub const anns_chapel = Gift {
+  words: Words { name: "The Chapel", sender: "Ann", message: "Mind the bell" },
+  model: "chapel",
+  slips: houses[7].puzzle.slips,
+}
 
 pub fn numbered_kiosk(number: Int) -> Gift {
   gift_of(kiosk, Words { name: "Kiosk {number}", sender: "Ann", message: "Enjoy" })

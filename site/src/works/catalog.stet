@@ -4,6 +4,7 @@ import ../wall/puzzle { Puzzle }
 pub type Roof = gable | tiles | thatch | spire | coping
 
 // Progress is saved under `id`. The owner's `thanks` come on a postcard when the wall is finished.
+// Orders and links name a house's plan and roof by its id, so those mustn't change.
 pub data House { key id: Text, name: Text, roof: Roof, owner: Text, thanks: Text, puzzle: Puzzle }
 
 pub const houses: List<House> = [
