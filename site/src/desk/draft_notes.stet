@@ -1,10 +1,14 @@
 // Where the draft stands, and the slips that it would be mailed with.
 import ../design/draft { Draft }
 import ../drafting { Search }
+import ../mail/gifts { Words, wrap }
 import ../pencil
 import ../play/tally { Item }
 import ./mail_form { MailForm }
 import ./slips { PackingSlip, Pile }
+
+// The words outlast the form, so that a draft can be touched up and mailed again.
+var words = Words {}
 
 pub view Standing() {
   <article class="note standing" tabindex="-1" class.ready={drafting.standing == :ready}>
@@ -47,7 +51,7 @@ view Mailing() {
   var shows_form = false
 
   <footer><button class="primary" on.click={@shows_form = true}>"Mail it"</button></footer>
-  if @shows_form { <MailForm on.close={@shows_form = false}/> }
+  if @shows_form { <MailForm words={edit @words} wrapped={wrap(drafting.current, @words)} on.close={@shows_form = false}/> }
 }
 
 table progress(search: Search) -> Str {

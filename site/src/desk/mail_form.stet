@@ -1,25 +1,20 @@
-// Addresses a ready draft, and gives the link that carries it.
+// Addresses a house, and gives the link that carries it.
 import browser
 import widgets/dialog
 import widgets/toasts
-import ../drafting
-import ../mail/gifts { Gift, Words, is_message, is_name, longest_message, longest_name, wrap }
+import ../mail/gifts { Gift, Words, is_message, is_name, longest_message, longest_name }
 import ../mail/links { pack }
 
-// The words outlast the form, so that a draft can be touched up and mailed again.
-var words = Words {}
-
-pub view MailForm(on.close) {
+// `wrapped` is the house with these words, or none if they won't do. A link is only shown for as
+// long as it matches that.
+pub view MailForm(edit words: Words, wrapped: Gift?, on.close) {
   var is_submitted = false
   var mailed: Gift? = none
   var link = ""
 
-  // A link is only shown for as long as it matches the draft and the words.
-  live wrapped = wrap(drafting.current, @words)
-
   fn make_link() {
-    (@is_submitted, @mailed) = (true, @wrapped)
-    gift = @wrapped else return
+    (@is_submitted, @mailed) = (true, wrapped)
+    gift = wrapped else return
     @link = "{window.origin}/#{pack(gift)}"
   }
 
@@ -72,7 +67,7 @@ pub view MailForm(on.close) {
         is_wrong={@is_submitted and not is_message(@words.message)}
         rule="It can have up to {longest_message} characters."
       />
-      if @mailed is not none and @mailed == @wrapped {
+      if @mailed is not none and @mailed == wrapped {
         <label>"Link" <textarea class="address" readonly value={@link}></textarea></label>
         <footer>
           <button type="button" on.click={on.close()}>"Done"</button>
