@@ -1,7 +1,8 @@
 // The house that's being rebuilt, and the marks on every wall, which are saved in the browser.
 import storage
 import extra/undo { History }
-import ./mail/gifts { Gift }
+import ./mail/gifts { Gift, Words }
+import ./mail/passing { pass_on }
 import ./play/faults { find_faults }
 import ./play/moves { tied_off }
 import ./play/tally { tally }
@@ -145,6 +146,9 @@ pub fn take_in(gift: Gift, arrived: House) {
   if arrived.id != was_open { @history.clear() }
   (@open_id, @apology_owed) = (arrived.id, owed)
 }
+
+// The open house, as a gift with these words.
+pub fn passed_on(words: Words) -> Gift? { pass_on(@store.value, @house, words) }
 
 pub fn throw_out(id: Str) {
   if id == @open_id { open(houses[0].id) }

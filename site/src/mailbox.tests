@@ -4,13 +4,14 @@ import ./design/draft { Draft }
 import ./design/drafts { kiosk, kiosk_beyond_hints, kiosk_with_two_answers, with_bricks }
 import ./design/facade { Facade, Opening }
 import ./designer {
-  address, draft_key, draw_kiosk, go_to_board, link_shown, open_draft, saved_draft, slips_shown,
+  address, draft_key, draw_kiosk, go_to_board, link_shown, open_draft, saved_draft, saved_work,
+  slips_shown,
 }
 import ./mail/gifts { Gift, Words }
-import ./mail/presents { gift_of, link_to, numbered_kiosk, zoes_kiosk, zoes_words }
+import ./mail/presents { anns_chapel, gift_of, link_to, numbered_kiosk, zoes_kiosk, zoes_words }
 import ./player {
   caption, choose, drag, drawn_wall, finish_wall, first_save, friends, label_of, notices, open_save,
-  sender_shown, take_hint,
+  sender_shown, take_hint, throw_out,
 }
 import ./saves { Saved }
 import ./wall/samples { square }
@@ -19,10 +20,6 @@ import ./works/catalog { houses }
 with test_tabs
 
 fn refusals(tab: BrowserTab) -> List<Text> { tab.texts(css(".toast[data-kind=error]")) }
-
-fn saved_work(tab: BrowserTab) -> List<Text?> {
-  [tab.stored(:local, "wall-by-mail"), tab.stored(:local, draft_key)]
-}
 
 test "a house that's drawn in one browser is built in another, and costs nothing there" {
   set_time_limit(120s)
@@ -39,7 +36,7 @@ test "a house that's drawn in one browser is built in another, and costs nothing
   finish_wall(tab)
   expect drawn_wall(tab, columns: 7, rows: 3) == "BbbCccc/A.Bbb.C/AaaaB.C"
   expect tab.texts(css(".postcard :is(p, button)"))
-    == [zoes_words.message, "— 美咲", "Next: The Tollhouse"]
+    == [zoes_words.message, "— 美咲", "Pass it on", "Next: The Tollhouse"]
   expect friends(tab) == ["Zoë's Kiosk from 美咲"]
   expect label_of(tab, zoes_kiosk.id()) == "Built" and label_of(tab, "shed") == "Built"
   choose(tab, "The Potting Shed")
@@ -134,7 +131,7 @@ fn open_with_20_gifts() -> BrowserTab {
 test "a 21st house is refused, but the first of the 20 still opens by its link" {
   tab = open_with_20_gifts()
   before = saved_work(tab)
-  tab.visit(link_to(zoes_kiosk))
+  tab.visit(link_to(each(zoes_kiosk, anns_chapel)))
   expect refusals(tab) is [refusal] and refusal.contains("Throw one out")
   expect caption(tab).starts_with("Kiosk 19:") and saved_work(tab) == before
   tab.visit(link_to(numbered_kiosk(0)))
@@ -180,10 +177,6 @@ test "the longest words fit a phone" {
   tab.click("Catalog")
   tab.click("Throw out {words.name}")
   expect not tab.overflows_horizontally(css("dialog[open]"))
-}
-
-fn throw_out(tab: BrowserTab, name: Str) {
-  for button in ["Catalog", "Throw out {name}", "Throw it out", "Close"] { tab.click(button) }
 }
 
 test "a house is only thrown out after a yes, and its namesake stays" {

@@ -1,5 +1,5 @@
 // Steps and questions for the page tests.
-import test_tabs { BrowserTab, css, open_tab }
+import test_tabs { BrowserTab, becomes_true, css, open_tab }
 
 pub fn point(tab: BrowserTab, row: Int, column: Int) {
   tab.point_at(css(".board .scene"), F64(column * 48 + 20), F64(row * 38 + 19))
@@ -99,4 +99,19 @@ pub fn friends(tab: BrowserTab) -> List<Text> {
   (names, senders) = (tab.texts(css(".friends .listing b")), tab.texts(css(".friends .sender")))
   tab.click("Close")
   List.filled_by(names.size, i => "{names[i]} {senders[i]}")
+}
+
+pub fn throw_out(tab: BrowserTab, name: Str) {
+  for button in ["Catalog", "Throw out {name}", "Throw it out", "Close"] { tab.click(button) }
+}
+
+pub fn await_delivery(tab: BrowserTab) {
+  expect becomes_true(60s, () => tab.count(css(".catalog")) == 0)
+  expect tab.texts(css(".caption h2")) == ["Special Order"]
+}
+
+pub fn order(tab: BrowserTab, size: Str) {
+  tab.click("Catalog")
+  tab.click(size)
+  await_delivery(tab)
 }

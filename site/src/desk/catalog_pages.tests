@@ -18,7 +18,7 @@ test "a house that's played again is still built, and Next passes over it" {
   expect label_of(tab, "shed") == "Built"
   choose(tab, "Lord Ansty's Folly")
   finish_wall(tab)
-  expect tab.texts(css(".postcard button")) == ["Next: The Tollhouse"]
+  expect tab.texts(css(".postcard button")) == ["Pass it on", "Next: The Tollhouse"]
 }
 
 test "a built house is pictured as it now stands" {

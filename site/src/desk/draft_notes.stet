@@ -51,7 +51,13 @@ view Mailing() {
   var shows_form = false
 
   <footer><button class="primary" on.click={@shows_form = true}>"Mail it"</button></footer>
-  if @shows_form { <MailForm words={edit @words} wrapped={wrap(drafting.current, @words)} on.close={@shows_form = false}/> }
+  if @shows_form {
+    <MailForm
+      words={edit @words}
+      wrapped={wrap(drafting.current, @words)}
+      on.close={@shows_form = false}
+    />
+  }
 }
 
 table progress(search: Search) -> Str {

@@ -1,19 +1,8 @@
 import json
-import test_tabs { BrowserTab, becomes_true, css, open_tab, wait }
-import ../player { clear_wall, finish_wall, label_of, take_hint }
+import test_tabs { css, open_tab, wait }
+import ../player { await_delivery, clear_wall, finish_wall, label_of, order, take_hint }
 
 with test_tabs
-
-fn await_delivery(tab: BrowserTab) {
-  expect becomes_true(60s, () => tab.count(css(".catalog")) == 0)
-  expect tab.texts(css(".caption h2")) == ["Special Order"]
-}
-
-fn order(tab: BrowserTab, size: Str) {
-  tab.click("Catalog")
-  tab.click(size)
-  await_delivery(tab)
-}
 
 test "an order of any size outlasts a reload, and hints can finish it" {
   set_time_limit(120s)

@@ -1,4 +1,7 @@
 import ../job
+import ../mail/gifts { Words }
+import ../mailbox
+import ./mail_form { MailForm }
 
 pub view Postcard() {
   <article class="note postcard">
@@ -11,10 +14,24 @@ pub view Postcard() {
     <h3>"Dear Mason,"</h3>
     <p class="message" dir="auto">{job.house.thanks}</p>
     <p class="signature">"— "<bdi>{job.house.owner}</bdi></p>
-    if job.next_house() is some(next) {
-      <footer>
+    <footer>
+      // The form closes if another finished house takes this one's place, or a link is delivered.
+      <PassItOn key={(job.house.id, mailbox.deliveries)}/>
+      if job.next_house() is some(next) {
         <button class="primary" on.click={job.open(next.id)}>"Next: {next.name}"</button>
-      </footer>
-    }
+      }
+    </footer>
   </article>
+}
+
+view PassItOn() {
+  var shows_form = false
+  var words = Words {}
+
+  <button on.click={(@shows_form, @words) = (true, Words { name: job.house.name })}>
+    "Pass it on"
+  </button>
+  if @shows_form {
+    <MailForm words={edit @words} wrapped={job.passed_on(@words)} on.close={@shows_form = false}/>
+  }
 }
