@@ -1,12 +1,18 @@
 // Passing on a house that's in the player's catalog, with new words on its postcard.
+import ../hints/deductions { reasoned_wall }
 import ../saves { Saved }
 import ../works/catalog { House, houses }
-import ../works/orders { order_id }
-import ./gifts { Gift, Words, gift_has_an_id_of_its_own }
+import ../works/orders { is_well_packed, order_id }
+import ./gifts { Gift, Words }
 import ./links { link_reads_back, pack, unpack }
 
 pub fn pass_on(saved: Saved, house: House, words: Words) -> Gift? {
   claim (result is not none) == words.can_be_mailed()
+  claim if result is some(gift) and is_at_hand(saved, house) {
+    gift.words == words
+      and gift.plan_and_roof() == some((house.puzzle.plan, house.roof))
+      and gift.slips == house.puzzle.slips
+  }
 
   if not words.can_be_mailed() { return none }
 
@@ -27,24 +33,39 @@ spec fn is_from_friend(saved: Saved, house: House) -> Bool {
   saved.gifts.get(house.id) is some(got) and got.house() == house
 }
 
-// A link that opens gives the same roof, plan and slips, with just the new words. That of an order
-// or a friend's house always opens.
+spec fn is_at_hand(saved: Saved, house: House) -> Bool {
+  houses.has(house) or is_the_order(saved, house) or is_from_friend(saved, house)
+}
+
+// A link that opens gives the same roof, plan and slips, with just the new words.
 pub proof fn link_gives_what_was_passed_on(saved: Saved, house: House, words: Words) {
-  require houses.has(house) or is_the_order(saved, house) or is_from_friend(saved, house)
-  claim if pass_on(saved, house, words) is some(sent) {
-    unpack(pack(sent)) is some(received) and match received.house() {
-      some(arrived) => arrived == House {
-        ..house,
-        id: received.id(),
-        name: words.name,
-        owner: words.sender,
-        thanks: words.message,
-      }
-      none => houses.has(house)
-    }
+  require is_at_hand(saved, house)
+  claim if pass_on(saved, house, words) is some(sent)
+      and unpack(pack(sent)) is some(received)
+      and received.house() is some(arrived) {
+    arrived.name == words.name
+      and arrived.owner == words.sender
+      and arrived.thanks == words.message
+      and arrived.roof == house.roof
+      and arrived.puzzle == house.puzzle
   }
 
   if pass_on(saved, house, words) is some(sent) { link_reads_back(sent) }
+}
+
+// The link for an order or a friend's house does open. The twelve are each tested.
+pub proof fn passed_on_house_opens(saved: Saved, house: House, words: Words) {
+  require is_the_order(saved, house) or is_from_friend(saved, house)
+  claim if pass_on(saved, house, words) is some(sent) {
+    if sent.house() returns arrived { arrived is not none }
+  }
+
+  prove is_well_packed(house.puzzle) and reasoned_wall(house.puzzle) is not none
+
+  if pass_on(saved, house, words) is some(sent) {
+    prove sent.facade is none
+      or sent.slips.all(slip => slip.others == slip.others.sorted().reversed())
+  }
 }
 
 // Two players with the same order and gifts make the same link, whatever they've marked or built.
