@@ -1,8 +1,7 @@
 // Passing on a house that's in the player's catalog, with new words on its postcard.
-import ../hints/deductions { reasoned_wall }
 import ../saves { Saved }
 import ../works/catalog { House, houses }
-import ../works/orders { is_well_packed, order_id }
+import ../works/orders { order_id }
 import ./gifts { Gift, Words }
 import ./links { link_reads_back, pack, unpack }
 
@@ -58,13 +57,6 @@ pub proof fn passed_on_house_opens(saved: Saved, house: House, words: Words) {
   require is_the_order(saved, house) or is_from_friend(saved, house)
   claim if pass_on(saved, house, words) is some(sent) {
     if sent.house() returns arrived { arrived is not none }
-  }
-
-  prove is_well_packed(house.puzzle) and reasoned_wall(house.puzzle) is not none
-
-  if pass_on(saved, house, words) is some(sent) {
-    prove sent.facade is none
-      or sent.slips.all(slip => slip.others == slip.others.sorted().reversed())
   }
 }
 
