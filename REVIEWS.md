@@ -58,3 +58,44 @@ README.md names the first four as limits.
 - Odd words: HTML, quotes, line breaks, NUL, direction marks, half a surrogate pair, ideographic spaces, and the longest words in emoji.
 - Twenty friends' houses, 16 of them 12 by 9, and then a 21st. Full storage, Back and Forward, a frozen tab, and a link with a query before its #.
 - Ten kinds of damage to the draft, "Move the stamps" on a 12 by 9 draft, Undo after starting a draft over, and widths from 320 to 430.
+
+## 2027-01-08, a second look, of 3909018
+
+I looked where the review above didn't: touch screens, short screens, the keys, and things done twice or in mid-drag. I drove the built page in Chromium, and the phones are its touch emulation. There are two new bugs. The code hasn't changed, so the two above are still open.
+
+### 3. On a phone, the news of a lost save is off the screen, and the first move takes it away
+
+This takes a damaged save.
+
+**Input.** On a touch screen with 375 by 553 for the page, build the Shed and the Tollhouse. Cut the stored `wall-by-mail` to its first 100 characters, and reload. Then lay a brick, or open a house from the catalog.
+
+**Right answer.** The player sees a notice. README.md says that you're told "at once" of a torn save, and told if every house starts afresh.
+
+**What it did.** Both walls and both "Built" labels were gone, and the screen showed a bare Shed with no sign of trouble. The notice began 617 pixels down, under the toolbar, and the catalog said nothing. The brick, which takes no scrolling, removed the notice, and so did opening a house. A reload didn't bring it back.
+
+The notice "Part of your saved work couldn't be read" goes the same way. Both were wholly off the screen at 360 by 560 and 844 by 340 too, and only the top edge showed at 768 by 950. They were in full view at 390 by 844.
+
+### 4. On a touch screen 320 wide, the page scrolls sideways
+
+**Input.** On a touch screen 320 wide, open the link of a house whose name and sender are each 40 W's, as in the ticket's case 7. The catalog's Shed does it too.
+
+**Right answer.** Case 7 says that "the page doesn't scroll sideways".
+
+**What it did.** The page was 353 wide, and a swipe moved it 33 pixels. "Erase" ran off the right of the screen, and so did the catalog's right edge. At 344 the page was 354 wide, and from 360 up it fit. With a mouse in place of touch, the tools end at 310, and the test "the longest words fit a phone" passes.
+
+### For the owner to decide
+
+- **A link that arrives in mid-drag panics.** Hold a Lay drag along the bottom row of the Folly, and load a smaller house's link in the same tab. The page says "Something went wrong", with "index out of range" in the console. The house arrived and could be finished. I don't count it, since a player would have to enter the link with the mouse still down. Mend it anyway?
+- **A double click in the catalog goes through to the wall.** At 1280 by 800, one on the bare Thimble Cottage opened it and also marked its wall. At 390 by 664, a double tap on "Drawing board" laid a 1 on the draft. Should the second click be ignored?
+- **Typing a width can cost bricks that would have fit.** On a full draft 12 wide, type 11 into Width. The select passes through 10, so 33 bricks were left where 35 fit. Each size is a step of Undo. Is that enough?
+- **"Move the stamps" gave up on all six random 12 by 9 drafts,** which had no openings. README.md names this limit, and I don't know whether they had a stamping. It took 8 to 9 seconds, even with the processor slowed 20 times. Is it of enough use on large drafts?
+
+### Tried, with nothing found
+
+- About 3,900 random clicks, drags, touches, keys, links and reloads, in pairs of tabs. There was no panic, no false notice of damage, and none of the twelve lost its label.
+- A drag that ends off the wall, and another tab replacing the order in mid-drag.
+- Double clicks on "Start over" and "Throw out", and a held Enter on "Small" with a half-built order. None gave consent.
+- Ctrl+Z in the mail form, in a select, and after the focused button had gone. Words typed through an IME, or with a byte order mark or U+2028.
+- Over 2,000 links with a byte changed or a huge number put in, and then sealed afresh. Links with bad % escapes, and one of a million characters. None panicked or hung the page.
+- Storage that the browser blocks, and Back to a cached page whose wall another tab had finished.
+- 75 special orders. The slowest took 2.2 seconds.
