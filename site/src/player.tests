@@ -1,5 +1,5 @@
 // Steps and questions for the page tests.
-import test_tabs { BrowserTab, becomes_true, css, open_tab }
+import test_tabs { BrowserTab, becomes_true, css, open_blank_tab, open_tab }
 
 pub fn point(tab: BrowserTab, row: Int, column: Int) {
   tab.point_at(css(".board .scene"), F64(column * 48 + 20), F64(row * 38 + 19))
@@ -114,4 +114,30 @@ pub fn order(tab: BrowserTab, size: Str) {
   tab.click("Catalog")
   tab.click(size)
   await_delivery(tab)
+}
+
+// All that the browser keeps from one visit to the next, by its key.
+pub fn all_stored(tab: BrowserTab) -> Map<Text, Text> {
+  Map.of(tab.stored_keys(:local), key => (key, tab.stored(:local, key) else panic("it's listed")))
+}
+
+// Opens the page in a browser that has just these texts stored.
+pub fn open_stored(texts: Map<Text, Text>, browser: Str = "tab") -> BrowserTab {
+  tab = open_blank_tab(browser: browser)
+  for key in tab.stored_keys(:local) { tab.store(:local, key, none) }
+  for key, text in texts { tab.store(:local, key, text) }
+  tab.visit("/")
+  tab
+}
+
+// Each house in the catalog by its name, with its label and what its picture shows.
+pub fn catalog_shown(tab: BrowserTab) -> Map<Text, Text> {
+  tab.click("Catalog")
+  shown = Map.of(tab.texts(css(".listing b")), name => {
+    listing = ".listing[aria-label=\"Open {name}\"]"
+    words = tab.texts(css("{listing} :is(.stamp, small)")).join(" ")
+    (name, "{words}, {tab.count(css("{listing} svg *"))} shapes")
+  })
+  tab.click("Close")
+  shown
 }
