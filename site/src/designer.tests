@@ -83,7 +83,3 @@ pub fn link_shown(tab: BrowserTab) -> Text {
   expect site.starts_with("http")
   "/#{carried}"
 }
-
-pub fn saved_work(tab: BrowserTab) -> List<Text?> {
-  [tab.stored(:local, "wall-by-mail"), tab.stored(:local, draft_key)]
-}

@@ -2,7 +2,9 @@ import json
 import test_tabs { css, open_tab }
 import ./design/drafts { kiosk }
 import ./designer { draft_key, draw_kiosk, go_to_board, open_draft, saved_draft, saved_picture }
-import ./player { caption, choose, drawn_wall, first_save, notices, open_save, take_hint }
+import ./player {
+  all_stored, caption, choose, drawn_wall, first_save, notices, open_save, take_hint,
+}
 
 with test_tabs
 
@@ -67,11 +69,11 @@ test "two tabs share the draft, and neither can undo the other's work" {
 test "designing leaves the walls alone, even when their keys are pressed" {
   tab = open_tab("/")
   take_hint(tab)
-  walls = tab.stored(:local, "wall-by-mail")
+  walls = all_stored(tab)
   go_to_board(tab)
   tab.type("Width", "8")
   for key in ["ctrl+z", "ctrl+z"] { tab.press_in(css(".board"), key) }
-  expect tab.stored(:local, "wall-by-mail") == walls
+  expect all_stored(tab).filter((key, _) => key != draft_key) == walls
   if each(false, true) { tab.click("Back to building") } else { choose(tab, "The Potting Shed") }
   expect caption(tab) == "The Potting Shed: 1 of 8 bricks laid"
 }

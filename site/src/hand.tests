@@ -2,6 +2,7 @@ import json { Json }
 import random
 import test_tabs { BrowserTab, css, open_tab }
 import ./hints/deductions { reason_out }
+import ./player { key_of }
 import ./wall/samples { sheet_with, span, square }
 import ./wall/sheet { Sheet }
 import ./works/catalog { houses }
@@ -21,7 +22,8 @@ fn open_with(id: Str, sheet: Sheet) -> BrowserTab {
 }
 
 fn sheet_in(tab: BrowserTab) -> Sheet {
-  text = tab.stored(:local, "wall-by-mail") else panic("a wall was saved")
+  opened = json.decode<Stored>(tab.stored(:local, "wall-by-mail") else panic("it was opened"))
+  text = tab.stored(:local, key_of(opened.last_opened)) else return opened.sheets.values()[0]
   json.decode<Stored>(text).sheets.values()[0]
 }
 

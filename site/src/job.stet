@@ -1,26 +1,21 @@
 // The house that's being rebuilt, and the marks on every wall, which are saved in the browser.
-import storage
 import extra/undo { History }
+import ./keeper { keeper }
 import ./mail/gifts { Gift, Words }
 import ./mail/passing { pass_on }
 import ./play/faults { find_faults }
 import ./play/moves { tied_off }
 import ./play/tally { tally }
-import ./saves { Saved, friends_houses, lost_sheet, read_save }
+import ./saves { Saved, friends_houses, lost_sheet }
 import ./wall/rules { is_delivered, spans_of }
 import ./wall/sheet { Sheet }
 import ./works/catalog { House, houses }
 import ./works/orders { Order, order_id }
 
-live store = storage.slot(
-  "wall-by-mail",
-  Saved {},
-  from_text: read_save,
-  on.outside_change: drop_stale_history(),
-)
+live store = keeper(on.outside_change: drop_stale_history())
 
 // Each tab has its own house open.
-var open_id = @store.value.last_opened
+var open_id = @store.last_opened
 pub var history = History<Sheet>.new()
 var last_saved: (Text, Sheet)? = none
 
@@ -32,7 +27,8 @@ pub live on_offer = if @ordered is some(special) { [special] + houses } else { h
 
 // The same goes for the houses from friends.
 live saved_gifts = @store.value.gifts
-pub live from_friends = friends_houses(@saved_gifts)
+live gifted = friends_houses(@saved_gifts)
+pub live from_friends = @gifted.sorted_by(it => @store.place_of(it.id))
 
 pub live lost_gifts =
   @store.value.friends_ids().filter(id => not @from_friends.any(it => it.id == id))
@@ -65,15 +61,15 @@ pub live apologies =
 pub live general_apologies =
   [@apology_for_save else @apology_owed, @apology_for_gifts].filter_map(it => it)
 
-// A link writes the save afresh as the page opens, before the player can have read about it.
+// A link changes the save as the page opens, before the player can have read about its damage.
 var apology_owed: Text? = none
 
-live apology_for_save: Text? = if @store.is_unreadable {
-  "Your saved walls couldn't be read, so every house starts afresh."
-} else if @store.value.is_torn {
+live apology_for_save: Text? = if not @store.has_untold_damage {
+  none
+} else if @store.value.has_work() {
   "Part of your saved work couldn't be read. The rest has been kept."
 } else {
-  none
+  "Your saved walls couldn't be read, so every house starts afresh."
 }
 
 live apology_for_gifts: Text? = match @lost_gifts.size {
@@ -114,35 +110,28 @@ pub fn next_house() -> House? {
   (houses[after..] + houses[..after]).first_where(it => not is_built(it))
 }
 
-// Once it's been written afresh, a save is no longer torn.
-fn change_save<E>(make_change: pure fn(edit Saved) fails E) fails E {
-  @store.change(saved => {
-    saved.is_torn = false
-    make_change(edit saved)
-  })
-
+fn change_house<E>(id: Str, make_change: pure fn(edit Saved) fails E) fails E {
+  @store.change(id, make_change)
   @apology_owed = none
 }
 
 pub fn open(id: Str) {
   if id != @house.id { @history.clear() }
   @open_id = id
-  change_save(saved => saved.last_opened = id)
+  @store.note_opened(id)
+  @apology_owed = none
 }
 
 pub fn receive(order: Order) {
   @history.clear()
-  change_save(saved => saved.replace_order(order))
+  change_house(order_id, saved => saved.replace_order(order))
 }
 
 // Opens a friend's house, which is added to the catalog if it's new. This fails if there's no room.
 pub fn take_in(gift: Gift, arrived: House) {
   (was_open, owed) = (copy @house.id, copy @apology_for_save)
-  change_save(saved => {
-    saved.take_in(gift, arrived)
-    saved.last_opened = arrived.id
-  })
-
+  change_house(arrived.id, saved => saved.take_in(gift, arrived))
+  @store.note_opened(arrived.id)
   if arrived.id != was_open { @history.clear() }
   (@open_id, @apology_owed) = (arrived.id, owed)
 }
@@ -152,12 +141,12 @@ pub fn passed_on(words: Words) -> Gift? { pass_on(@store.value, @house, words) }
 
 pub fn throw_out(id: Str) {
   if id == @open_id { open(houses[0].id) }
-  change_save(saved => saved.throw_out(id))
+  change_house(id, saved => saved.throw_out(id))
 }
 
 fn save(marked: Sheet) {
-  (current, offered) = (copy @house, copy @on_offer)
-  change_save(saved => saved.put_sheet(current, marked, offered))
+  current = copy @house
+  change_house(current.id, saved => saved.put_sheet(current, marked))
   @last_saved = (current.id, marked)
 }
 

@@ -1,9 +1,10 @@
 import json
 import test_tabs { css, open_tab }
 import ./player {
-  caption, choose, clear_wall, finish_wall, first_save, label_of, notices, open_save, slip_in_hand,
-  take_hint,
+  key_of, stored_share, caption, choose, clear_wall, finish_wall, first_save, label_of, notices,
+  open_save, slip_in_hand, take_hint,
 }
+import ./shares { share_of }
 import ./wall/puzzle { Slip }
 import ./wall/samples { sheet_with }
 
@@ -105,16 +106,19 @@ test "another tab's save ends undo and redo just when it changes the wall that's
   take_hint(tab)
   take_hint(tab)
   tab.click("Undo")
-  var saved = json.decode<Saved>(tab.stored(:local, "wall-by-mail") else panic("it was saved"))
+  var saved = json.decode<Saved>(stored_share(tab, "shed"))
   (shed, changes_this_wall) = (houses[0].puzzle, each(false, true))
   if changes_this_wall { saved.sheets["shed"] = sheet_with(shed, each("", "Bb\nBbb")) }
   if each(false, true) {
     saved.sheets["tollhouse"] = sheet_with(houses[1].puzzle, "Aa")
   }
 
-  if each(false, true) { saved.last_opened = "tollhouse" }
+  if each(false, true) { tab.store(:local, "wall-by-mail-opened", `"tollhouse"`) }
   if each(false, true) { saved.order = Order { model: "shed", slips: shed.slips } }
-  tab.store(:local, "wall-by-mail", json.encode(saved))
+  for id in ["shed", "tollhouse", order_id] {
+    tab.store(:local, key_of(id), json.encode(share_of(saved, id)))
+  }
+
   for button in ["Undo", "Redo"] { expect tab.is_disabled(button) == changes_this_wall }
 }
 
@@ -134,6 +138,31 @@ test "play goes on when the browser can't save" {
   take_hint(tab)
   take_hint(tab)
   expect caption(tab) == "The Potting Shed: 2 of 8 bricks laid"
+}
+
+test "work that couldn't be saved is told of, and is saved once there's room" {
+  tab = open_tab("/")
+  tab.set_storage_full(true)
+  take_hint(tab)
+  choose(tab, "The Tollhouse")
+  expect tab.is_visible("Your changes couldn't be saved on this device.")
+  tab.set_storage_full(false)
+  take_hint(tab)
+  expect not tab.is_visible("Your changes couldn't be saved on this device.")
+  tab.reload()
+  expect caption(tab).starts_with("The Tollhouse")
+  choose(tab, "The Potting Shed")
+  expect caption(tab) == "The Potting Shed: 1 of 8 bricks laid"
+}
+
+test "a tab that has missed another's work catches up when it next saves" {
+  (tab, other) = (open_tab("/"), open_tab("/", browser: "other"))
+  take_hint(other)
+  tab.store(:local, key_of("shed"), stored_share(other, "shed"), is_heard: false)
+  choose(tab, "The Tollhouse")
+  take_hint(tab)
+  choose(tab, "The Potting Shed")
+  expect caption(tab) == "The Potting Shed: 1 of 8 bricks laid"
 }
 
 test "a saved order that can't be built is passed over, and the other walls are kept" {
@@ -196,10 +225,8 @@ test "a word in one saved wall costs only that wall" {
     take_hint(tab)
   }
 
-  text = tab.stored(:local, "wall-by-mail") else panic("it was saved")
-  (others, some(tollhouse)) = text.cut_text(`"tollhouse":`) else panic("it has a wall")
-  damaged = tollhouse.replace(`"parcel":0`, `"parcel":"first"`)
-  tab.store(:local, "wall-by-mail", others + `"tollhouse":` + damaged)
+  damaged = stored_share(tab, "tollhouse").replace(`"parcel":0`, `"parcel":"first"`)
+  tab.store(:local, key_of("tollhouse"), damaged)
   tab.reload()
 
   // D's stamped 1 is shut in by the door, so even a bare Tollhouse counts it.
@@ -254,10 +281,31 @@ test "a player is told of a lost order, and of the lost wall that opens in its p
 test "a house whose wall is lost is still built" {
   tab = open_tab("/")
   finish_wall(tab)
-  text = tab.stored(:local, "wall-by-mail") else panic("it was saved")
-  tab.store(:local, "wall-by-mail", text.replace("tie", "knot"))
+  tab.store(:local, key_of("shed"), stored_share(tab, "shed").replace("tie", each("knot", `"`)))
   tab.reload()
   expect caption(tab) == "The Potting Shed: 0 of 8 bricks laid" and label_of(tab, "shed") == "Built"
+}
+
+test "so is one from before the labels, once any move has been made" {
+  tab = open_save(first_save)
+  choose(tab, "The Tollhouse")
+  take_hint(tab)
+  tab.store(:local, "wall-by-mail", first_save.replace("tie", "knot"))
+  tab.reload()
+  choose(tab, "The Potting Shed")
+  expect caption(tab) == "The Potting Shed: 0 of 8 bricks laid" and label_of(tab, "shed") == "Built"
+}
+
+test "a house whose share can't be read at all starts afresh, and the player is told" {
+  tab = open_save(first_save)
+  clear_wall(tab)
+  tab.store(:local, key_of("shed"), "lost in the mail")
+  tab.reload()
+  expect caption(tab) == "The Potting Shed: 0 of 8 bricks laid"
+    and notices(tab) == [
+      "Part of your saved work couldn't be read. The rest has been kept.",
+      "Your saved wall couldn't be read, so this house starts afresh.",
+    ]
 }
 
 test "if nothing in a save can be read, every house starts afresh" {

@@ -4,14 +4,13 @@ import ./design/draft { Draft }
 import ./design/drafts { kiosk, kiosk_beyond_hints, kiosk_with_two_answers, with_bricks }
 import ./design/facade { Facade, Opening }
 import ./designer {
-  address, draft_key, draw_kiosk, go_to_board, link_shown, open_draft, saved_draft, saved_work,
-  slips_shown,
+  address, draft_key, draw_kiosk, go_to_board, link_shown, open_draft, saved_draft, slips_shown,
 }
 import ./mail/gifts { Gift, Words }
 import ./mail/presents { anns_chapel, gift_of, link_to, numbered_kiosk, zoes_kiosk, zoes_words }
 import ./player {
-  caption, choose, drag, drawn_wall, finish_wall, first_save, friends, label_of, notices, open_save,
-  sender_shown, take_hint, throw_out,
+  all_stored, key_of, stored_share, caption, choose, drag, drawn_wall, finish_wall, first_save,
+  friends, label_of, notices, open_save, sender_shown, take_hint, throw_out,
 }
 import ./saves { Saved }
 import ./wall/samples { square }
@@ -101,7 +100,7 @@ test "a link that's cut short, garbled or not ready is refused, and changes noth
   middle = link.size / 2
   tab = open_save(first_save)
   tab.store(:local, draft_key, json.encode(kiosk))
-  before = saved_work(tab)
+  before = all_stored(tab)
   tab.visit(
     each(
       link[..link.size - 1],
@@ -113,7 +112,7 @@ test "a link that's cut short, garbled or not ready is refused, and changes noth
       link_to(gift_of(kiosk_beyond_hints, zoes_words)),
     )
   )
-  expect refusals(tab).size == 1 and saved_work(tab) == before
+  expect refusals(tab).size == 1 and all_stored(tab) == before
   expect caption(tab) == "The Potting Shed: 8 of 8 bricks laid"
   tab.visit(link)
   expect refusals(tab) == [] and caption(tab).starts_with("Zoë's Kiosk")
@@ -130,12 +129,43 @@ fn open_with_20_gifts() -> BrowserTab {
 
 test "a 21st house is refused, but the first of the 20 still opens by its link" {
   tab = open_with_20_gifts()
-  before = saved_work(tab)
+  before = all_stored(tab)
   tab.visit(link_to(each(zoes_kiosk, anns_chapel)))
   expect refusals(tab) is [refusal] and refusal.contains("Throw one out")
-  expect caption(tab).starts_with("Kiosk 19:") and saved_work(tab) == before
+  expect caption(tab).starts_with("Kiosk 19:") and all_stored(tab) == before
   tab.visit(link_to(numbered_kiosk(0)))
   expect caption(tab).starts_with("Kiosk 0:") and friends(tab).size == 20
+}
+
+test "if competing links have made 21 houses, each still opens by its link, and a 22nd is refused" {
+  tab = open_with_20_gifts()
+  rival = open_tab(link_to(zoes_kiosk), browser: "rival")
+  tab.store(:local, key_of(zoes_kiosk.id()), stored_share(rival, zoes_kiosk.id()))
+  for gift in [numbered_kiosk(0), zoes_kiosk] {
+    tab.visit(link_to(gift))
+    expect caption(tab).starts_with(gift.words.name) and refusals(tab) == []
+  }
+
+  tab.visit(link_to(anns_chapel))
+  expect refusals(tab).size == 1 and friends(tab).size == 21
+}
+
+test "friends' houses are listed in the order that they came" {
+  tab = open_save(gifted_save.utf8_lossy())
+  for number in [5, 2, 4, 3] { tab.visit(link_to(numbered_kiosk(number))) }
+  throw_out(tab, "Kiosk 1")
+  for number in [1, 2] { tab.visit(link_to(numbered_kiosk(number))) }
+  tab.reload()
+  expect friends(tab)[1..] == [5, 2, 4, 3, 1].map(number => "Kiosk {number} from Ann")
+}
+
+test "a house from an earlier save stays thrown out, and its link brings it back bare" {
+  tab = open_save(gifted_save.utf8_lossy())
+  throw_out(tab, "Zoë's Kiosk")
+  tab.reload()
+  expect friends(tab) == ["Kiosk 1 from Ann"] and notices(tab) == []
+  tab.visit(link_to(zoes_kiosk))
+  expect tab.is_disabled("Start over") and label_of(tab, zoes_kiosk.id()) == "8 bricks in 3 parcels"
 }
 
 test "links that are opened in two tabs both arrive, and end no other tab's Undo" {
@@ -198,7 +228,7 @@ test "a house's wall and label are thrown out with it" {
   tab = open_tab(link_to(zoes_kiosk))
   finish_wall(tab)
   throw_out(tab, "Zoë's Kiosk")
-  expect not (tab.stored(:local, "wall-by-mail") else "").contains(zoes_kiosk.id())
+  expect not all_stored(tab).any((key, text) => (key + text).contains(zoes_kiosk.id()))
   tab.visit(link_to(zoes_kiosk))
   expect tab.is_disabled("Start over") and label_of(tab, zoes_kiosk.id()) == "8 bricks in 3 parcels"
 }
@@ -238,9 +268,9 @@ test "a yes about a house that another tab has thrown out does nothing to the on
   (question, yes) = each(("Check", "Rub them out"), ("Start over", "Clear the wall"))
   tab.click(question)
   throw_out(other, "Zoë's Kiosk")
-  before = saved_work(tab)
+  before = all_stored(tab)
   tab.click(yes)
-  expect saved_work(tab) == before and caption(tab).starts_with("The Potting Shed")
+  expect all_stored(tab) == before and caption(tab).starts_with("The Potting Shed")
 }
 
 const lost_house =
@@ -256,10 +286,9 @@ fn open_with_damaged_gift(damage: Str) -> BrowserTab {
     take_hint(tab)
   }
 
-  text = tab.stored(:local, "wall-by-mail") else panic("it was saved")
-  (start, some(rest)) = text.cut_text("Kiosk 1") else panic("it has the gift")
-  (middle, some(end)) = rest.cut_text(`"stamped":4`) else panic("it has slips")
-  tab.store(:local, "wall-by-mail", "{start}Kiosk 1{middle}\"stamped\":{damage}{end}")
+  id = numbered_kiosk(1).id()
+  (start, some(end)) = stored_share(tab, id).cut_text(`"stamped":4`) else panic("it has slips")
+  tab.store(:local, key_of(id), "{start}\"stamped\":{damage}{end}")
   tab.reload()
   tab
 }

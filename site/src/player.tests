@@ -116,6 +116,12 @@ pub fn order(tab: BrowserTab, size: Str) {
   await_delivery(tab)
 }
 
+pub fn key_of(id: Str) -> Text { "wall-by-mail/{id}" }
+
+pub fn stored_share(tab: BrowserTab, id: Str) -> Text {
+  tab.stored(:local, key_of(id)) else panic("it was saved")
+}
+
 // All that the browser keeps from one visit to the next, by its key.
 pub fn all_stored(tab: BrowserTab) -> Map<Text, Text> {
   Map.of(tab.stored_keys(:local), key => (key, tab.stored(:local, key) else panic("it's listed")))
@@ -138,6 +144,7 @@ pub fn catalog_shown(tab: BrowserTab) -> Map<Text, Text> {
     words = tab.texts(css("{listing} :is(.stamp, small)")).join(" ")
     (name, "{words}, {tab.count(css("{listing} svg *"))} shapes")
   })
+
   tab.click("Close")
   shown
 }

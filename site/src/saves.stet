@@ -31,7 +31,7 @@ pub Saved is Json {
 // These are saved in place of what couldn't be read, so that the player can still be told on a
 // later visit. The sheet fits no house, and the others can't be built.
 pub const lost_sheet = Sheet(Puzzle { plan: Plan { rows: [] }, slips: [] })
-const lost_order = Order { model: "", slips: [] }
+pub const lost_order = Order { model: "", slips: [] }
 const lost_gift = Gift { words: Words {}, facade: Facade(4, 3, :gable), slips: [] }
 
 // A save whose walls, order and gifts have yet to be read.
@@ -87,11 +87,14 @@ fn piece_together(text: Str) -> Saved? {
     }
   }
 
-  has_work = saved.sheets.any((_, sheet) => sheet != lost_sheet)
-    or (saved.order is some(order) and order != lost_order)
-    or not saved.gifts.is_empty()
-    or not saved.built.is_empty()
-  if has_work { saved } else { none }
+  if saved.has_work() { saved } else { none }
+}
+
+pub fn Saved.has_work(self) -> Bool {
+  @sheets.any((_, sheet) => sheet != lost_sheet)
+    or (@order is some(order) and order != lost_order)
+    or not @gifts.is_empty()
+    or not @built.is_empty()
 }
 
 fn friends_named(text: Str) -> List<Text> {
@@ -151,30 +154,20 @@ pub fn Saved.is_finished(self, house: House) -> Bool {
 // An older save has finished walls, but no labels.
 pub fn Saved.is_built(self, house: House) -> Bool { @built.has(house.id) or @is_finished(house) }
 
-pub fn Saved.put_sheet(edit self, house: House, sheet: Sheet, on_offer: [House]) {
+pub fn Saved.put_sheet(edit self, house: House, sheet: Sheet) {
   claim @sheets.get(house.id) == sheet and @order == old @order
-  claim every id: Text { id == house.id or @sheets.get(id) == old @sheets.get(id) }
+  claim every id: Text { id == house.id or is_untouched(old self, self, id) }
 
-  // The labels are those of the houses that were built before, or are finished now.
-  claim every id: Text {
-    @built.has(id)
-      == (old @built.has(id)
-        or (any it in on_offer { it.id == id and (old self).is_finished(it) })
-        or (id == house.id and finishes(sheet, house)))
-  }
+  // It has a label if it was built before, or is finished now.
+  claim @built.has(house.id) == ((old self).is_built(house) or finishes(sheet, house))
 
-  unlabeled = on_offer.filter(it => not @built.has(it.id) and @is_finished(it)).map(it => it.id)
-  for id in unlabeled { @built.add(id) }
-  if finishes(sheet, house) { @built.add(house.id) }
+  if @is_built(house) or finishes(sheet, house) { @built.add(house.id) }
   @sheets[house.id] = sheet
 }
 
 pub fn Saved.replace_order(edit self, order: Order) {
   claim @order == order and not @sheets.has(order_id) and not @built.has(order_id)
-  claim every id: Text {
-    id == order_id
-      or (@sheets.get(id) == old @sheets.get(id) and @built.has(id) == old @built.has(id))
-  }
+  claim every id: Text { id == order_id or is_untouched(old self, self, id) }
 
   @order = order
   @sheets.retain((id, _) => id != order_id)
@@ -197,7 +190,7 @@ pub fn Saved.friends_ids(self) -> List<Text> {
 }
 
 // Whether a house has the same wall, the same label and the same gift in both saves.
-spec fn is_untouched(before: Saved, after: Saved, id: Str) -> Bool {
+pub spec fn is_untouched(before: Saved, after: Saved, id: Str) -> Bool {
   after.sheets.get(id) == before.sheets.get(id)
     and after.built.has(id) == before.built.has(id)
     and after.gifts.get(id) == before.gifts.get(id)
@@ -206,8 +199,10 @@ spec fn is_untouched(before: Saved, after: Saved, id: Str) -> Bool {
 pub data NoRoom {}
 
 // `house` is the gift's. It gets a bare wall at once, since a few are finished by their stamps.
+// Links that compete for the last place may all get it, so there can be too many houses already.
 pub fn Saved.take_in(edit self, gift: Gift, house: House) {
-  claim fails == (old friends_houses(@gifts).count(it => it.id != house.id) >= most_gifts)
+  spec at_hand = old friends_houses(@gifts)
+  claim fails == (at_hand.size >= most_gifts and every it in at_hand { it.id != house.id })
   claim if fails { identical(self, old self) } else { @gifts.get(house.id) == gift }
   claim if succeeds and not old @sheets.has(house.id) {
     @sheets.get(house.id) == Sheet(house.puzzle)
@@ -218,7 +213,8 @@ pub fn Saved.take_in(edit self, gift: Gift, house: House) {
   claim every id, sheet in old @sheets { @sheets.get(id) == sheet }
   claim every id: Text { id == house.id or is_untouched(old self, self, id) }
 
-  if friends_houses(@gifts).count(it => it.id != house.id) >= most_gifts { fail NoRoom {} }
+  kept = friends_houses(@gifts)
+  if kept.size >= most_gifts and kept.all(it => it.id != house.id) { fail NoRoom {} }
   @gifts[house.id] = gift
   if not @sheets.has(house.id) { @sheets[house.id] = Sheet(house.puzzle) }
 }

@@ -1,6 +1,6 @@
 import test_tabs { css, open_tab, role }
 import ../design/drafts { kiosk, kiosk_beyond_hints, kiosk_with_two_answers }
-import ../designer { address, go_to_board, link_shown, open_draft, saved_draft }
+import ../designer { address, draft_key, go_to_board, link_shown, open_draft, saved_draft }
 import ../mail/presents { gift_of, link_to, zoes_kiosk, zoes_words }
 
 with test_tabs
@@ -13,7 +13,7 @@ test "mailing gives a link to see and copy, and keeps the draft" {
   tab.click("Copy the link")
   expect tab.copied() == tab.value("Link") and tab.is_visible("The link is copied.")
   tab.click("Done")
-  expect saved_draft(tab) == kiosk and tab.stored(:local, "wall-by-mail") is none
+  expect saved_draft(tab) == kiosk and tab.stored_keys(:local) == [draft_key]
 }
 
 test "a draft that isn't ready can't be mailed" {

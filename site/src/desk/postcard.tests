@@ -2,13 +2,13 @@ import json
 import test_tabs { BrowserTab, css, open_tab }
 import ../design/drafts { kiosk }
 import ../designer {
-  address, draft_key, go_to_board, link_shown, open_draft, saved_draft, saved_work, slips_shown,
+  address, draft_key, go_to_board, link_shown, open_draft, saved_draft, slips_shown,
 }
 import ../hints/deductions { reason_out }
 import ../mail/presents { gift_of, link_to, zoes_kiosk, zoes_words }
 import ../player {
-  caption, choose, clear_wall, drawn_wall, finish_wall, first_save, friends, label_of, open_save,
-  order, sender_shown, throw_out,
+  all_stored, caption, choose, clear_wall, drawn_wall, finish_wall, first_save, friends, label_of,
+  open_save, order, sender_shown, throw_out,
 }
 import ../saves { Saved }
 import ../works/catalog { houses }
@@ -35,14 +35,14 @@ fn puzzle_shown(tab: BrowserTab) -> List<Text> {
 
 // Returns the link, and expects that making it has changed nothing that's saved.
 fn pass_it_on(tab: BrowserTab, words: Words) -> Text {
-  before = saved_work(tab)
+  before = all_stored(tab)
   tab.click("Pass it on")
   address(tab, words)
   link = link_shown(tab)
   tab.click("Copy the link")
   expect tab.copied() == tab.value("Link")
   tab.click("Done")
-  expect saved_work(tab) == before
+  expect all_stored(tab) == before
   link
 }
 
@@ -110,7 +110,7 @@ test "a friend's house goes on without the postcard that it came with, and can g
   expect caption(tab).starts_with("Zoë's Kiosk:") and sender_shown(tab) == "from Ben"
   finish_wall(tab)
   expect postcard(tab)[..2] == ["Your turn", "— Ben"]
-  save = tab.stored(:local, "wall-by-mail") else panic("it was saved")
+  save = all_stored(tab).values().join("")
   for text in [tab.screen(), save] {
     expect text.contains("Your turn")
       and not text.contains("美咲")
@@ -175,11 +175,11 @@ test "the form isn't left open over another finished house, or one that a link b
 test "keys that are pressed in the form don't act on the wall" {
   tab = open_tab("/")
   finish_wall(tab)
-  before = saved_work(tab)
+  before = all_stored(tab)
   tab.click("Pass it on")
   address(tab, anns_words)
   for target in ["Copy the link", "Your name"] { tab.press_in(target, "ctrl+z") }
-  expect shows_form(tab) and saved_work(tab) == before
+  expect shows_form(tab) and all_stored(tab) == before
   tab.press("escape")
   tab.press("ctrl+z")
   expect postcard(tab) == []
