@@ -148,3 +148,11 @@ pub fn catalog_shown(tab: BrowserTab) -> Map<Text, Text> {
   tab.click("Close")
   shown
 }
+
+// The page wrote this while it kept everything in one save. The Shed was finished and started over,
+// a Small order has had a hint, and the Tollhouse is open at 5 of 12.
+const labeled_save_bytes: [u8] = embed "labeled_save.json"
+pub const labeled_save = labeled_save_bytes.utf8_lossy()
+
+pub const part_lost = "Part of your saved work couldn't be read. The rest has been kept."
+pub const all_lost = "Your saved walls couldn't be read, so every house starts afresh."
