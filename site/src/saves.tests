@@ -1,5 +1,5 @@
 import ./mail/presents { anns_chapel, numbered_kiosk, zoes_kiosk }
-import ./player { first_save }
+import ./player { first_save, garbled_names }
 
 fn whole_save() -> Saved {
   saved = json.try_decode<Saved>(first_save) else panic("it's sound")
@@ -147,4 +147,36 @@ test "a gift whose name is garbled is known to be lost" {
   found = read_save(text) else panic("the rest can be read")
   expect found.friends_ids().has(zoes_kiosk.id()) and found.sheets == whole.sheets
   expect friends_houses(found.gifts).map(house => house.name) == ["Kiosk 1", "shed", "The Chapel"]
+}
+
+test "whichever name is garbled, the damage is known, and it costs one house or the labels at most" {
+  set_time_limit(120s)
+  var whole = whole_save()
+  for gift in [numbered_kiosk(1), anns_chapel] {
+    whole.take_in(gift, gift.house() else panic("it's sound"))
+  }
+
+  whole.built.add(anns_chapel.id())
+  for (name, garbled) in garbled_names(json.encode(whole)) {
+    found = read_save(garbled) else panic("the rest can be read")
+    is_known = found.is_torn
+      or found.sheets.values().has(lost_sheet)
+      or (found.order is some(order) and order != whole.order and order.house() is none)
+      or found.gifts.any((id, gift) => gift.id() != id)
+    expect (name, is_known) == (name, true)
+    hit = whole.sheets.keys().count(id => {
+      found.sheets.get(id) != whole.sheets.get(id)
+        or found.gifts.get(id) != whole.gifts.get(id)
+        or (name != "built" and found.built.has(id) != whole.built.has(id))
+        or (id == order_id and found.order != whole.order)
+    })
+
+    expect hit <= 1
+  }
+}
+
+test "a label is known to be garbled if it names a friend's house that has left no other trace" {
+  text =
+    json.encode(save_with_gifts()).replace("{zoes_kiosk.id()}\"]", "{numbered_kiosk(2).id()}\"]")
+  expect read_save(text) is some(found) and found.is_torn
 }
