@@ -81,6 +81,10 @@ view Designing() {
         <p class="alert warning" role="alert">
           "Your saved draft couldn't be read, so the board starts afresh."
         </p>
+      } else if drafting.is_partly_lost {
+        <p class="alert warning" role="alert">
+          "Part of your saved draft couldn't be read. The rest has been kept."
+        </p>
       }
       <Measurements/>
       <Standing/>

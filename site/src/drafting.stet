@@ -6,6 +6,7 @@ import ./design/draft { Draft }
 import ./design/facade { Facade }
 import ./design/restamping { Restamping }
 import ./design/verdict { judge }
+import ./saves { read_exactly }
 
 // This leaves time for a last slow try, or a hidden tab's late timer, within ten seconds.
 const longest_search = 8s
@@ -14,7 +15,12 @@ pub type Search = idle | running | given_up
 
 const blank = Draft(Facade(7, 4, :gable))
 
-live store = storage.slot("wall-by-mail-draft", blank, on.outside_change: yield_to_other_tab())
+const storage_key = "wall-by-mail-draft"
+
+live store = storage.slot(storage_key, blank, on.outside_change: yield_to_other_tab())
+
+// The store passes over a garbled name, and so keeps the rest of the draft. This notices it.
+live exact = storage.slot(storage_key, blank, from_text: read_exactly<Draft>)
 
 // Each tab is either at the board or at its house, and a reload leaves it there.
 live place = storage.slot("wall-by-mail-at-board", false, area: :session, shows_notice: false)
@@ -27,6 +33,7 @@ pub live current = @store.value
 pub live is_blank = @current == blank
 pub live standing = judge(@current)
 pub live is_lost = @store.is_unreadable
+pub live is_partly_lost = @exact.is_unreadable and not @is_lost
 
 pub fn open() { @place.set(true) }
 

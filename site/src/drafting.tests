@@ -91,3 +91,18 @@ test "a damaged draft costs nothing else, and the player is told until they draw
   tab.type("Width", "8")
   expect notices(tab) == [] and tab.stored(:local, "wall-by-mail") == first_save
 }
+
+test "a garbled name in the draft costs only what it stood for, and is told until they draw again" {
+  tab = open_tab("/")
+  (before, some(after)) = json.encode(kiosk).cut_text(`"parcel"`) else panic("it has colors")
+  tab.store(:local, draft_key, before + `"parcex"` + after)
+  tab.reload()
+  tab.click("Catalog")
+  expect tab.is_visible("Part of your saved draft couldn't be read.")
+  tab.click("Drawing board")
+  expect notices(tab) == ["Part of your saved draft couldn't be read. The rest has been kept."]
+  tab.type("Width", "8")
+  expect notices(tab) == [] and not tab.is_disabled("Undo")
+  expect saved_draft(tab).pieces.map(piece => piece.span) == kiosk.pieces.map(piece => piece.span)
+  expect saved_draft(tab).pieces.count(piece => piece.parcel is none) == 1
+}

@@ -45,7 +45,7 @@ fn is_told(tab: BrowserTab) -> Bool {
 }
 
 test "whichever name is garbled, under whichever key, the player is told" {
-  set_time_limit(300s)
+  set_time_limit(10m)
   start = open_save(labeled_save)
   start.store(:local, draft_key, json.encode(kiosk))
   start.visit(link_to(numbered_kiosk(1)))

@@ -6,7 +6,7 @@ import json { Json }
 import sha256
 import storage
 import widgets/toasts
-import ./saves { Saved, read_save }
+import ./saves { Saved, is_house_id, read_exactly, read_save }
 import ./shares { assemble, read_share, share_of }
 import ./works/catalog { houses }
 
@@ -32,11 +32,13 @@ pub helper keeper(on.outside_change) {
     on.outside_change: on.outside_change(),
   )
 
-  live opened = storage.slot<Text>("wall-by-mail-opened", "", shows_notice: false)
+  live opened =
+    storage.slot<Text>("wall-by-mail-opened", "", from_text: read_id, shows_notice: false)
 
   live notes = storage.slot(
     "wall-by-mail-notes",
     Notes { arrivals: [], built: [], told: [] },
+    from_text: read_notes,
     shows_notice: false,
   )
 
@@ -143,6 +145,16 @@ fn read_shares(known: Map<Text, Held>) -> Map<Text, Held> {
   }
 
   found
+}
+
+fn read_id(text: Str) -> Text? {
+  id = try read_exactly<Text>(text)
+  if is_house_id(id) { id } else { none }
+}
+
+fn read_notes(text: Str) -> Notes? {
+  notes = try read_exactly<Notes>(text)
+  if (notes.arrivals + notes.built).all(id => is_house_id(id)) { notes } else { none }
 }
 
 fn labels_in(saved: Saved) -> List<Text> {

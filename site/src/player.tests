@@ -157,7 +157,8 @@ pub const labeled_save = labeled_save_bytes.utf8_lossy()
 pub const part_lost = "Part of your saved work couldn't be read. The rest has been kept."
 pub const all_lost = "Your saved walls couldn't be read, so every house starts afresh."
 
-// For each string in some JSON, this has the string and a copy of the JSON in which it ends wrongly.
+// For each string in some JSON, this has the string and a copy of the JSON in which it ends
+// wrongly.
 pub fn garbled_names(text: Str) -> List<(Text, Text)> {
   pieces = text.split('"').list()
   var garbled = List<(Text, Text)>()

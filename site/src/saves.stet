@@ -1,5 +1,4 @@
 // What the browser keeps from one visit to the next.
-import codec
 import json { Json, RawJson }
 import ./design/facade { Facade }
 import ./mail/gifts { Gift, Words, friend_prefix, seal_size }
@@ -46,13 +45,48 @@ data Parts {
 Parts is Json
 
 pub fn read_save(text: Str) -> Saved? {
-  json.try_decode<Saved>(text) else read_by_parts(text) else piece_together(text)
+  without_strays(try (read_exactly<Saved>(text) else read_by_parts(text) else piece_together(text)))
+}
+
+// Unlike `json.try_decode`, this doesn't pass over a name that T hasn't got.
+pub fn read_exactly<T: Json + Owned>(text: Str) -> T? {
+  json.decode_strict<T>(text) catch _ { return none }
+}
+
+pub fn has_stray_name<T: Json + Owned>(text: Str) -> Bool {
+  read_exactly<T>(text) is none and json.try_decode<T>(text) is not none
+}
+
+fn is_friends_id(id: Str) -> Bool {
+  id.strip_prefix(friend_prefix) is some(seal)
+    and seal.size == seal_size
+    and seal.bytes.all(byte => byte is '0'..='9' | 'a'..='f')
+}
+
+pub fn is_house_id(id: Str) -> Bool {
+  id == order_id or houses.any(house => house.id == id) or is_friends_id(id)
+}
+
+// What's saved under an id that the page wouldn't have written there is some other house's loss.
+fn without_strays(saved: Saved) -> Saved {
+  var kept = copy saved
+  kept.sheets.retain((id, _) => is_house_id(id))
+  kept.gifts.retain((id, _) => is_friends_id(id))
+  friends = kept.friends_ids()
+  kept.built.retain(id => if is_friends_id(id) { friends.has(id) } else { is_house_id(id) })
+  if not is_house_id(kept.last_opened) { kept.last_opened = "" }
+  Saved { ..kept, is_torn: saved.is_torn or kept != saved }
 }
 
 // Each wall is read by itself, and so are the order and each gift.
 fn read_by_parts(text: Str) -> Saved? {
-  parts = try json.try_decode<Parts>(text)
-  var saved = Saved { last_opened: parts.last_opened, built: parts.built }
+  parts = try read_exactly<Parts>(text)
+
+  // A part with a stray name is still read, but without what that name stood for.
+  is_torn = parts.sheets.any((_, sheet) => has_stray_name<Sheet>(sheet.text()))
+    or (parts.order is some(order) and has_stray_name<Order>(order.text()))
+    or parts.gifts.any((_, gift) => has_stray_name<Gift>(gift.text()))
+  var saved = Saved { last_opened: parts.last_opened, built: parts.built, is_torn }
   for id, sheet in parts.sheets { saved.sheets[id] = read_sheet(sheet.text()) }
   if parts.order is some(order) { saved.order = read_order(order.text()) }
   for id, gift in parts.gifts {
@@ -62,8 +96,8 @@ fn read_by_parts(text: Str) -> Saved? {
   saved
 }
 
-// A stray word or a missing bracket spoils the JSON as a whole, so each part is found by its name.
-// This is none if no work can be read.
+// A stray word, a garbled name or a missing bracket spoils the JSON as a whole, so each part is
+// found by its name. This is none if no work can be read.
 fn piece_together(text: Str) -> Saved? {
   // The gifts come last. Once damaged, a friend's words could look like any other part.
   (own, _) = text.cut_text(`"gifts":`)
@@ -101,9 +135,7 @@ fn friends_named(text: Str) -> List<Text> {
   var ids = List<Text>()
   for rest in text.split_text("\"{friend_prefix}").list()[1..] {
     (seal, _) = rest.cut_text(`":`)
-    if seal.size == seal_size and codec.from_hex(seal) is not none {
-      ids.push_unique(friend_prefix + seal)
-    }
+    if is_friends_id(friend_prefix + seal) { ids.push_unique(friend_prefix + seal) }
   }
 
   ids

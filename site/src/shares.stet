@@ -1,6 +1,6 @@
 // A house's share of the save is its wall, its label, and its gift or order. Each share is stored
 // by itself, as a save that holds nothing else.
-import ./saves { Saved, is_untouched, lost_order, lost_sheet, read_save }
+import ./saves { Saved, is_house_id, is_untouched, lost_order, lost_sheet, read_save }
 import ./works/orders { order_id }
 
 pub fn share_of(whole: Saved, id: Str) -> Saved {
@@ -46,8 +46,14 @@ pub fn assemble(earlier: Saved, shares: Map<Text, Saved>) -> Saved {
   whole
 }
 
+// A share is torn if it's under a key that's no house's, or holds anything of another house.
 pub fn read_share(id: Str, text: Str) -> Saved {
-  if read_save(text) is some(share) { return share }
+  if not is_house_id(id) { return Saved { is_torn: true } }
+  if read_save(text) is some(found) {
+    own = share_of(found, id)
+    return Saved { ..own, is_torn: found.is_torn or own != found }
+  }
+
   var lost = Saved { is_torn: true, order: if id == order_id { lost_order } else { none } }
   lost.sheets[id] = lost_sheet
   lost

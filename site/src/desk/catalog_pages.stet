@@ -27,7 +27,7 @@ pub view CatalogPages(on.close) {
       </button>
     </header>
     <OrderForm on.arrive={choose(order_id)}/>
-    <Offer title="Your own design" status={invitation(drafting.is_lost)}>
+    <Offer title="Your own design" status={invitation(drafting.is_lost, drafting.is_partly_lost)}>
       <button
         on.click={
           drafting.open()
@@ -47,9 +47,10 @@ pub view CatalogPages(on.close) {
   </dialog.Dialog>
 }
 
-table invitation(is_draft_lost: Bool) -> Str {
-  false => "Draw a wall, and mail it to a friend."
-  true  => "Your saved draft couldn't be read. Draw another."
+table invitation(is_draft_lost: Bool, is_partly_lost: Bool) -> Str {
+  false | false => "Draw a wall, and mail it to a friend."
+  false | true  => "Part of your saved draft couldn't be read."
+  true  | _     => "Your saved draft couldn't be read. Draw another."
 }
 
 view FromFriends(on.choose: Text) {
