@@ -1,6 +1,11 @@
 // Where the notices of lost work are, and how long they stay.
-import test_tabs { BrowserTab, css, open_blank_tab }
-import ./player { all_lost, caption, choose, drag, labeled_save, notices, take_hint }
+import test_tabs { BrowserTab, css, open_blank_tab, open_tab, wait }
+import ./designer { draft_key, go_to_board }
+import ./mail/presents { link_to, zoes_kiosk }
+import ./player {
+  all_lost, caption, choose, drag, key_of, labeled_save, notices, order, part_lost, take_hint,
+  throw_out,
+}
 
 with test_tabs
 
@@ -37,4 +42,66 @@ test "on a phone, the news of a lost save is in sight, and stays until it's dism
   expect notices(tab) == []
   choose(tab, "The Potting Shed")
   expect caption(tab) == "The Potting Shed: 1 of 8 bricks laid"
+}
+
+// This has lost a name, a friend's house, the order that was open, and the wall in its place.
+const ruined_save =
+  `{"last_opened":"special","sheets":{"shed":0,"shex":0},"order":0,"built":["inn"],`
+    + `"gifts":{"friend-0123456789abcdef0123456789abcdef":0}}`
+
+test "every notice of lost work appears on the screen, however far the page has been scrolled" {
+  set_time_limit(120s)
+  (width, height) = each((320, 480), (568, 320), (844, 340), (768, 950), (1024, 500), (1280, 800))
+  tab = open_phone(width, height, `{"last_opened":"special"}`)
+  is_at_board = each(false, true)
+  if is_at_board { go_to_board(tab) }
+  for distance in [0.0, 300.0, 5000.0] {
+    tab.scroll_by(css("body"), 0.0, distance)
+    wait(1s)
+    tab.store(:local, "wall-by-mail", ruined_save)
+    tab.store(:local, draft_key, "lost in the mail")
+    expect notices(tab).size == if is_at_board { 3 } else { 4 }
+    expect is_on_screen(tab, alerts, width, height)
+    for key in ["wall-by-mail", draft_key] { tab.store(:local, key, none) }
+  }
+
+  tab.store(:local, "wall-by-mail", ruined_save)
+  tab.store(:local, draft_key, "lost in the mail")
+  tab.reload()
+  expect is_on_screen(tab, alerts, width, height)
+  tab.click("Catalog")
+  expect tab.count(css(".order-form [role=status]"), showing: "Send for another") == 1
+  expect is_on_screen(tab, css(".order-form [role=status]"), width, height)
+}
+
+type Step = mark | undo | open | board | link | throw_out | order | other_tab
+
+test "whatever is done, a notice about the whole save stays, and once dismissed it stays away" {
+  set_time_limit(240s)
+  (key, text, news) = each(
+    ("wall-by-mail", "lost in the mail", all_lost),
+    ("wall-by-mail", labeled_save.replace("order", "ordex"), part_lost),
+    (key_of("shed"), `{"built":["shed"],"sheetz":{}}`, part_lost),
+  )
+  tab = open_tab("/")
+  tab.store(:local, key, text)
+  tab.set_storage_full(each(false, true))
+  for expected in [[Text(news)], List<Text>()] {
+    for step in Step.all {
+      match step {
+        :mark => take_hint(tab)
+        :undo => tab.click("Undo")
+        :open => choose(tab, "The Tollhouse")
+        :board => go_to_board(tab)
+        :link => tab.visit(link_to(zoes_kiosk))
+        :throw_out => throw_out(tab, zoes_kiosk.words.name)
+        :order => order(tab, "Small")
+        :other_tab => take_hint(open_tab("/"))
+      }
+
+      expect (step, notices(tab)) == (step, expected)
+    }
+
+    if expected != [] { tab.click(css("aside button", text: "Dismiss")) }
+  }
 }
