@@ -5,7 +5,7 @@ header button { background: var(--paper); box-shadow: var(--lifted) }
 h1 { margin-right: auto; font: italic 700 28px / 1.2 var(--font-heading); color: var(--blue) }
 
 main { display: grid; grid-template-columns: minmax(0, 1fr) 440px; gap: 20px; align-items: start }
-aside { display: flex; flex-direction: column; gap: 14px }
+aside { display: flex; flex-direction: column; align-self: stretch; gap: 14px }
 
 .designing { --under-board: 46px }
 .site { padding: 10px 12px 12px; border-radius: 4px; background: var(--paper); box-shadow: var(--lifted) }
@@ -19,8 +19,11 @@ hgroup { display: flex; flex-wrap: wrap; align-items: baseline; gap: 0 8px }
   .site { position: sticky; top: 12px }
 }
 
+/* The notes share the wall's column, so that an apology can stay in sight over both. */
 @media (max-width: 1000px) {
-  main { grid-template-columns: minmax(0, 1fr); gap: 10px }
+  main { display: flex; flex-direction: column; align-items: stretch; gap: 10px }
+  aside { display: contents }
+  .site { order: -2 }
 }
 
 @media (max-width: 560px) {

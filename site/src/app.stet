@@ -4,6 +4,7 @@ import widgets/toasts
 import widgets/tooltips
 import ./advice
 import ./commands
+import ./desk/apologies { Apologies }
 import ./desk/board { Board }
 import ./desk/catalog_pages { CatalogPages }
 import ./desk/draft_notes { DraftSlips, Standing }
@@ -53,7 +54,7 @@ view Building() {
       <Toolbar/>
     </section>
     <aside>
-      for apology in job.apologies { <p class="alert warning" role="alert">{apology}</p> }
+      <Apologies others={job.apologies}/>
       if job.is_finished { <Postcard/> }
       <Slips/>
       if advice.shown is some(hint) {
@@ -76,16 +77,7 @@ view Designing() {
       <DraftToolbar/>
     </section>
     <aside>
-      for apology in job.general_apologies { <p class="alert warning" role="alert">{apology}</p> }
-      if drafting.is_lost {
-        <p class="alert warning" role="alert">
-          "Your saved draft couldn't be read, so the board starts afresh."
-        </p>
-      } else if drafting.is_partly_lost {
-        <p class="alert warning" role="alert">
-          "Part of your saved draft couldn't be read. The rest has been kept."
-        </p>
-      }
+      <Apologies others={[job.apology_for_gifts, drafting.apology].filter_map(it => it)}/>
       <Measurements/>
       <Standing/>
       <DraftSlips/>

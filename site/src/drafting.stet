@@ -35,6 +35,14 @@ pub live standing = judge(@current)
 pub live is_lost = @store.is_unreadable
 pub live is_partly_lost = @exact.is_unreadable and not @is_lost
 
+pub live apology: Text? = if @is_lost {
+  "Your saved draft couldn't be read, so the board starts afresh."
+} else if @is_partly_lost {
+  "Part of your saved draft couldn't be read. The rest has been kept."
+} else {
+  none
+}
+
 pub fn open() { @place.set(true) }
 
 pub fn close() {

@@ -54,25 +54,17 @@ pub live is_blank = @sheet == Sheet(@puzzle)
 pub live faults = find_faults(@puzzle, @sheet)
 pub live is_finished = stands_finished(@house)
 
-// Says why the player isn't looking at the wall that they left.
+// These say why the player isn't looking at the work that they left.
 pub live apologies =
-  @general_apologies + [@apology_for_order, @apology_for_wall].filter_map(it => it)
+  [@apology_for_gifts, @apology_for_order, @apology_for_wall].filter_map(it => it)
 
-pub live general_apologies =
-  [@apology_for_save else @apology_owed, @apology_for_gifts].filter_map(it => it)
-
-// A link changes the save as the page opens, before the player can have read about its damage.
-var apology_owed: Text? = none
-
-live apology_for_save: Text? = if not @store.has_untold_damage {
-  none
-} else if @store.value.has_work() {
-  "Part of your saved work couldn't be read. The rest has been kept."
-} else {
-  "Your saved walls couldn't be read, so every house starts afresh."
+pub live apology_for_save: Text? = match @store.loss {
+  some(:part) => "Part of your saved work couldn't be read. The rest has been kept."
+  some(:whole) => "Your saved walls couldn't be read, so every house starts afresh."
+  none => none
 }
 
-live apology_for_gifts: Text? = match @lost_gifts.size {
+pub live apology_for_gifts: Text? = match @lost_gifts.size {
   0 => none
   1 => "A friend's house couldn't be read. Open its link again, or throw it out in the catalog."
   else => "Some friends' houses couldn't be read. Open their links again, or throw them out in the catalog."
@@ -110,30 +102,26 @@ pub fn next_house() -> House? {
   (houses[after..] + houses[..after]).first_where(it => not is_built(it))
 }
 
-fn change_house<E>(id: Str, make_change: pure fn(edit Saved) fails E) fails E {
-  @store.change(id, make_change)
-  @apology_owed = none
-}
+pub fn dismiss_apology() { @store.dismiss_loss() }
 
 pub fn open(id: Str) {
   if id != @house.id { @history.clear() }
   @open_id = id
   @store.note_opened(id)
-  @apology_owed = none
 }
 
 pub fn receive(order: Order) {
   @history.clear()
-  change_house(order_id, saved => saved.replace_order(order))
+  @store.change(order_id, saved => saved.replace_order(order))
 }
 
 // Opens a friend's house, which is added to the catalog if it's new. This fails if there's no room.
 pub fn take_in(gift: Gift, arrived: House) {
-  (was_open, owed) = (copy @house.id, copy @apology_for_save)
-  change_house(arrived.id, saved => saved.take_in(gift, arrived))
+  was_open = copy @house.id
+  @store.change(arrived.id, saved => saved.take_in(gift, arrived))
   @store.note_opened(arrived.id)
   if arrived.id != was_open { @history.clear() }
-  (@open_id, @apology_owed) = (arrived.id, owed)
+  @open_id = arrived.id
 }
 
 // The open house, as a gift with these words.
@@ -141,12 +129,12 @@ pub fn passed_on(words: Words) -> Gift? { pass_on(@store.value, @house, words) }
 
 pub fn throw_out(id: Str) {
   if id == @open_id { open(houses[0].id) }
-  change_house(id, saved => saved.throw_out(id))
+  @store.change(id, saved => saved.throw_out(id))
 }
 
 fn save(marked: Sheet) {
   current = copy @house
-  change_house(current.id, saved => saved.put_sheet(current, marked))
+  @store.change(current.id, saved => saved.put_sheet(current, marked))
   @last_saved = (current.id, marked)
 }
 

@@ -1,8 +1,8 @@
 import json
 import test_tabs { css, open_tab }
 import ./player {
-  key_of, stored_share, caption, choose, clear_wall, finish_wall, first_save, label_of, notices,
-  open_save, slip_in_hand, take_hint,
+  all_lost, key_of, stored_share, caption, choose, clear_wall, finish_wall, first_save, label_of,
+  notices, open_save, slip_in_hand, take_hint,
 }
 import ./shares { share_of }
 import ./wall/puzzle { Slip }
@@ -214,7 +214,7 @@ test "however a save is damaged, its open wall comes back or the player is told"
   expect notices(tab).size == if is_back { 0 } else { 1 }
   choose(tab, "The Potting Shed")
   take_hint(tab)
-  expect notices(tab) == []
+  expect notices(tab) == if part == `}` { [all_lost] } else { [] }
 }
 
 test "a word in one saved wall costs only that wall" {
@@ -313,12 +313,14 @@ test "if nothing in a save can be read, every house starts afresh" {
   expect notices(tab) == ["Your saved walls couldn't be read, so every house starts afresh."]
 }
 
-test "a save that's cut short keeps its whole walls, and the player is told until the next move" {
+test "a save that's cut short keeps its whole walls, and the player is told until they reload" {
   (kept, _) = first_save.cut_text(`"special"`)
   tab = open_save(kept)
   expect caption(tab) == "The Potting Shed: 8 of 8 bricks laid"
   expect notices(tab) == ["Part of your saved work couldn't be read. The rest has been kept."]
   if each(false, true) { clear_wall(tab) }
   choose(tab, "The Tollhouse")
+  expect caption(tab) == "The Tollhouse: 2 of 12 bricks laid" and notices(tab).size == 1
+  tab.reload()
   expect caption(tab) == "The Tollhouse: 2 of 12 bricks laid" and notices(tab) == []
 }

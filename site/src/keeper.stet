@@ -23,6 +23,9 @@ data Held { text: Text?, share: Saved, is_unsaved: Bool = false }
 data Notes { arrivals: List<Text>, built: List<Text>, told: List<Text> }
 Notes is Json
 
+// How much of the save couldn't be read.
+pub type Loss = part | whole
+
 pub helper keeper(on.outside_change) {
   // This is only ever read.
   live earlier = storage.slot(
@@ -53,7 +56,17 @@ pub helper keeper(on.outside_change) {
 
   pub live value = assemble(@labeled, Map.of(@held.keys(), id => (id, @held[id].share)))
   pub live last_opened = @opened.found else @earlier.value.last_opened
-  pub live has_untold_damage = @damage.any(it => not @notes.value.told.has(it))
+
+  // A loss counts as told from the next change on, but this holds it until it's dismissed.
+  pub var loss: Loss? = none
+
+  live untold_loss: Loss? = if @damage.all(it => @notes.value.told.has(it)) {
+    none
+  } else if @value.has_work() {
+    :part
+  } else {
+    :whole
+  }
 
   live earlier_labels = labels_in(@labeled)
 
@@ -65,6 +78,21 @@ pub helper keeper(on.outside_change) {
     [fingerprint("", @earlier.value)]
   } else {
     []
+  }
+
+  task watch_for_loss {
+    restart on @untold_loss
+
+    hold_loss()
+  }
+
+  fn hold_loss() {
+    if @loss is none or @untold_loss == :whole { @loss = @untold_loss }
+  }
+
+  pub fn dismiss_loss() {
+    write_out()
+    @loss = none
   }
 
   fn hear_other_tab() {
@@ -82,6 +110,7 @@ pub helper keeper(on.outside_change) {
     @earlier.read_again()
     @notes.read_again()
     @held = read_shares(@held)
+    hold_loss()
     var changed = copy @value
     make_change(edit changed)
     share = share_of(changed, id)
@@ -93,6 +122,7 @@ pub helper keeper(on.outside_change) {
   }
 
   pub fn note_opened(id: Str) {
+    hold_loss()
     @opened.set(id)
     write_out()
   }

@@ -74,7 +74,7 @@ test "every notice of lost work appears on the screen, however far the page has 
   expect is_on_screen(tab, css(".order-form [role=status]"), width, height)
 }
 
-type Step = mark | undo | open | board | link | throw_out | order | other_tab
+type Step = other_tab | order | open | mark | undo | board | link | throw_out
 
 test "whatever is done, a notice about the whole save stays, and once dismissed it stays away" {
   set_time_limit(240s)

@@ -344,5 +344,5 @@ test "a link doesn't hide the news of a damaged save" {
   tab = open_tab(link_to(zoes_kiosk))
   expect caption(tab).starts_with("Zoë's Kiosk") and notices(tab) == [news]
   take_hint(tab)
-  expect notices(tab) == []
+  expect notices(tab) == [news]
 }
