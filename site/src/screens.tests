@@ -1,8 +1,11 @@
 // The page on screens of every width.
+import json
 import test_tabs { BrowserTab, css, open_blank_tab }
 import ./design/drafts { kiosk }
+import ./designer { address, draft_key, go_to_board }
 import ./mail/gifts { Words }
 import ./mail/presents { gift_of, link_to }
+import ./player { choose, finish_wall }
 
 with test_tabs
 
@@ -34,4 +37,51 @@ test "a narrow touch screen doesn't scroll sideways, and shows every tool whole"
   expect fits(tab, width)
   tab.visit(link_to(gift_of(kiosk, longest_words)))
   expect fits(tab, width)
+}
+
+// These are common phones and tablets, and both sides of each width at which the layout changes.
+const widths = [
+  320, 332, 344, 360, 375, 390, 412, 480, 560, 561, 600, 640, 768, 1000, 1001, 1100, 1280,
+]
+
+type Screen = hint | catalog | help | question | postcard | board | mail_form
+
+test "every screen fits every width from 320 up, with touch or a mouse" {
+  set_time_limit(240s)
+  tab = open_blank_tab()
+  if each(true, false) { tab.add_touch_screen() }
+  tab.store(:local, "wall-by-mail", "lost in the mail")
+  tab.store(:local, draft_key, json.encode(kiosk))
+  tab.visit(link_to(gift_of(kiosk, longest_words)))
+  var misfits = List<(Screen, Int)>()
+  for screen in Screen.all {
+    match screen {
+      :hint => {
+        choose(tab, "Lord Ansty's Folly")
+        for button in ["Parcel A", "Hint", "Show me"] { tab.click(button) }
+      }
+      :catalog => tab.click("Catalog")
+      :help => for button in ["Close", "Controls"] { tab.click(button) }
+      :question => {
+        tab.press("escape")
+        for button in ["Catalog", "Throw out {longest_words.name}"] { tab.click(button) }
+      }
+      :postcard => {
+        for button in ["Keep it", "Open {longest_words.name}"] { tab.click(button) }
+        finish_wall(tab)
+      }
+      :board => go_to_board(tab)
+      :mail_form => {
+        tab.click("Mail it")
+        address(tab, longest_words)
+      }
+    }
+
+    for width in widths {
+      tab.resize(width, 640)
+      if not fits(tab, width) { misfits.push((screen, width)) }
+    }
+  }
+
+  expect misfits == []
 }
