@@ -14,6 +14,6 @@
 }
 
 @media (max-width: 560px) {
-  .pen { flex-direction: column; gap: 0; margin: 0 -12px; font-size: 12px }
+  .pen { flex-direction: column; gap: 0; font-size: 12px }
   .colors { grid-template-columns: repeat(6, 1fr); order: 0; flex: 1 }
 }
