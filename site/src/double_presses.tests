@@ -1,0 +1,61 @@
+// The second half of a double click or tap, when the first has uncovered a wall.
+import test_tabs { BrowserTab, css, open_blank_tab, wait }
+import ./player { caption, drag }
+
+with test_tabs
+
+data Device { width: Int, height: Int, has_touch: Bool }
+
+const desktop = Device { width: 1280, height: 800, has_touch: false }
+const phone = Device { width: 390, height: 664, has_touch: true }
+
+fn open_on(device: Device, browser: Str) -> BrowserTab {
+  tab = open_blank_tab(browser: browser)
+  if device.has_touch { tab.add_touch_screen() }
+  tab.resize(device.width, device.height)
+  tab.visit("/")
+  tab
+}
+
+const board = css(".board")
+
+// Presses a point of the window, which has to be on the target.
+fn press_at(tab: BrowserTab, device: Device, target: Str, point: (F64, F64)) {
+  box = tab.bounding_box(target)
+  (x, y) = (point.0 - box.x, point.1 - box.y)
+  if device.has_touch {
+    tab.finger_down(target, x, y)
+    tab.finger_up()
+  } else {
+    tab.point_at(target, x, y)
+    tab.pointer_down()
+    tab.pointer_up()
+  }
+}
+
+// Takes the steps, and finds a point of the button at which the wall will be once it's pressed.
+fn aim_at(device: Device, steps: [Str], button: Str) -> (BrowserTab, (F64, F64)) {
+  (tab, rehearsal) = (open_on(device, "tab"), open_on(device, "rehearsal"))
+  for step in steps { tab.click(step) }
+  for step in steps { rehearsal.click(step) }
+  rehearsal.click(button)
+  (over, under) = (tab.bounding_box(button), rehearsal.bounding_box(css(".pad")))
+  expect over.overlaps(under)
+  x = (max(over.x, under.x) + min(over.x + over.width, under.x + under.width)) / 2.0
+  y = (max(over.y, under.y) + min(over.y + over.height, under.y + under.height)) / 2.0
+  (tab, (x, y))
+}
+
+test "a double click opens a house bare, and a double tap opens a blank draft" {
+  (device, button) = each((desktop, "Open Thimble Cottage"), (phone, "Drawing board"))
+  (tab, point) = aim_at(device, ["Catalog"], button)
+  press_at(tab, device, button, point)
+  wait(120ms)
+  press_at(tab, device, board, point)
+  expect tab.is_disabled("Undo") and tab.is_disabled("Start over")
+  if device == desktop {
+    wait(1s)
+    drag(tab, 0, 0, 1)
+    expect caption(tab).starts_with("Thimble Cottage") and tab.count(css(".board .brick")) == 1
+  }
+}
