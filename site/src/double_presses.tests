@@ -1,6 +1,6 @@
 // The second half of a double click or tap, when the first has uncovered a wall.
 import test_tabs { BrowserTab, css, open_blank_tab, wait }
-import ./player { caption, drag }
+import ./player { all_stored, caption, drag }
 
 with test_tabs
 
@@ -58,4 +58,52 @@ test "a double click opens a house bare, and a double tap opens a blank draft" {
     drag(tab, 0, 0, 1)
     expect caption(tab).starts_with("Thimble Cottage") and tab.count(css(".board .brick")) == 1
   }
+}
+
+const tablet = Device { width: 900, height: 800, has_touch: true }
+const to_board: List<Text> = ["Catalog", "Drawing board"]
+const to_question: List<Text> = ["Hint", "Show me", "Mark it", "Start over"]
+
+// The steps that put a button over a wall or a draft, and that button.
+const covers: List<(List<Text>, Text)> = [
+  (["Catalog"], "Open The Tollhouse"),
+  (to_board + ["Catalog"], "Open Thimble Cottage"),
+  (["Controls"], "Back to work"),
+  (to_board + ["Controls"], "Back to work"),
+  (to_question, "Keep it"),
+  (to_question, "Clear the wall"),
+]
+
+test "whichever button uncovers a wall, a second press there leaves it unmarked" {
+  set_time_limit(240s)
+  device = Device { ..tablet, has_touch: each(false, true) }
+  (steps, button) = covers[each(0..covers.size)]
+  (tab, point) = aim_at(device, steps, button)
+  press_at(tab, device, button, point)
+  before = all_stored(tab)
+  wait(120ms)
+  press_at(tab, device, board, point)
+  expect all_stored(tab) == before
+}
+
+test "a second press counts just when it's elsewhere, or over half a second later" {
+  set_time_limit(240s)
+  device = Device { ..tablet, has_touch: each(false, true) }
+  (delay, drift, counts) =
+    each((0ms, 0.0, false), (450ms, 15.0, false), (550ms, 0.0, true), (120ms, 40.0, true))
+  (tab, (x, y)) = aim_at(device, ["Catalog"], "Open The Tollhouse")
+  press_at(tab, device, "Open The Tollhouse", (x, y))
+  wait(delay)
+  press_at(tab, device, board, (x + drift, y))
+  expect tab.is_disabled("Undo") == not counts
+}
+
+test "quick taps on the wall itself all count, even after one that just missed it" {
+  tab = open_on(desktop, "tab")
+  tab.click("Joint")
+  wall = tab.bounding_box(css(".pad"))
+  x = wall.x + wall.width / 6.0
+  for y in [wall.y - 5.0, wall.y + 5.0, wall.y + 5.0] { press_at(tab, desktop, board, (x, y)) }
+  for _ in 0..2 { tab.click("Undo") }
+  expect tab.is_disabled("Undo") and tab.is_disabled("Start over")
 }
