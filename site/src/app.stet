@@ -10,6 +10,7 @@ import ./desk/catalog_pages { CatalogPages }
 import ./desk/draft_notes { DraftSlips, Standing }
 import ./desk/draft_toolbar { DraftToolbar, Measurements }
 import ./desk/drawing_board { DrawingBoard }
+import ./desk/easel
 import ./desk/help { Help }
 import ./desk/hint_note { HintNote }
 import ./desk/postcard { Postcard }
@@ -33,6 +34,7 @@ claim before job.throw_out(_) { dialog.confirm returned true }
 view Page() {
   <div
     class="page light"
+    on.pointerup={easel.note_release(event)}
     on.keydown={if drafting.is_open { draft_commands.press(event) } else { commands.press(event) }}
   >
     <Textures/>

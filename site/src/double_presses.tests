@@ -60,14 +60,14 @@ test "a double click opens a house bare, and a double tap opens a blank draft" {
   }
 }
 
-const tablet = Device { width: 900, height: 800, has_touch: true }
+const tablet = Device { width: 700, height: 900, has_touch: true }
 const to_board: List<Text> = ["Catalog", "Drawing board"]
 const to_question: List<Text> = ["Hint", "Show me", "Mark it", "Start over"]
 
 // The steps that put a button over a wall or a draft, and that button.
 const covers: List<(List<Text>, Text)> = [
-  (["Catalog"], "Open The Tollhouse"),
-  (to_board + ["Catalog"], "Open Thimble Cottage"),
+  (["Catalog"], "Open Gannet Light"),
+  (to_board + ["Catalog"], "Open The Corner Bakery"),
   (["Controls"], "Back to work"),
   (to_board + ["Controls"], "Back to work"),
   (to_question, "Keep it"),
@@ -91,8 +91,8 @@ test "a second press counts just when it's elsewhere, or over half a second late
   device = Device { ..tablet, has_touch: each(false, true) }
   (delay, drift, counts) =
     each((0ms, 0.0, false), (450ms, 15.0, false), (550ms, 0.0, true), (120ms, 40.0, true))
-  (tab, (x, y)) = aim_at(device, ["Catalog"], "Open The Tollhouse")
-  press_at(tab, device, "Open The Tollhouse", (x, y))
+  (tab, (x, y)) = aim_at(device, ["Catalog"], "Open Gannet Light")
+  press_at(tab, device, "Open Gannet Light", (x, y))
   wait(delay)
   press_at(tab, device, board, (x + drift, y))
   expect tab.is_disabled("Undo") == not counts

@@ -7,9 +7,24 @@ import ../wall/shapes { Square }
 const main_button = 0
 const right_button = 2
 
+// How soon and how near a press has to follow another, to be the second half of a double click.
+const double_click_ms = 500.0
+const double_click_pixels = 25.0
+
+var last_release: PointerEvent? = none
+
+// The page passes on each press that ends outside the picture, since any may uncover a wall.
+pub fn note_release(event: PointerEvent) { @last_release = event }
+
+fn is_second_half(press: PointerEvent) -> Bool {
+  first = @last_release else return false
+  press.time_stamp - first.time_stamp <= double_click_ms
+    and (press.client_x - first.client_x).hypot(press.client_y - first.client_y) <= double_click_pixels
+}
+
 // Holds the picture and takes the focus. `spoken` describes the cursor's square to a screen reader.
 pub view Easel(spoken: Str, children: view(), ...div) {
-  <div class="board" role="application" tabindex="0" ...>
+  <div class="board" role="application" tabindex="0" on.pointerup={event.stop_propagation()} ...>
     children()
     <p class="sr-only" aria-live="polite">{spoken}</p>
   </div>
@@ -39,6 +54,7 @@ pub view Pad(
   fn press(event: PointerEvent) {
     // A second finger means a pinch, and not a brick.
     if is_mid_stroke { return on.cancel() }
+    if is_second_half(event) { return }
     @pointer_id = event.id
     if event.button == main_button or event.button == right_button {
       on.begin(Press { spot: spot_under(event), is_right: event.button == right_button })
