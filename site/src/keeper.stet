@@ -18,7 +18,7 @@ data Held { text: Text?, share: Saved, is_unsaved: Bool = false }
 
 // Every tab writes these, so they hold nothing that a race could cost the player.
 // - `arrivals` has the friends' houses in the order that they came.
-// - `built` has the labels of the earlier save, which may be too old to hold them.
+// - `built` has the labels that the earlier save lacks, if it's from before there were any.
 // - `told` has a fingerprint of each damaged text that the player has been told of.
 data Notes { arrivals: List<Text>, built: List<Text>, told: List<Text> }
 Notes is Json
@@ -68,7 +68,7 @@ pub helper keeper(on.outside_change) {
     :whole
   }
 
-  live earlier_labels = labels_in(@labeled)
+  live earlier_labels = labels_in(@labeled).filter(id => not @earlier.value.built.has(id))
 
   live damage = @held.filter((_, it) => it.share.is_torn).map((id, it) => fingerprint(id, it.share))
     + @earlier_damage
