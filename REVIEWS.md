@@ -1,5 +1,7 @@
 # Reviews
 
+Bugs 1 to 4 below have since been fixed, and so has the double click. README.md's limits cover the other questions.
+
 ## 2027-01-08, of b74a011
 
 I drove the built page in Chromium, with real tabs and real storage. There are two bugs.
