@@ -19,7 +19,8 @@ pub fn note_release(event: PointerEvent) { @last_release = event }
 fn is_second_half(press: PointerEvent) -> Bool {
   first = @last_release else return false
   press.time_stamp - first.time_stamp <= double_click_ms
-    and (press.client_x - first.client_x).hypot(press.client_y - first.client_y) <= double_click_pixels
+    and (press.client_x - first.client_x).hypot(press.client_y - first.client_y)
+      <= double_click_pixels
 }
 
 // Holds the picture and takes the focus. `spoken` describes the cursor's square to a screen reader.
