@@ -1,7 +1,7 @@
 import test_tabs { css, open_tab }
 import ./design/drafts { kiosk_with_two_answers }
-import ./designer { open_draft }
-import ./player { take_hint }
+import ./testing/designer { open_draft }
+import ./testing/mason { take_hint }
 
 with test_tabs
 

@@ -1,5 +1,5 @@
 import test_tabs { css, open_tab }
-import ./player { bare_shed, drawn_wall, point, slip_in_hand }
+import ./testing/mason { bare_shed, drawn_wall, point, slip_in_hand }
 
 with test_tabs
 

@@ -1,21 +1,12 @@
 // The second half of a double click or tap, when the first has uncovered a wall.
-import test_tabs { BrowserTab, css, open_blank_tab, wait }
-import ./player { all_stored, caption, drag }
+import test_tabs { BrowserTab, css, wait }
+import ./testing/mason { caption, drag }
+import ./testing/visitor { Device, all_stored, open_page }
 
 with test_tabs
 
-data Device { width: Int, height: Int, has_touch: Bool }
-
 const desktop = Device { width: 1280, height: 800, has_touch: false }
 const phone = Device { width: 390, height: 664, has_touch: true }
-
-fn open_on(device: Device, browser: Str) -> BrowserTab {
-  tab = open_blank_tab(browser: browser)
-  if device.has_touch { tab.add_touch_screen() }
-  tab.resize(device.width, device.height)
-  tab.visit("/")
-  tab
-}
 
 const board = css(".board")
 
@@ -35,7 +26,7 @@ fn press_at(tab: BrowserTab, device: Device, target: Str, point: (F64, F64)) {
 
 // Takes the steps, and finds a point of the button at which the wall will be once it's pressed.
 fn aim_at(device: Device, steps: [Str], button: Str) -> (BrowserTab, (F64, F64)) {
-  (tab, rehearsal) = (open_on(device, "tab"), open_on(device, "rehearsal"))
+  (tab, rehearsal) = (open_page(device: device), open_page(device: device, browser: "rehearsal"))
   for step in steps { tab.click(step) }
   for step in steps { rehearsal.click(step) }
   rehearsal.click(button)
@@ -99,7 +90,7 @@ test "a second press counts just when it's elsewhere, or over half a second late
 }
 
 test "quick taps on the wall itself all count, even after one that just missed it" {
-  tab = open_on(desktop, "tab")
+  tab = open_page(device: desktop)
   tab.click("Joint")
   wall = tab.bounding_box(css(".pad"))
   x = wall.x + wall.width / 6.0

@@ -2,8 +2,8 @@ import test_tabs { BrowserTab, css }
 import ./design/draft { Draft }
 import ./design/drafts { kiosk }
 import ./design/facade { Facade }
-import ./designer { open_draft, saved_draft, saved_picture, standing }
-import ./player { point, tap }
+import ./testing/designer { open_draft, saved_draft, saved_picture, standing }
+import ./testing/mason { point, tap }
 
 with test_tabs
 

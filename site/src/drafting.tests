@@ -1,10 +1,12 @@
 import json
 import test_tabs { css, open_tab }
 import ./design/drafts { kiosk }
-import ./designer { draft_key, draw_kiosk, go_to_board, open_draft, saved_draft, saved_picture }
-import ./player {
-  all_stored, caption, choose, drawn_wall, first_save, notices, open_save, take_hint,
-}
+import ./testing/damage { notices }
+import ./testing/designer { draw_kiosk, go_to_board, open_draft, saved_draft, saved_picture }
+import ./testing/mason { caption, drawn_wall, take_hint }
+import ./testing/old_saves { first_save }
+import ./testing/shopper { choose }
+import ./testing/visitor { all_stored, draft_key, earlier_key, open_page }
 
 with test_tabs
 
@@ -79,7 +81,7 @@ test "designing leaves the walls alone, even when their keys are pressed" {
 }
 
 test "a damaged draft costs nothing else, and the player is told until they draw again" {
-  tab = open_save(first_save)
+  tab = open_page(earlier: first_save)
   (part, damaged) = each((`"end":3`, `"end":three`), (`"end":3`, `"end":30`), ("}", ""))
   tab.store(:local, draft_key, json.encode(kiosk).replace(part, damaged))
   tab.reload()
@@ -89,7 +91,7 @@ test "a damaged draft costs nothing else, and the player is told until they draw
   tab.click("Drawing board")
   expect notices(tab) == ["Your saved draft couldn't be read, so the board starts afresh."]
   tab.type("Width", "8")
-  expect notices(tab) == [] and tab.stored(:local, "wall-by-mail") == first_save
+  expect notices(tab) == [] and tab.stored(:local, earlier_key) == first_save
 }
 
 test "a garbled name in the draft costs only what it stood for, and is told until they draw again" {

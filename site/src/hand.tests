@@ -1,30 +1,24 @@
-import json { Json }
+import json
 import random
-import test_tabs { BrowserTab, css, open_tab }
+import test_tabs { BrowserTab, css }
 import ./hints/deductions { reason_out }
-import ./player { key_of }
+import ./saves { Saved }
+import ./testing/visitor { earlier_key, key_of, open_page }
 import ./wall/samples { sheet_with, span, square }
 import ./wall/sheet { Sheet }
 import ./works/catalog { houses }
 
 with test_tabs
 
-data Stored { last_opened: Text, sheets: Map<Text, Sheet> }
-Stored is Json
-
-fn open_with(id: Str, sheet: Sheet) -> BrowserTab {
-  var stored = Stored { last_opened: id, sheets: Map() }
-  stored.sheets[id] = sheet
-  tab = open_tab("/")
-  tab.store(:local, "wall-by-mail", json.encode(stored))
-  tab.reload()
-  tab
+fn save_with(id: Text, sheet: Sheet) -> Text {
+  json.encode(Saved { last_opened: id, sheets: Map.of([id], _ => (id, sheet)) })
 }
 
-fn sheet_in(tab: BrowserTab) -> Sheet {
-  opened = json.decode<Stored>(tab.stored(:local, "wall-by-mail") else panic("it was opened"))
-  text = tab.stored(:local, key_of(opened.last_opened)) else return opened.sheets.values()[0]
-  json.decode<Stored>(text).sheets.values()[0]
+// A house has no share until its wall has changed.
+fn sheet_in(tab: BrowserTab, id: Str) -> Sheet {
+  text =
+    tab.stored(:local, key_of(id)) else tab.stored(:local, earlier_key) else panic("it's saved")
+  json.decode<Saved>(text).sheets[id]
 }
 
 fn walk_to(tab: BrowserTab, row: Int, column: Int) {
@@ -41,12 +35,12 @@ test "tapping a seam until it's right keeps the right marks, and leaves no wrong
   known = rng.sample(truth.marks(), rng.below(truth.marks().size / 2))
   seams = truth.seams_with(:joint) + truth.seams_with(:tie)
   seam = seams[rng.below(seams.size)]
-  tab = open_with(house.id, Sheet(house.puzzle).with_marks(known))
+  tab = open_page(earlier: save_with(house.id, Sheet(house.puzzle).with_marks(known)))
   tab.click("Joint")
   walk_to(tab, seam.row, seam.column - 1)
   for key in ["space", "space", "ctrl+z", "space", "space", "space", "space"] {
     tab.press(key)
-    sheet = sheet_in(tab)
+    sheet = sheet_in(tab, house.id)
     expect known.all(mark => sheet.has(mark) or mark == :joint(seam) or mark == :tie(seam))
     if sheet.line(seam) == :open or sheet.line(seam) == truth.line(seam) {
       expect sheet.marks().filter(mark => not truth.has(mark)) == []
@@ -56,12 +50,13 @@ test "tapping a seam until it's right keeps the right marks, and leaves no wrong
 
 test "each digit lays a brick of its length, whatever was there" {
   shed = houses[0].puzzle
-  tab = open_with("shed", sheet_with(shed, "\n\n\n" + each("", "C", "Ccc", "Aa", ".Aaa")))
+  sheet = sheet_with(shed, "\n\n\n" + each("", "C", "Ccc", "Aa", ".Aaa"))
+  tab = open_page(earlier: save_with("shed", sheet))
   walk_to(tab, 3, 0)
   holds_slip = each(false, true)
   if holds_slip { tab.press("c") }
   length = each(1..=4)
   tab.press("{length}")
-  expect sheet_in(tab).brick_at(shed.plan, square(3, 0)) == span(3, 0, length)
-  if holds_slip { expect sheet_in(tab).owner(span(3, 0, length)) == 2 }
+  expect sheet_in(tab, "shed").brick_at(shed.plan, square(3, 0)) == span(3, 0, length)
+  if holds_slip { expect sheet_in(tab, "shed").owner(span(3, 0, length)) == 2 }
 }

@@ -1,10 +1,13 @@
 import json
 import test_tabs { css, open_tab }
-import ./player {
-  all_lost, key_of, stored_share, caption, choose, clear_wall, finish_wall, first_save, label_of,
-  notices, open_save, slip_in_hand, take_hint,
-}
 import ./shares { share_of }
+import ./testing/damage {
+  all_lost, notices, order_lost, order_lost_in_catalog, part_lost, wall_lost,
+}
+import ./testing/mason { caption, clear_wall, finish_wall, slip_in_hand, take_hint }
+import ./testing/old_saves { first_save }
+import ./testing/shopper { choose, label_of }
+import ./testing/visitor { earlier_key, key_of, open_page, opened_key, stored_share }
 import ./wall/puzzle { Slip }
 import ./wall/samples { sheet_with }
 
@@ -33,7 +36,7 @@ test "the slip, the hint and the undo steps stay behind with their house" {
 
 test "a finished house leads to the next, and is built in the catalog" {
   tab = open_tab("/")
-  while not tab.is_disabled("Hint") { take_hint(tab) }
+  finish_wall(tab)
   tab.click("Next: The Tollhouse")
   expect caption(tab).starts_with("The Tollhouse")
   tab.click("Catalog")
@@ -77,16 +80,14 @@ test "declining to start over changes nothing, whichever keys were pressed meanw
 }
 
 test "consent to start one house over doesn't clear another that has taken its place" {
-  tab = open_tab("/")
   (shed, tollhouse) = (houses[0].puzzle, houses[1].puzzle)
   var saved = Saved { last_opened: order_id, order: Order { model: "shed", slips: shed.slips } }
   saved.sheets[order_id] = sheet_with(shed, "\nBbb")
-  tab.store(:local, "wall-by-mail", json.encode(saved))
-  tab.reload()
+  tab = open_page(earlier: json.encode(saved))
   tab.click("Start over")
   saved.order = Order { model: "tollhouse", slips: tollhouse.slips }
   saved.sheets[order_id] = sheet_with(tollhouse, "Aa")
-  tab.store(:local, "wall-by-mail", json.encode(saved))
+  tab.store(:local, earlier_key, json.encode(saved))
   tab.click("Clear the wall")
   expect caption(tab) == "Special Order: 2 of 12 bricks laid"
 }
@@ -113,7 +114,7 @@ test "another tab's save ends undo and redo just when it changes the wall that's
     saved.sheets["tollhouse"] = sheet_with(houses[1].puzzle, "Aa")
   }
 
-  if each(false, true) { tab.store(:local, "wall-by-mail-opened", `"tollhouse"`) }
+  if each(false, true) { tab.store(:local, opened_key, `"tollhouse"`) }
   if each(false, true) { saved.order = Order { model: "shed", slips: shed.slips } }
   for id in ["shed", "tollhouse", order_id] {
     tab.store(:local, key_of(id), json.encode(share_of(saved, id)))
@@ -123,11 +124,9 @@ test "another tab's save ends undo and redo just when it changes the wall that's
 }
 
 test "a saved sheet for some other wall is passed over" {
-  tab = open_tab("/")
   var saved = Saved { last_opened: "demolished" }
   saved.sheets["shed"] = Sheet(houses[3].puzzle)
-  tab.store(:local, "wall-by-mail", json.encode(saved))
-  tab.reload()
+  tab = open_page(earlier: json.encode(saved))
   take_hint(tab)
   expect caption(tab) == "The Potting Shed: 1 of 8 bricks laid"
 }
@@ -166,32 +165,27 @@ test "a tab that has missed another's work catches up when it next saves" {
 }
 
 test "a saved order that can't be built is passed over, and the other walls are kept" {
-  tab = open_tab("/")
   shed = houses[0].puzzle
   slips: List<Slip> = each([], shed.slips + [shed.slips[0]])
   var saved = Saved { last_opened: order_id, order: Order { model: "shed", slips } }
   saved.sheets["shed"] = sheet_with(shed, "\nBbb")
-  tab.store(:local, "wall-by-mail", json.encode(saved))
-  tab.reload()
+  tab = open_page(earlier: json.encode(saved))
   expect caption(tab) == "The Potting Shed: 1 of 8 bricks laid"
   tab.click("Catalog")
   expect not tab.is_visible("Open Special Order")
 }
 
 test "a player whose saved order is passed over is told so" {
-  tab = open_tab("/")
   saved = Saved { last_opened: order_id, order: Order { model: "demolished", slips: [] } }
-  tab.store(:local, "wall-by-mail", json.encode(saved))
-  tab.reload()
-  expect notices(tab) == ["Your special order can't be built, so it's no longer in the catalog."]
+  tab = open_page(earlier: json.encode(saved))
+  expect notices(tab) == [order_lost]
   choose(tab, "The Tollhouse")
   expect notices(tab) == []
   tab.click("Catalog")
-  expect tab.is_visible("Your last order can't be built. Send for another.")
+  expect tab.is_visible(order_lost_in_catalog)
 }
 
 test "however a save is damaged, its open wall comes back or the player is told" {
-  tab = open_tab("/")
   shed = houses[0].puzzle
   id = each("shed", order_id)
   var saved = Saved { last_opened: id, order: Order { model: "shed", slips: shed.slips } }
@@ -208,8 +202,7 @@ test "however a save is damaged, its open wall comes back or the player is told"
     ("others", "spares"),
   )
   expect json.encode(saved).contains(part)
-  tab.store(:local, "wall-by-mail", json.encode(saved).replace(part, damaged))
-  tab.reload()
+  tab = open_page(earlier: json.encode(saved).replace(part, damaged))
   is_back = caption(tab).ends_with(": 1 of 8 bricks laid")
   expect notices(tab).size == if is_back { 0 } else { 1 }
   choose(tab, "The Potting Shed")
@@ -231,7 +224,7 @@ test "a word in one saved wall costs only that wall" {
 
   // D's stamped 1 is shut in by the door, so even a bare Tollhouse counts it.
   expect caption(tab) == "The Tollhouse: 1 of 12 bricks laid" and tab.is_disabled("Start over")
-  expect notices(tab) == ["Your saved wall couldn't be read, so this house starts afresh."]
+  expect notices(tab) == [wall_lost]
   take_hint(tab)
   tab.reload()
   expect caption(tab) == "The Tollhouse: 2 of 12 bricks laid" and notices(tab) == []
@@ -248,7 +241,7 @@ test "damage to one part of a save costs no other, and is told even after other 
   (before, some(rest)) = first_save.cut_text("\"{part}\":") else panic("it was saved")
   (start, some(end)) = rest.cut('[') else panic("it has a list")
   damage = each(`["word",`, "[word,", "[[],")
-  tab = open_save("{before}\"{part}\":{start}{damage}{end}")
+  tab = open_page(earlier: "{before}\"{part}\":{start}{damage}{end}")
   choose(tab, "Thimble Cottage")
   take_hint(tab)
   tab.reload()
@@ -258,7 +251,7 @@ test "damage to one part of a save costs no other, and is told even after other 
     (order_id, "Special Order", "2 of 16"),
   ] {
     tab.click("Catalog")
-    expect tab.is_visible("Your last order can't be built. Send for another.") == (part == "order")
+    expect tab.is_visible(order_lost_in_catalog) == (part == "order")
     if id == order_id and part == "order" { return }
     tab.click("Open {name}")
     expect notices(tab).size == if id == part { 1 } else { 0 }
@@ -271,11 +264,8 @@ test "damage to one part of a save costs no other, and is told even after other 
 }
 
 test "a player is told of a lost order, and of the lost wall that opens in its place" {
-  tab = open_save(`{"last_opened":"special","sheets":{"shed":0},"order":0}`)
-  expect notices(tab) == [
-    "Your special order can't be built, so it's no longer in the catalog.",
-    "Your saved wall couldn't be read, so this house starts afresh.",
-  ]
+  tab = open_page(earlier: `{"last_opened":"special","sheets":{"shed":0},"order":0}`)
+  expect notices(tab) == [order_lost, wall_lost]
 }
 
 test "a house whose wall is lost is still built" {
@@ -287,37 +277,34 @@ test "a house whose wall is lost is still built" {
 }
 
 test "so is one from before the labels, once any move has been made" {
-  tab = open_save(first_save)
+  tab = open_page(earlier: first_save)
   choose(tab, "The Tollhouse")
   take_hint(tab)
-  tab.store(:local, "wall-by-mail", first_save.replace("tie", "knot"))
+  tab.store(:local, earlier_key, first_save.replace("tie", "knot"))
   tab.reload()
   choose(tab, "The Potting Shed")
   expect caption(tab) == "The Potting Shed: 0 of 8 bricks laid" and label_of(tab, "shed") == "Built"
 }
 
 test "a house whose share can't be read at all starts afresh, and the player is told" {
-  tab = open_save(first_save)
+  tab = open_page(earlier: first_save)
   clear_wall(tab)
   tab.store(:local, key_of("shed"), "lost in the mail")
   tab.reload()
   expect caption(tab) == "The Potting Shed: 0 of 8 bricks laid"
-    and notices(tab) == [
-      "Part of your saved work couldn't be read. The rest has been kept.",
-      "Your saved wall couldn't be read, so this house starts afresh.",
-    ]
+    and notices(tab) == [part_lost, wall_lost]
 }
 
 test "if nothing in a save can be read, every house starts afresh" {
-  tab = open_save(each("lost in the mail", "[]", first_save[..40]))
-  expect notices(tab) == ["Your saved walls couldn't be read, so every house starts afresh."]
+  tab = open_page(earlier: each("lost in the mail", "[]", first_save[..40]))
+  expect notices(tab) == [all_lost]
 }
 
 test "a save that's cut short keeps its whole walls, and the player is told until they reload" {
   (kept, _) = first_save.cut_text(`"special"`)
-  tab = open_save(kept)
+  tab = open_page(earlier: kept)
   expect caption(tab) == "The Potting Shed: 8 of 8 bricks laid"
-  expect notices(tab) == ["Part of your saved work couldn't be read. The rest has been kept."]
+  expect notices(tab) == [part_lost]
   if each(false, true) { clear_wall(tab) }
   choose(tab, "The Tollhouse")
   expect caption(tab) == "The Tollhouse: 2 of 12 bricks laid" and notices(tab).size == 1

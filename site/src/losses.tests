@@ -1,22 +1,14 @@
 // Where the notices of lost work are, and how long they stay.
-import test_tabs { BrowserTab, css, open_blank_tab, open_tab, wait }
-import ./designer { draft_key, go_to_board }
+import test_tabs { BrowserTab, css, open_tab, wait }
 import ./mail/presents { link_to, zoes_kiosk }
-import ./player {
-  all_lost, caption, choose, drag, key_of, labeled_save, notices, order, part_lost, take_hint,
-  throw_out,
-}
+import ./testing/damage { all_lost, notices, part_lost }
+import ./testing/designer { go_to_board }
+import ./testing/mason { caption, drag, take_hint }
+import ./testing/old_saves { labeled_save }
+import ./testing/shopper { choose, order, throw_out }
+import ./testing/visitor { Device, draft_key, earlier_key, key_of, open_page }
 
 with test_tabs
-
-fn open_phone(width: Int, height: Int, save: Str) -> BrowserTab {
-  tab = open_blank_tab()
-  tab.add_touch_screen()
-  tab.resize(width, height)
-  tab.store(:local, "wall-by-mail", save)
-  tab.visit("/")
-  tab
-}
 
 fn is_on_screen(tab: BrowserTab, target: Str, width: Int, height: Int) -> Bool {
   tab.bounding_boxes(target).all(box => {
@@ -29,7 +21,7 @@ const alerts = css("aside [role=alert]")
 test "on a phone, the news of a lost save is in sight, and stays until it's dismissed" {
   set_time_limit(120s)
   (width, height) = each((375, 553), (360, 560), (844, 340))
-  tab = open_phone(width, height, labeled_save[..100])
+  tab = open_page(earlier: labeled_save[..100], device: Device { width, height, has_touch: true })
   expect notices(tab) == [all_lost] and is_on_screen(tab, alerts, width, height)
   drag(tab, 0, 2, 5)
   expect caption(tab) == "The Potting Shed: 1 of 8 bricks laid" and notices(tab) == [all_lost]
@@ -52,20 +44,21 @@ const ruined_save =
 test "every notice of lost work appears on the screen, however far the page has been scrolled" {
   set_time_limit(120s)
   (width, height) = each((320, 480), (568, 320), (844, 340), (768, 950), (1024, 500), (1280, 800))
-  tab = open_phone(width, height, `{"last_opened":"special"}`)
+  phone = Device { width, height, has_touch: true }
+  tab = open_page(earlier: `{"last_opened":"special"}`, device: phone)
   is_at_board = each(false, true)
   if is_at_board { go_to_board(tab) }
   for distance in [0.0, 300.0, 5000.0] {
     tab.scroll_by(css("body"), 0.0, distance)
     wait(1s)
-    tab.store(:local, "wall-by-mail", ruined_save)
+    tab.store(:local, earlier_key, ruined_save)
     tab.store(:local, draft_key, "lost in the mail")
     expect notices(tab).size == if is_at_board { 3 } else { 4 }
     expect is_on_screen(tab, alerts, width, height)
-    for key in ["wall-by-mail", draft_key] { tab.store(:local, key, none) }
+    for key in [earlier_key, draft_key] { tab.store(:local, key, none) }
   }
 
-  tab.store(:local, "wall-by-mail", ruined_save)
+  tab.store(:local, earlier_key, ruined_save)
   tab.store(:local, draft_key, "lost in the mail")
   tab.reload()
   expect is_on_screen(tab, alerts, width, height)
@@ -79,8 +72,8 @@ type Step = other_tab | order | open | mark | undo | board | link | throw_out
 test "whatever is done, a notice about the whole save stays, and once dismissed it stays away" {
   set_time_limit(240s)
   (key, text, news) = each(
-    ("wall-by-mail", "lost in the mail", all_lost),
-    ("wall-by-mail", labeled_save.replace("order", "ordex"), part_lost),
+    (earlier_key, "lost in the mail", all_lost),
+    (earlier_key, labeled_save.replace("order", "ordex"), part_lost),
     (key_of("shed"), `{"built":["shed"],"sheetz":{}}`, part_lost),
   )
   tab = open_tab("/")

@@ -3,16 +3,17 @@ import test_tabs { BrowserTab, css, open_tab, wait }
 import ./design/draft { Draft }
 import ./design/drafts { kiosk, kiosk_beyond_hints, kiosk_with_two_answers, with_bricks }
 import ./design/facade { Facade, Opening }
-import ./designer {
-  address, draft_key, draw_kiosk, go_to_board, link_shown, open_draft, saved_draft, slips_shown,
-}
 import ./mail/gifts { Gift, Words }
 import ./mail/presents { anns_chapel, gift_of, link_to, numbered_kiosk, zoes_kiosk, zoes_words }
-import ./player {
-  all_stored, key_of, stored_share, caption, choose, drag, drawn_wall, finish_wall, first_save,
-  friends, label_of, notices, open_save, sender_shown, take_hint, throw_out,
-}
 import ./saves { Saved }
+import ./testing/damage { all_lost, gift_lost, notices, part_lost }
+import ./testing/designer {
+  address, draw_kiosk, go_to_board, link_shown, open_draft, saved_draft, slips_shown,
+}
+import ./testing/mason { caption, drag, drawn_wall, finish_wall, sender_shown, take_hint }
+import ./testing/old_saves { first_save, gifted_save }
+import ./testing/shopper { choose, friends, label_of, throw_out }
+import ./testing/visitor { all_stored, earlier_key, key_of, open_page, stored_share }
 import ./wall/samples { square }
 import ./works/catalog { houses }
 
@@ -28,8 +29,7 @@ test "a house that's drawn in one browser is built in another, and costs nothing
   designer.click("Mail it")
   address(designer, zoes_words)
 
-  _ = open_save(first_save)
-  tab = open_tab(link_shown(designer))
+  tab = open_page(address: link_shown(designer), earlier: first_save)
   expect tab.texts(css(".caption h2")) == ["Zoë's Kiosk"] and tab.is_disabled("Start over")
   expect slips_shown(tab) == "A41 B133 C141" and not tab.screen().contains("Tea at 4")
   finish_wall(tab)
@@ -44,12 +44,8 @@ test "a house that's drawn in one browser is built in another, and costs nothing
   expect caption(tab) == "Special Order: 2 of 16 bricks laid"
 }
 
-// The page wrote this before houses could be passed on. Zoë's Kiosk is built, and Kiosk 1 has had
-// one hint.
-const gifted_save: [u8] = embed "gifted_save.json"
-
 test "friends' houses from an earlier save open whole, and their links still lead to them" {
-  tab = open_save(gifted_save.utf8_lossy())
+  tab = open_page(earlier: gifted_save)
   expect caption(tab) == "Kiosk 1: 2 of 8 bricks laid" and notices(tab) == []
   tab.visit(link_to(zoes_kiosk))
   expect tab.texts(css(".postcard p")) == [zoes_words.message, "— 美咲"]
@@ -69,7 +65,7 @@ test "the same link opens the house as it was left, and a reload delivers nothin
 }
 
 test "a friend's house names its sender above the wall, and no other house does" {
-  tab = open_save(first_save)
+  tab = open_page(earlier: first_save)
   tab.visit(link_to(zoes_kiosk))
   expect sender_shown(tab) == "from 美咲" and not tab.screen().contains("Tea at 4")
   choose(tab, each("The Potting Shed", "Special Order"))
@@ -98,8 +94,7 @@ test "a question about one wall isn't left open over the house that a link bring
 test "a link that's cut short, garbled or not ready is refused, and changes nothing" {
   link = link_to(zoes_kiosk)
   middle = link.size / 2
-  tab = open_save(first_save)
-  tab.store(:local, draft_key, json.encode(kiosk))
+  tab = open_page(earlier: first_save, draft: kiosk)
   before = all_stored(tab)
   tab.visit(
     each(
@@ -122,7 +117,7 @@ fn open_with_20_gifts() -> BrowserTab {
   var saved = Saved {}
   for gift in List.filled_by(19, numbered_kiosk) { saved.gifts[gift.id()] = gift }
 
-  tab = open_save(json.encode(saved))
+  tab = open_page(earlier: json.encode(saved))
   tab.visit(link_to(numbered_kiosk(19)))
   tab
 }
@@ -151,7 +146,7 @@ test "if competing links have made 21 houses, each still opens by its link, and 
 }
 
 test "friends' houses are listed in the order that they came" {
-  tab = open_save(gifted_save.utf8_lossy())
+  tab = open_page(earlier: gifted_save)
   for number in [5, 2, 4, 3] { tab.visit(link_to(numbered_kiosk(number))) }
   throw_out(tab, "Kiosk 1")
   for number in [1, 2] { tab.visit(link_to(numbered_kiosk(number))) }
@@ -160,7 +155,7 @@ test "friends' houses are listed in the order that they came" {
 }
 
 test "a house from an earlier save stays thrown out, and its link brings it back bare" {
-  tab = open_save(gifted_save.utf8_lossy())
+  tab = open_page(earlier: gifted_save)
   throw_out(tab, "Zoë's Kiosk")
   tab.reload()
   expect friends(tab) == ["Kiosk 1 from Ann"] and notices(tab) == []
@@ -273,14 +268,10 @@ test "a yes about a house that another tab has thrown out does nothing to the on
   expect all_stored(tab) == before and caption(tab).starts_with("The Potting Shed")
 }
 
-const lost_house =
-  "A friend's house couldn't be read. Open its link again, or throw it out in the catalog."
-
 // The Shed is built, there's a draft, and each of two friends' houses has a brick. Then the first
 // one's slips get `damage` in place of a length.
 fn open_with_damaged_gift(damage: Str) -> BrowserTab {
-  tab = open_save(first_save)
-  tab.store(:local, draft_key, json.encode(kiosk))
+  tab = open_page(earlier: first_save, draft: kiosk)
   for gift in [numbered_kiosk(1), zoes_kiosk] {
     tab.visit(link_to(gift))
     take_hint(tab)
@@ -296,7 +287,7 @@ fn open_with_damaged_gift(damage: Str) -> BrowserTab {
 test "a word in one friend's slips costs only that house, and the player is told" {
   set_time_limit(120s)
   tab = open_with_damaged_gift(each("four", `"four"`, "3"))
-  expect notices(tab).has(lost_house) and friends(tab) == ["Zoë's Kiosk from 美咲"]
+  expect notices(tab).has(gift_lost) and friends(tab) == ["Zoë's Kiosk from 美咲"]
 
   // C's stamped 1 is shut in by the door, so even a bare Kiosk counts it.
   expect caption(tab) == "Zoë's Kiosk: 2 of 8 bricks laid" and not tab.is_disabled("Start over")
@@ -306,7 +297,7 @@ test "a word in one friend's slips costs only that house, and the player is told
   choose(tab, "The Potting Shed")
   expect caption(tab) == "The Potting Shed: 8 of 8 bricks laid"
   go_to_board(tab)
-  expect slips_shown(tab) == "A41 B133 C141" and notices(tab) == [lost_house]
+  expect slips_shown(tab) == "A41 B133 C141" and notices(tab) == [gift_lost]
 }
 
 test "a damaged house comes back with its wall by its link, or can be thrown out" {
@@ -326,21 +317,16 @@ test "a damaged house comes back with its wall by its link, or can be thrown out
 
 test "a damaged house takes up no room" {
   tab = open_with_20_gifts()
-  text = tab.stored(:local, "wall-by-mail") else panic("it was saved")
-  tab.store(:local, "wall-by-mail", text.replace("Kiosk 7", "Kiosk seven"))
+  text = tab.stored(:local, earlier_key) else panic("it was saved")
+  tab.store(:local, earlier_key, text.replace("Kiosk 7", "Kiosk seven"))
   tab.visit(link_to(zoes_kiosk))
-  expect caption(tab).starts_with("Zoë's Kiosk") and notices(tab) == [lost_house]
+  expect caption(tab).starts_with("Zoë's Kiosk") and notices(tab) == [gift_lost]
 }
 
 test "a link doesn't hide the news of a damaged save" {
-  (text, news) = each(
-    (
-      first_save.cut_text(`"special"`).0,
-      "Part of your saved work couldn't be read. The rest has been kept.",
-    ),
-    ("lost in the mail", "Your saved walls couldn't be read, so every house starts afresh."),
-  )
-  open_save(text).close()
+  (text, news) =
+    each((first_save.cut_text(`"special"`).0, part_lost), ("lost in the mail", all_lost))
+  open_page(earlier: text).close()
   tab = open_tab(link_to(zoes_kiosk))
   expect caption(tab).starts_with("Zoë's Kiosk") and notices(tab) == [news]
   take_hint(tab)

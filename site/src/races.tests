@@ -1,12 +1,13 @@
 // A browser has no lock on its storage. So a tab may act before it has heard of another's writes,
 // and whichever write to a key lands last is the one that stays.
 import test_tabs { BrowserTab }
-import ./designer { draft_key, go_to_board }
 import ./mail/presents { link_to, numbered_kiosk }
-import ./player {
-  all_stored, catalog_shown, choose, clear_wall, finish_wall, first_save, notices, open_save,
-  open_stored, order, take_hint, throw_out,
-}
+import ./testing/damage { notices }
+import ./testing/designer { go_to_board }
+import ./testing/mason { clear_wall, finish_wall, take_hint }
+import ./testing/old_saves { first_save }
+import ./testing/shopper { catalog_shown, choose, order, throw_out }
+import ./testing/visitor { all_stored, draft_key, open_page }
 
 with test_tabs
 
@@ -52,14 +53,14 @@ fn repeat_changes(before: Map<Text, Text>, after: Map<Text, Text>, edit target: 
 
 test "tabs that work on different houses keep all of it, whoever's writes land last" {
   set_time_limit(240s)
-  start = open_save(if each(false, true) { first_save } else { first_save + "torn" })
+  start = open_page(earlier: if each(false, true) { first_save } else { first_save + "torn" })
   for number in [1, 2] { start.visit(link_to(numbered_kiosk(number))) }
   (stored, shown) = (all_stored(start), catalog_shown(start))
 
   // Each job is done in a copy of that browser, so that it hears of no other.
   var outcomes = List<Map<Text, Text>>(), expected = copy shown
   for job in Job.all {
-    tab = open_stored(stored, browser: job.name)
+    tab = open_page(stored: stored, browser: job.name)
     carry_out(tab, job)
     outcomes.push(all_stored(tab))
     now_shown = catalog_shown(tab)
@@ -71,7 +72,7 @@ test "tabs that work on different houses keep all of it, whoever's writes land l
   for last in Job.all {
     var landed = copy stored
     for outcome in outcomes + [outcomes[Int(last)]] { repeat_changes(stored, outcome, edit landed) }
-    tab = open_stored(landed, browser: "after {last.name}")
+    tab = open_page(stored: landed, browser: "after {last.name}")
     expect catalog_shown(tab) == expected and notices(tab) == [] and landed.has(draft_key)
     tab.close()
   }

@@ -1,5 +1,6 @@
 import ./mail/presents { anns_chapel, numbered_kiosk, zoes_kiosk }
-import ./player { first_save, garbled_names }
+import ./testing/damage { garbled_names }
+import ./testing/old_saves { first_save }
 
 fn whole_save() -> Saved {
   saved = json.try_decode<Saved>(first_save) else panic("it's sound")

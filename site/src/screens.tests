@@ -1,11 +1,12 @@
 // The page on screens of every width.
-import json
-import test_tabs { BrowserTab, css, open_blank_tab }
+import test_tabs { BrowserTab, css }
 import ./design/drafts { kiosk }
-import ./designer { address, draft_key, go_to_board }
 import ./mail/gifts { Words }
 import ./mail/presents { gift_of, link_to }
-import ./player { choose, finish_wall }
+import ./testing/designer { address, go_to_board }
+import ./testing/mason { finish_wall }
+import ./testing/shopper { choose }
+import ./testing/visitor { Device, open_page }
 
 with test_tabs
 
@@ -26,10 +27,8 @@ fn fits(tab: BrowserTab, width: Int) -> Bool {
 
 test "a narrow touch screen doesn't scroll sideways, and shows every tool whole" {
   set_time_limit(120s)
-  (tab, width) = (open_blank_tab(), each(320, 344))
-  tab.add_touch_screen()
-  tab.resize(width, 640)
-  tab.visit("/")
+  width = each(320, 344)
+  tab = open_page(device: Device { width, height: 640, has_touch: true })
   expect tab.texts(css(".tools button")) == ["Lay", "Joint", "Paint", "Erase"] and fits(tab, width)
   tab.click("Catalog")
   expect fits(tab, width)
@@ -48,11 +47,12 @@ type Screen = hint | catalog | help | question | postcard | board | mail_form
 
 test "every screen fits every width from 320 up, with touch or a mouse" {
   set_time_limit(240s)
-  tab = open_blank_tab()
-  if each(true, false) { tab.add_touch_screen() }
-  tab.store(:local, "wall-by-mail", "lost in the mail")
-  tab.store(:local, draft_key, json.encode(kiosk))
-  tab.visit(link_to(gift_of(kiosk, longest_words)))
+  tab = open_page(
+    address: link_to(gift_of(kiosk, longest_words)),
+    earlier: "lost in the mail",
+    draft: kiosk,
+    device: Device { width: 1280, height: 800, has_touch: each(true, false) },
+  )
   var misfits = List<(Screen, Int)>()
   for screen in Screen.all {
     match screen {

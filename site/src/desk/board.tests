@@ -1,5 +1,5 @@
 import test_tabs { css, open_tab }
-import ../player {
+import ../testing/mason {
   bare_shed, build_shed, clear_wall, drag, drawn_wall, point, slip_in_hand, status, tap,
 }
 

@@ -1,8 +1,10 @@
 import random
 import test_tabs { css, open_tab }
-import ../player {
-  caption, choose, clear_wall, finish_wall, first_save, label_of, notices, open_save, take_hint,
-}
+import ../testing/damage { notices }
+import ../testing/mason { caption, clear_wall, finish_wall, take_hint }
+import ../testing/old_saves { first_save }
+import ../testing/shopper { choose, label_of }
+import ../testing/visitor { open_page }
 
 with test_tabs
 
@@ -22,7 +24,7 @@ test "a house that's played again is still built, and Next passes over it" {
 }
 
 test "a built house is pictured as it now stands" {
-  tab = open_save(first_save)
+  tab = open_page(earlier: first_save)
   (bricks, lights) = (css("[aria-current=true] .brick"), css(".listing .finished"))
   tab.click("Catalog")
   expect tab.count(bricks) == 8 and tab.count(lights) == 1
@@ -35,7 +37,7 @@ test "a built house is pictured as it now stands" {
 }
 
 test "a save from before the labels opens whole, and its finished wall counts as built" {
-  tab = open_save(first_save)
+  tab = open_page(earlier: first_save)
   expect caption(tab) == "The Potting Shed: 8 of 8 bricks laid" and notices(tab) == []
   clear_wall(tab)
   tab.reload()
@@ -50,7 +52,7 @@ type Step = hint | undo | redo | start_over | reload | work_elsewhere
 
 test "whatever two tabs do to a finished house, it stays built, and no other becomes so" {
   set_time_limit(120s)
-  first = if each(false, true) { open_save(first_save) } else { open_tab("/") }
+  first = if each(false, true) { open_page(earlier: first_save) } else { open_tab("/") }
   finish_wall(first)
   second = open_tab("/")
   var rng = random.new(each(0..5))

@@ -3,8 +3,10 @@ import ../design/drafts {
   hopeless_kiosk, kiosk, kiosk_beyond_hints, kiosk_with, kiosk_with_two_answers, with_bricks,
 }
 import ../design/facade { Opening }
-import ../designer { go_to_board, hold, marks_just, open_draft, saved_draft, slips_shown, standing }
-import ../player { drag, tap }
+import ../testing/designer {
+  go_to_board, hold, marks_just, open_draft, saved_draft, slips_shown, standing,
+}
+import ../testing/mason { drag, tap }
 import ../wall/samples { square }
 
 with test_tabs

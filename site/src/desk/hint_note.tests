@@ -1,6 +1,6 @@
 import test_tabs { css, open_tab }
 import ../hints/hint { find_hint }
-import ../player { bare_shed, drag, drawn_wall, take_hint, tap }
+import ../testing/mason { bare_shed, drag, drawn_wall, take_hint, tap }
 import ../wall/sheet { Sheet }
 import ../works/catalog { houses }
 

@@ -1,5 +1,5 @@
 import test_tabs { open_tab }
-import ../player { drag, drawn_wall }
+import ../testing/mason { drag, drawn_wall }
 
 with test_tabs
 

@@ -1,7 +1,8 @@
 import test_tabs { css, open_tab, role }
 import ../design/drafts { kiosk, kiosk_beyond_hints, kiosk_with_two_answers }
-import ../designer { address, draft_key, go_to_board, link_shown, open_draft, saved_draft }
 import ../mail/presents { gift_of, link_to, zoes_kiosk, zoes_words }
+import ../testing/designer { address, go_to_board, link_shown, open_draft, saved_draft }
+import ../testing/visitor { draft_key }
 
 with test_tabs
 

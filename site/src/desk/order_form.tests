@@ -1,6 +1,8 @@
 import json
 import test_tabs { css, open_tab, wait }
-import ../player { await_delivery, clear_wall, finish_wall, label_of, order, take_hint }
+import ../testing/mason { clear_wall, finish_wall, take_hint }
+import ../testing/shopper { await_delivery, label_of, order }
+import ../testing/visitor { open_page }
 
 with test_tabs
 
@@ -11,7 +13,7 @@ test "an order of any size outlasts a reload, and hints can finish it" {
   lengths = tab.texts(css(".item"))
   tab.reload()
   expect tab.texts(css(".item")) == lengths
-  while not tab.is_disabled("Hint") { take_hint(tab) }
+  finish_wall(tab)
   expect tab.is_visible("— The Brickworks")
 }
 
@@ -110,9 +112,8 @@ type Step =
 
 test "work on an order goes only if the latest answer gave it up, and came after it" {
   set_time_limit(120s)
-  tab = open_tab("/")
   shed = json.encode(Order { model: "shed", slips: houses[0].puzzle.slips })
-  tab.store(:local, "wall-by-mail", `{"last_opened":"special","order":` + shed + "}")
+  tab = open_page(earlier: `{"last_opened":"special","order":` + shed + "}")
   other = open_tab("/")
   var must_be_kept = false
   before: List<Step> = each([], [:mark_in_other_tab])

@@ -1,16 +1,16 @@
 import json
 import test_tabs { BrowserTab, css, open_tab }
 import ../design/drafts { kiosk }
-import ../designer {
-  address, draft_key, go_to_board, link_shown, open_draft, saved_draft, slips_shown,
-}
 import ../hints/deductions { reason_out }
 import ../mail/presents { gift_of, link_to, zoes_kiosk, zoes_words }
-import ../player {
-  all_stored, caption, choose, clear_wall, drawn_wall, finish_wall, first_save, friends, label_of,
-  open_save, order, sender_shown, throw_out,
-}
 import ../saves { Saved }
+import ../testing/designer {
+  address, go_to_board, link_shown, open_draft, saved_draft, slips_shown,
+}
+import ../testing/mason { caption, clear_wall, drawn_wall, finish_wall, sender_shown }
+import ../testing/old_saves { first_save }
+import ../testing/shopper { choose, friends, label_of, order, throw_out }
+import ../testing/visitor { all_stored, open_page }
 import ../works/catalog { houses }
 
 with test_tabs
@@ -62,7 +62,7 @@ test "a passed-on Shed is a house of its own, with the sender's words" {
 }
 
 test "the sender's own link opens bare, and the button comes and goes with the postcard" {
-  tab = open_save(first_save)
+  tab = open_page(earlier: first_save)
   tab.visit(pass_it_on(tab, anns_words))
   expect caption(tab) == "The Potting Shed: 0 of 8 bricks laid" and not tab.is_visible("Pass it on")
   expect friends(tab) == ["The Potting Shed from Ann"] and label_of(tab, "shed") == "Built"
@@ -85,7 +85,7 @@ test "a passed-on order outlasts the sender's, and leaves the friend's own alone
   order(ann, "Small")
   expect puzzle_shown(ann) != sent
 
-  tab = open_save(first_save)
+  tab = open_page(earlier: first_save)
   choose(tab, "Special Order")
   own = puzzle_shown(tab)
   tab.visit(link)
@@ -147,7 +147,7 @@ test "the form starts afresh each time, has the usual limits, and leaves the dra
 
 fn open_with_all_built() -> BrowserTab {
   sheets = Map.of(houses, house => (house.id, reason_out(house.puzzle)))
-  open_save(json.encode(Saved { sheets }))
+  open_page(earlier: json.encode(Saved { sheets }))
 }
 
 test "the button is there without Next, and its form goes when another tab starts the wall over" {
@@ -163,7 +163,7 @@ test "the button is there without Next, and its form goes when another tab start
 }
 
 test "the form isn't left open over another finished house, or one that a link brings" {
-  (tab, other) = (open_save(first_save), open_tab("/"))
+  (tab, other) = (open_page(earlier: first_save), open_tab("/"))
   tab.visit(link_to(zoes_kiosk))
   finish_wall(tab)
   tab.click("Pass it on")

@@ -1,14 +1,13 @@
 // Steps and questions for the page tests of the drawing board.
 import json
-import test_tabs { BrowserTab, css, open_tab }
-import ./design/draft { Draft }
-import ./design/drafts { pictured }
-import ./mail/gifts { Words }
-import ./player { drag, tap }
-import ./wall/puzzle { letter }
-import ./wall/samples { bricks_in }
-
-pub const draft_key = "wall-by-mail-draft"
+import test_tabs { BrowserTab, css }
+import ../design/draft { Draft }
+import ../design/drafts { pictured }
+import ../mail/gifts { Words }
+import ../wall/puzzle { letter }
+import ../wall/samples { bricks_in }
+import ./mason { drag, tap }
+import ./visitor { draft_key, open_page }
 
 pub fn go_to_board(tab: BrowserTab) {
   for button in ["Catalog", "Drawing board"] { tab.click(button) }
@@ -16,8 +15,7 @@ pub fn go_to_board(tab: BrowserTab) {
 
 // Opens the board on a saved draft, which is quicker than drawing it.
 pub fn open_draft(draft: Draft) -> BrowserTab {
-  tab = open_tab("/")
-  tab.store(:local, draft_key, json.encode(draft))
+  tab = open_page(draft: draft)
   go_to_board(tab)
   tab
 }
