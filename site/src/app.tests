@@ -46,15 +46,6 @@ test "the rules say what the = beside a newcomer's first brick means" {
   expect tab.is_visible("= means that no joint can go there.")
 }
 
-test "the largest house fits a phone, with a hint open" {
-  tab = open_tab("/")
-  tab.resize(360, 740)
-  for button in ["Catalog", "Open Lord Ansty's Folly", "Hint", "Show me"] { tab.click(button) }
-
-  expect not tab.overflows_horizontally(css("html"))
-  expect tab.texts(css(".slip b")).join("") == "ABCDEFGHJ"
-}
-
 test "clicking about at random never breaks the page" {
   set_time_limit(120s)
   open_tab("/").run_random_steps(150)

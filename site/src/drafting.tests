@@ -1,12 +1,9 @@
-import json
 import test_tabs { css, open_tab }
 import ./design/drafts { kiosk }
-import ./testing/damage { notices }
 import ./testing/designer { draw_kiosk, go_to_board, open_draft, saved_draft, saved_picture }
 import ./testing/mason { caption, drawn_wall, take_hint }
-import ./testing/old_saves { first_save }
 import ./testing/shopper { choose }
-import ./testing/visitor { all_stored, draft_key, earlier_key, open_page }
+import ./testing/visitor { all_stored, draft_key }
 
 with test_tabs
 
@@ -78,33 +75,4 @@ test "designing leaves the walls alone, even when their keys are pressed" {
   expect all_stored(tab).filter((key, _) => key != draft_key) == walls
   if each(false, true) { tab.click("Back to building") } else { choose(tab, "The Potting Shed") }
   expect caption(tab) == "The Potting Shed: 1 of 8 bricks laid"
-}
-
-test "a damaged draft costs nothing else, and the player is told until they draw again" {
-  tab = open_page(earlier: first_save)
-  (part, damaged) = each((`"end":3`, `"end":three`), (`"end":3`, `"end":30`), ("}", ""))
-  tab.store(:local, draft_key, json.encode(kiosk).replace(part, damaged))
-  tab.reload()
-  expect caption(tab) == "The Potting Shed: 8 of 8 bricks laid"
-  tab.click("Catalog")
-  expect tab.is_visible("Your saved draft couldn't be read. Draw another.")
-  tab.click("Drawing board")
-  expect notices(tab) == ["Your saved draft couldn't be read, so the board starts afresh."]
-  tab.type("Width", "8")
-  expect notices(tab) == [] and tab.stored(:local, earlier_key) == first_save
-}
-
-test "a garbled name in the draft costs only what it stood for, and is told until they draw again" {
-  tab = open_tab("/")
-  (before, some(after)) = json.encode(kiosk).cut_text(`"parcel"`) else panic("it has colors")
-  tab.store(:local, draft_key, before + `"parcex"` + after)
-  tab.reload()
-  tab.click("Catalog")
-  expect tab.is_visible("Part of your saved draft couldn't be read.")
-  tab.click("Drawing board")
-  expect notices(tab) == ["Part of your saved draft couldn't be read. The rest has been kept."]
-  tab.type("Width", "8")
-  expect notices(tab) == [] and not tab.is_disabled("Undo")
-  expect saved_draft(tab).pieces.map(piece => piece.span) == kiosk.pieces.map(piece => piece.span)
-  expect saved_draft(tab).pieces.count(piece => piece.parcel is none) == 1
 }

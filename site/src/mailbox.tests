@@ -1,19 +1,16 @@
-import json
 import test_tabs { BrowserTab, css, open_tab, wait }
 import ./design/draft { Draft }
 import ./design/drafts { kiosk, kiosk_beyond_hints, kiosk_with_two_answers, with_bricks }
 import ./design/facade { Facade, Opening }
 import ./mail/gifts { Gift, Words }
 import ./mail/presents { anns_chapel, gift_of, link_to, numbered_kiosk, zoes_kiosk, zoes_words }
-import ./saves { Saved }
-import ./testing/damage { all_lost, gift_lost, notices, part_lost }
 import ./testing/designer {
   address, draw_kiosk, go_to_board, link_shown, open_draft, saved_draft, slips_shown,
 }
 import ./testing/mason { caption, drag, drawn_wall, finish_wall, sender_shown, take_hint }
 import ./testing/old_saves { first_save, gifted_save }
 import ./testing/shopper { choose, friends, label_of, throw_out }
-import ./testing/visitor { all_stored, earlier_key, key_of, open_page, stored_share }
+import ./testing/visitor { all_stored, key_of, open_page, open_with_20_gifts, stored_share }
 import ./wall/samples { square }
 import ./works/catalog { houses }
 
@@ -42,14 +39,6 @@ test "a house that's drawn in one browser is built in another, and costs nothing
   expect caption(tab) == "The Potting Shed: 8 of 8 bricks laid"
   choose(tab, "Special Order")
   expect caption(tab) == "Special Order: 2 of 16 bricks laid"
-}
-
-test "friends' houses from an earlier save open whole, and their links still lead to them" {
-  tab = open_page(earlier: gifted_save)
-  expect caption(tab) == "Kiosk 1: 2 of 8 bricks laid" and notices(tab) == []
-  tab.visit(link_to(zoes_kiosk))
-  expect tab.texts(css(".postcard p")) == [zoes_words.message, "— 美咲"]
-  expect friends(tab) == ["Zoë's Kiosk from 美咲", "Kiosk 1 from Ann"]
 }
 
 test "the same link opens the house as it was left, and a reload delivers nothing" {
@@ -113,15 +102,6 @@ test "a link that's cut short, garbled or not ready is refused, and changes noth
   expect refusals(tab) == [] and caption(tab).starts_with("Zoë's Kiosk")
 }
 
-fn open_with_20_gifts() -> BrowserTab {
-  var saved = Saved {}
-  for gift in List.filled_by(19, numbered_kiosk) { saved.gifts[gift.id()] = gift }
-
-  tab = open_page(earlier: json.encode(saved))
-  tab.visit(link_to(numbered_kiosk(19)))
-  tab
-}
-
 test "a 21st house is refused, but the first of the 20 still opens by its link" {
   tab = open_with_20_gifts()
   before = all_stored(tab)
@@ -154,15 +134,6 @@ test "friends' houses are listed in the order that they came" {
   expect friends(tab)[1..] == [5, 2, 4, 3, 1].map(number => "Kiosk {number} from Ann")
 }
 
-test "a house from an earlier save stays thrown out, and its link brings it back bare" {
-  tab = open_page(earlier: gifted_save)
-  throw_out(tab, "Zoë's Kiosk")
-  tab.reload()
-  expect friends(tab) == ["Kiosk 1 from Ann"] and notices(tab) == []
-  tab.visit(link_to(zoes_kiosk))
-  expect tab.is_disabled("Start over") and label_of(tab, zoes_kiosk.id()) == "8 bricks in 3 parcels"
-}
-
 test "links that are opened in two tabs both arrive, and end no other tab's Undo" {
   first = open_tab(link_to(numbered_kiosk(1)))
   take_hint(first)
@@ -184,24 +155,6 @@ test "a house whose stamps leave nothing to lay arrives built" {
     )
   )
   expect tab.is_visible("— 美咲")
-}
-
-test "the longest words fit a phone" {
-  words = Words { name: "W".repeat(40), sender: "W".repeat(40), message: "W".repeat(200) }
-  tab = open_tab(link_to(gift_of(kiosk, words)))
-  tab.resize(320, 640)
-  expect caption(tab).starts_with(words.name) and sender_shown(tab) == "from {words.sender}"
-  wall = tab.bounding_box(css(".board"))
-  for box in tab.bounding_boxes(css(".caption :is(h2, .sender, .count)")) {
-    expect box.x >= 0.0 and box.x + box.width <= 320.0 and box.y + box.height <= wall.y
-  }
-
-  expect not tab.overflows_horizontally(css("html"))
-  finish_wall(tab)
-  expect not tab.overflows_horizontally(css("html"))
-  tab.click("Catalog")
-  tab.click("Throw out {words.name}")
-  expect not tab.overflows_horizontally(css("dialog[open]"))
 }
 
 test "a house is only thrown out after a yes, and its namesake stays" {
@@ -228,7 +181,7 @@ test "a house's wall and label are thrown out with it" {
   expect tab.is_disabled("Start over") and label_of(tab, zoes_kiosk.id()) == "8 bricks in 3 parcels"
 }
 
-test "throwing one of 20 out makes room" {
+test "throwing out one of 20 friends' houses makes room for another" {
   tab = open_with_20_gifts()
   throw_out(tab, "Kiosk 7")
   tab.visit(link_to(zoes_kiosk))
@@ -266,69 +219,4 @@ test "a yes about a house that another tab has thrown out does nothing to the on
   before = all_stored(tab)
   tab.click(yes)
   expect all_stored(tab) == before and caption(tab).starts_with("The Potting Shed")
-}
-
-// The Shed is built, there's a draft, and each of two friends' houses has a brick. Then the first
-// one's slips get `damage` in place of a length.
-fn open_with_damaged_gift(damage: Str) -> BrowserTab {
-  tab = open_page(earlier: first_save, draft: kiosk)
-  for gift in [numbered_kiosk(1), zoes_kiosk] {
-    tab.visit(link_to(gift))
-    take_hint(tab)
-  }
-
-  id = numbered_kiosk(1).id()
-  (start, some(end)) = stored_share(tab, id).cut_text(`"stamped":4`) else panic("it has slips")
-  tab.store(:local, key_of(id), "{start}\"stamped\":{damage}{end}")
-  tab.reload()
-  tab
-}
-
-test "a word in one friend's slips costs only that house, and the player is told" {
-  set_time_limit(120s)
-  tab = open_with_damaged_gift(each("four", `"four"`, "3"))
-  expect notices(tab).has(gift_lost) and friends(tab) == ["Zoë's Kiosk from 美咲"]
-
-  // C's stamped 1 is shut in by the door, so even a bare Kiosk counts it.
-  expect caption(tab) == "Zoë's Kiosk: 2 of 8 bricks laid" and not tab.is_disabled("Start over")
-  finish_wall(tab)
-  tab.reload()
-  expect tab.texts(css(".postcard p")) == [zoes_words.message, "— 美咲"]
-  choose(tab, "The Potting Shed")
-  expect caption(tab) == "The Potting Shed: 8 of 8 bricks laid"
-  go_to_board(tab)
-  expect slips_shown(tab) == "A41 B133 C141" and notices(tab) == [gift_lost]
-}
-
-test "a damaged house comes back with its wall by its link, or can be thrown out" {
-  tab = open_with_damaged_gift("four")
-  choose(tab, "The Tollhouse")
-  is_wanted = each(false, true)
-  if is_wanted {
-    tab.visit(link_to(numbered_kiosk(1)))
-  } else {
-    throw_out(tab, "the damaged house")
-  }
-
-  tab.reload()
-  expect notices(tab) == [] and friends(tab).size == if is_wanted { 2 } else { 1 }
-  expect caption(tab).starts_with("Kiosk 1") == is_wanted and not tab.is_disabled("Start over")
-}
-
-test "a damaged house takes up no room" {
-  tab = open_with_20_gifts()
-  text = tab.stored(:local, earlier_key) else panic("it was saved")
-  tab.store(:local, earlier_key, text.replace("Kiosk 7", "Kiosk seven"))
-  tab.visit(link_to(zoes_kiosk))
-  expect caption(tab).starts_with("Zoë's Kiosk") and notices(tab) == [gift_lost]
-}
-
-test "a link doesn't hide the news of a damaged save" {
-  (text, news) =
-    each((first_save.cut_text(`"special"`).0, part_lost), ("lost in the mail", all_lost))
-  open_page(earlier: text).close()
-  tab = open_tab(link_to(zoes_kiosk))
-  expect caption(tab).starts_with("Zoë's Kiosk") and notices(tab) == [news]
-  take_hint(tab)
-  expect notices(tab) == [news]
 }

@@ -1,10 +1,10 @@
 // The page on screens of every width.
-import test_tabs { BrowserTab, css }
+import test_tabs { BrowserTab, css, open_tab }
 import ./design/drafts { kiosk }
 import ./mail/gifts { Words }
 import ./mail/presents { gift_of, link_to }
 import ./testing/designer { address, go_to_board }
-import ./testing/mason { finish_wall }
+import ./testing/mason { caption, finish_wall, sender_shown }
 import ./testing/shopper { choose }
 import ./testing/visitor { Device, open_page }
 
@@ -84,4 +84,31 @@ test "every screen fits every width from 320 up, with touch or a mouse" {
   }
 
   expect misfits == []
+}
+
+test "the largest house fits a phone, with a hint open" {
+  tab = open_tab("/")
+  tab.resize(360, 740)
+  for button in ["Catalog", "Open Lord Ansty's Folly", "Hint", "Show me"] { tab.click(button) }
+
+  expect not tab.overflows_horizontally(css("html"))
+  expect tab.texts(css(".slip b")).join("") == "ABCDEFGHJ"
+}
+
+test "the longest words fit a phone" {
+  tab = open_tab(link_to(gift_of(kiosk, longest_words)))
+  tab.resize(320, 640)
+  expect caption(tab).starts_with(longest_words.name)
+    and sender_shown(tab) == "from {longest_words.sender}"
+  wall = tab.bounding_box(css(".board"))
+  for box in tab.bounding_boxes(css(".caption :is(h2, .sender, .count)")) {
+    expect box.x >= 0.0 and box.x + box.width <= 320.0 and box.y + box.height <= wall.y
+  }
+
+  expect not tab.overflows_horizontally(css("html"))
+  finish_wall(tab)
+  expect not tab.overflows_horizontally(css("html"))
+  tab.click("Catalog")
+  tab.click("Throw out {longest_words.name}")
+  expect not tab.overflows_horizontally(css("dialog[open]"))
 }

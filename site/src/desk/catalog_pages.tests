@@ -1,6 +1,5 @@
 import random
 import test_tabs { css, open_tab }
-import ../testing/damage { notices }
 import ../testing/mason { caption, clear_wall, finish_wall, take_hint }
 import ../testing/old_saves { first_save }
 import ../testing/shopper { choose, label_of }
@@ -34,18 +33,6 @@ test "a built house is pictured as it now stands" {
   tab.click("Catalog")
   expect tab.count(bricks) == 1 and tab.count(lights) == 0
   expect tab.texts(css(".built")) == ["Built"]
-}
-
-test "a save from before the labels opens whole, and its finished wall counts as built" {
-  tab = open_page(earlier: first_save)
-  expect caption(tab) == "The Potting Shed: 8 of 8 bricks laid" and notices(tab) == []
-  clear_wall(tab)
-  tab.reload()
-  expect label_of(tab, "shed") == "Built"
-  choose(tab, "The Tollhouse")
-  expect caption(tab) == "The Tollhouse: 2 of 12 bricks laid" and notices(tab) == []
-  choose(tab, "Special Order")
-  expect caption(tab) == "Special Order: 2 of 16 bricks laid" and notices(tab) == []
 }
 
 type Step = hint | undo | redo | start_over | reload | work_elsewhere

@@ -61,7 +61,7 @@ test "a passed-on Shed is a house of its own, with the sender's words" {
   expect caption(tab) == "The Potting Shed: 0 of 8 bricks laid" and sender_shown(tab) is none
 }
 
-test "the sender's own link opens bare, and the button comes and goes with the postcard" {
+test "the sender's own link opens bare, and Pass it on comes and goes with the postcard" {
   tab = open_page(earlier: first_save)
   tab.visit(pass_it_on(tab, anns_words))
   expect caption(tab) == "The Potting Shed: 0 of 8 bricks laid" and not tab.is_visible("Pass it on")
@@ -150,7 +150,7 @@ fn open_with_all_built() -> BrowserTab {
   open_page(earlier: json.encode(Saved { sheets }))
 }
 
-test "the button is there without Next, and its form goes when another tab starts the wall over" {
+test "Pass it on is there without Next, and its form goes when another tab starts the wall over" {
   set_time_limit(120s)
   (tab, other) = (open_with_all_built(), open_tab("/"))
   expect tab.texts(css(".postcard button")) == ["Pass it on"]

@@ -127,7 +127,7 @@ test "reasoning about any slips comes to an end, on a wall of any size" (seed: u
   expect house is none or slips.sum(slip => slip.lengths().sum()) == facade.width * facade.height
 }
 
-test "it comes to an end on any of the catalog's plans too" (seed: u16) {
+test "reasoning about any slips comes to an end, on any of the catalog's plans" (seed: u16) {
   var rng = random.new(seed)
   model = houses[rng.below(houses.size)]
   squares = Sheet(model.puzzle).runs(model.puzzle.plan).flat_map(run => run.squares())

@@ -6,7 +6,10 @@ test "any words come through a link unchanged, and the link needs no escapes" (w
   expect pack(gift).bytes.all(it => it is 'a'..='z' | 'A'..='Z' | '0'..='9' | '-' | '_')
 }
 
-test "so do the words and the model of a gift that has one" (words: Words, model: Text) {
+test "any words and any model come through a link unchanged, and it needs no escapes" (
+  words: Words,
+  model: Text,
+) {
   gift = Gift { ..anns_chapel, words, model }
   expect unpack(pack(gift)) == gift
   expect pack(gift).bytes.all(it => it is 'a'..='z' | 'A'..='Z' | '0'..='9' | '-' | '_' | '.')
@@ -32,7 +35,7 @@ test "a link that has already been mailed still opens" {
   expect unpack(link) == zoes_kiosk
 }
 
-test "and so does one that has a model" {
+test "a link that has already been passed on, with a model, still opens" {
   link = ".hGgDM7nR1j32pwPGDWDAV-qC3yd1WQABAUMCAgKC3yd1WQICAkMDAgGC3yd1WQcEAkMDAwKC3yd1WQAFA0MDAQG"
     + "C3yd1WQQGAkECgt8ndVkKBgFDAgICgt8ndVkGBwJEBAMDAeBGY2hhcGVsgxYs3zA6dE1NaW5kIHRoZSBiZWxsSlR"
     + "oZSBDaGFwZWxDQW5uc298c4d5fd13b188937486c13e398152"

@@ -18,7 +18,7 @@ test "each of the twelve arrives as it is in the catalog, towers and all" {
   expect_to_arrive(Saved {}, houses[each(0..12)])
 }
 
-test "so does an order on any of the workshop's plans" {
+test "an order on any of the workshop's plans arrives as it was packed" {
   set_time_limit(120s)
   size = OrderSize.all[each(0..3)]
   model = houses[size.first_model + each(0..models_per_size)]
@@ -31,13 +31,13 @@ test "so does an order on any of the workshop's plans" {
   }
 }
 
-test "so does a saved order whose lengths aren't sorted" {
+test "a saved order arrives as it was, even if its lengths aren't sorted" {
   var order = Order { model: "shed", slips: houses[0].puzzle.slips }
   order.slips[2].others = [1, 2, 2]
   expect_to_arrive(Saved { order }, order.house() else panic("it's accepted"))
 }
 
-test "so does a friend's house, whether it was drawn or passed on" {
+test "a friend's house arrives as it was, whether it was drawn or passed on" {
   got = each(zoes_kiosk, anns_chapel)
   var saved = Saved {}
   saved.gifts[got.id()] = got

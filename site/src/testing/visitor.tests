@@ -2,6 +2,8 @@
 import json
 import test_tabs { BrowserTab, open_blank_tab }
 import ../design/draft { Draft }
+import ../mail/presents { link_to, numbered_kiosk }
+import ../saves { Saved }
 
 // These are spelled out, and not imported, so that a test fails if the page changes one.
 pub const earlier_key = "wall-by-mail"
@@ -43,4 +45,13 @@ pub fn all_stored(tab: BrowserTab) -> Map<Text, Text> {
 
 pub fn stored_share(tab: BrowserTab, id: Str) -> Text {
   tab.stored(:local, key_of(id)) else panic("it was saved")
+}
+
+pub fn open_with_20_gifts() -> BrowserTab {
+  var saved = Saved {}
+  for gift in List.filled_by(19, numbered_kiosk) { saved.gifts[gift.id()] = gift }
+
+  tab = open_page(earlier: json.encode(saved))
+  tab.visit(link_to(numbered_kiosk(19)))
+  tab
 }

@@ -1,12 +1,12 @@
 // Where the notices of lost work are, and how long they stay.
 import test_tabs { BrowserTab, css, open_tab, wait }
-import ./mail/presents { link_to, zoes_kiosk }
-import ./testing/damage { all_lost, notices, part_lost }
-import ./testing/designer { go_to_board }
-import ./testing/mason { caption, drag, take_hint }
-import ./testing/old_saves { labeled_save }
-import ./testing/shopper { choose, order, throw_out }
-import ./testing/visitor { Device, draft_key, earlier_key, key_of, open_page }
+import ../mail/presents { link_to, zoes_kiosk }
+import ../testing/damage { all_lost, notices, part_lost }
+import ../testing/designer { go_to_board }
+import ../testing/mason { caption, drag, take_hint }
+import ../testing/old_saves { first_save, labeled_save }
+import ../testing/shopper { choose, order, throw_out }
+import ../testing/visitor { Device, draft_key, earlier_key, key_of, open_page }
 
 with test_tabs
 
@@ -97,4 +97,14 @@ test "whatever is done, a notice about the whole save stays, and once dismissed 
 
     if expected != [] { tab.click(css("aside button", text: "Dismiss")) }
   }
+}
+
+test "a link doesn't hide the news of a damaged save" {
+  (text, news) =
+    each((first_save.cut_text(`"special"`).0, part_lost), ("lost in the mail", all_lost))
+  open_page(earlier: text).close()
+  tab = open_tab(link_to(zoes_kiosk))
+  expect caption(tab).starts_with("Zoë's Kiosk") and notices(tab) == [news]
+  take_hint(tab)
+  expect notices(tab) == [news]
 }
