@@ -1,5 +1,5 @@
-import ../works/orders { Order, OrderSize, models_per_size }
-import ../works/workshop { Workshop }
+import ../works/orders { Order }
+import ../works/packed { each_packed_model }
 import ./presents { anns_chapel, zoes_kiosk }
 
 const bens_words = Words { name: "Try this", sender: "Ben", message: "Your turn" }
@@ -20,15 +20,9 @@ test "each of the twelve arrives as it is in the catalog, towers and all" {
 
 test "an order on any of the workshop's plans arrives as it was packed" {
   set_time_limit(120s)
-  size = OrderSize.all[each(0..3)]
-  model = houses[size.first_model + each(0..models_per_size)]
-  var workshop = Workshop(model.puzzle.plan, size.parcel_size, 1)
-  loop {
-    puzzle = workshop.work() else continue
-    order = Order { model: model.id, slips: puzzle.slips }
-    expect_to_arrive(Saved { order }, order.house() else panic("it's accepted"))
-    break
-  }
+  (model, puzzle) = each_packed_model()
+  order = Order { model, slips: puzzle.slips }
+  expect_to_arrive(Saved { order }, order.house() else panic("it's accepted"))
 }
 
 test "a saved order arrives as it was, even if its lengths aren't sorted" {

@@ -1,6 +1,6 @@
 import ../hints/search { all_walls }
 import ../wall/samples { square }
-import ./workshop { Workshop }
+import ./packed { each_packed_model }
 
 const shed = houses[0].puzzle
 
@@ -63,12 +63,6 @@ test "an order with a huge parcel is refused without being reasoned about" {
 
 test "whatever the workshop packs is accepted" {
   set_time_limit(120s)
-  size = OrderSize.all[each(0..3)]
-  model = houses[size.first_model + each(0..models_per_size)]
-  var workshop = Workshop(model.puzzle.plan, size.parcel_size, 1)
-  loop {
-    puzzle = workshop.work() else continue
-    expect Order { model: model.id, slips: puzzle.slips }.house()?.puzzle == puzzle
-    break
-  }
+  (model, puzzle) = each_packed_model()
+  expect Order { model, slips: puzzle.slips }.house()?.puzzle == puzzle
 }
