@@ -1,5 +1,5 @@
 import test_tabs { css, open_tab }
-import ./testing/mason { bare_shed, drawn_wall, point, slip_in_hand }
+import ./testing/mason { bare_shed, drawn_wall, point, slip_in_hand, spoken }
 
 with test_tabs
 
@@ -9,7 +9,7 @@ test "the keys lay, color, draw joints and undo" {
   for key in ["down", "up", "b", "2", "down", "right", "right", "t", "space"] { tab.press(key) }
 
   expect drawn_wall(tab) == "Bb..../Bbb.../....../......"
-  expect tab.texts(css(".board .sr-only")) == ["Row 2, column 3: parcel B, joint to the right"]
+  expect spoken(tab) == "Row 2, column 3: parcel B, joint to the right"
   tab.press("ctrl+z")
   expect drawn_wall(tab) == "Bb..../....../....../......"
 }

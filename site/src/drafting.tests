@@ -1,6 +1,8 @@
 import test_tabs { css, open_tab }
 import ./design/drafts { kiosk }
-import ./testing/designer { draw_kiosk, go_to_board, open_draft, saved_draft, saved_picture }
+import ./testing/designer {
+  draw_kiosk, go_to_board, open_draft, saved_draft, saved_picture, standing,
+}
 import ./testing/mason { caption, drawn_wall, take_hint }
 import ./testing/shopper { choose }
 import ./testing/visitor { all_stored, draft_key }
@@ -75,4 +77,20 @@ test "designing leaves the walls alone, even when their keys are pressed" {
   expect all_stored(tab).filter((key, _) => key != draft_key) == walls
   if each(false, true) { tab.click("Back to building") } else { choose(tab, "The Potting Shed") }
   expect caption(tab) == "The Potting Shed: 1 of 8 bricks laid"
+}
+
+test "the wall and the draft each have their own Undo" {
+  tab = open_tab("/")
+  take_hint(tab)
+  go_to_board(tab)
+  expect tab.is_disabled("Undo")
+  tab.type("Width", "8")
+  for button in ["Start over", "Clear the draft"] { tab.click(button) }
+  expect standing(tab).has("28 squares are bare.")
+  for button in ["Back to building", "Undo"] { tab.click(button) }
+  expect caption(tab) == "The Potting Shed: 0 of 8 bricks laid" and tab.is_disabled("Undo")
+  choose(tab, "The Tollhouse")
+  go_to_board(tab)
+  tab.click("Undo")
+  expect standing(tab).has("32 squares are bare.")
 }

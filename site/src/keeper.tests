@@ -1,11 +1,12 @@
 // Saving when storage is full, and opening what earlier versions of the page saved.
 import test_tabs { css, open_tab }
-import ./mail/presents { link_to, zoes_kiosk, zoes_words }
+import ./mail/presents { link_to, numbered_kiosk, zoes_kiosk, zoes_words }
 import ./testing/damage { notices }
+import ./testing/designer { go_to_board, standing }
 import ./testing/mason { caption, clear_wall, take_hint }
-import ./testing/old_saves { first_save, gifted_save }
+import ./testing/old_saves { first_save, gifted_save, keyed_save }
 import ./testing/shopper { choose, friends, label_of, throw_out }
-import ./testing/visitor { key_of, open_page, stored_share }
+import ./testing/visitor { all_stored, key_of, open_page, stored_share }
 
 with test_tabs
 
@@ -69,4 +70,25 @@ test "a house from an earlier save stays thrown out, and its link brings it back
   expect friends(tab) == ["Kiosk 1 from Ann"] and notices(tab) == []
   tab.visit(link_to(zoes_kiosk))
   expect tab.is_disabled("Start over") and label_of(tab, zoes_kiosk.id()) == "8 bricks in 3 parcels"
+}
+
+test "a save with a key for each house opens whole" {
+  tab = open_page(stored: keyed_save())
+  expect caption(tab) == "Kiosk 2: 2 of 8 bricks laid" and notices(tab) == []
+  expect friends(tab) == ["Kiosk 5 from Ann", "Kiosk 2 from Ann"]
+  choose(tab, "The Potting Shed")
+  expect caption(tab) == "The Potting Shed: 1 of 8 bricks laid"
+  go_to_board(tab)
+  expect standing(tab).has("32 squares are bare.") and notices(tab) == []
+}
+
+test "the same steps store the same texts, under the same keys, as they always have" {
+  tab = open_tab("/")
+  take_hint(tab)
+  for number in [5, 2] { tab.visit(link_to(numbered_kiosk(number))) }
+  take_hint(tab)
+  go_to_board(tab)
+  tab.type("Width", "8")
+  tab.click("Back to building")
+  expect all_stored(tab) == keyed_save()
 }

@@ -1,12 +1,14 @@
 // Where the notices of lost work are, and how long they stay.
 import test_tabs { BrowserTab, css, open_tab, wait }
 import ../mail/presents { link_to, zoes_kiosk }
-import ../testing/damage { all_lost, notices, part_lost }
+import ../testing/damage { all_lost, notices, part_lost, wall_lost }
 import ../testing/designer { go_to_board }
 import ../testing/mason { caption, drag, take_hint }
 import ../testing/old_saves { first_save, labeled_save }
 import ../testing/shopper { choose, order, throw_out }
-import ../testing/visitor { Device, draft_key, earlier_key, key_of, open_page }
+import ../testing/visitor {
+  Device, draft_key, earlier_key, key_of, notes_key, open_page, opened_key,
+}
 
 with test_tabs
 
@@ -107,4 +109,34 @@ test "a link doesn't hide the news of a damaged save" {
   expect caption(tab).starts_with("Zoë's Kiosk") and notices(tab) == [news]
   take_hint(tab)
   expect notices(tab) == [news]
+}
+
+test "new damage is told, even after a dismissal" {
+  tab = open_tab("/")
+  for next in ["The Tollhouse", "Thimble Cottage"] {
+    take_hint(tab)
+    choose(tab, next)
+  }
+
+  for (id, news) in [("shed", part_lost), ("tollhouse", all_lost)] {
+    tab.store(:local, key_of(id), "lost in the mail")
+    tab.reload()
+    expect notices(tab) == [news]
+    tab.click("Dismiss")
+    tab.reload()
+    expect notices(tab) == []
+  }
+
+  choose(tab, "The Potting Shed")
+  expect caption(tab) == "The Potting Shed: 0 of 8 bricks laid" and notices(tab) == [wall_lost]
+}
+
+test "damage that was dismissed on an earlier version of the page isn't told again" {
+  var stored = Map<Text, Text>()
+  stored[earlier_key] = labeled_save.replace("order", "ordex")
+  for key in [key_of("shed"), opened_key] { stored[key] = "lost in the mail" }
+  expect notices(open_page(stored: stored, browser: "untold")) == [part_lost]
+  stored[notes_key] =
+    `{"arrivals":[],"built":[],"told":["90b5057bfb43cd92","82a6448e6a8b19de","notes"]}`
+  expect notices(open_page(stored: stored)) == []
 }

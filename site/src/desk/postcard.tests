@@ -10,7 +10,7 @@ import ../testing/designer {
 import ../testing/mason { caption, clear_wall, drawn_wall, finish_wall, sender_shown }
 import ../testing/old_saves { first_save }
 import ../testing/shopper { choose, friends, label_of, order, throw_out }
-import ../testing/visitor { all_stored, open_page }
+import ../testing/visitor { all_stored, key_of, open_page }
 import ../works/catalog { houses }
 
 with test_tabs
@@ -195,4 +195,15 @@ test "the largest house is passed on from a phone, and outlasts a reload when it
   tab.reload()
   expect caption(tab).starts_with(words.name) and tab.is_disabled("Start over")
   expect puzzle_shown(tab) == puzzle_shown(ann) and tab.count(css(".board .roof")) == 3
+}
+
+test "the Shed is always passed on by the same link, and arrives under the same key" {
+  tab = open_tab("/")
+  finish_wall(tab)
+  link = pass_it_on(tab, Words { name: "The Potting Shed", sender: "Ann" })
+  expect link
+    == "/#.hGgDM7nR1j32owPGDWDAV-qC3yd1WQIABEEDgt8ndVkAAQNBAoLfJ3VZBAMEQwICAeBEc2hlZIMWLN8wOnRAUFRo"
+      + "ZSBQb3R0aW5nIFNoZWRDQW5uf213a903cb01ed79be7ffc86a1303083"
+  tab.visit(link)
+  expect all_stored(tab).has(key_of("friend-f213a903cb01ed79be7ffc86a1303083"))
 }

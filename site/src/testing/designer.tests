@@ -81,3 +81,7 @@ pub fn link_shown(tab: BrowserTab) -> Text {
   expect site.starts_with("http")
   "/#{carried}"
 }
+
+pub fn color_in_hand(tab: BrowserTab) -> Text {
+  tab.texts(css(".colors [aria-pressed=true]")).join("")
+}

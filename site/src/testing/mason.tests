@@ -65,3 +65,16 @@ pub fn finish_wall(tab: BrowserTab) {
 pub fn caption(tab: BrowserTab) -> Text { tab.texts(css(".caption :is(h2, .count)")).join(": ") }
 
 pub fn sender_shown(tab: BrowserTab) -> Text? { tab.texts(css(".caption .sender")).first() }
+
+// Presses each key in turn, with the focus on the wall or the draft.
+pub fn press_all(tab: BrowserTab, keys: Str) {
+  tab.focus(css(".board"))
+  for key in keys.words() { tab.press(key) }
+}
+
+// What a screen reader is told of the cursor's square.
+pub fn spoken(tab: BrowserTab) -> Text { tab.texts(css(".board .sr-only")).join("") }
+
+pub fn tool_in_hand(tab: BrowserTab) -> Text {
+  tab.texts(css(".tools [aria-pressed=true]")).join("")
+}

@@ -8,6 +8,7 @@ import ../saves { Saved }
 // These are spelled out, and not imported, so that a test fails if the page changes one.
 pub const earlier_key = "wall-by-mail"
 pub const opened_key = "wall-by-mail-opened"
+pub const notes_key = "wall-by-mail-notes"
 pub const draft_key = "wall-by-mail-draft"
 
 pub fn key_of(id: Str) -> Text { "wall-by-mail/{id}" }
