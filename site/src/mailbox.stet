@@ -3,7 +3,7 @@ import router
 import widgets/toasts
 import ./drafting
 import ./job
-import ./mail/links { unpack }
+import ./mail/formats { read_link }
 import ./saves { most_gifts }
 
 pub var deliveries = 0
@@ -21,7 +21,7 @@ task open_link {
 }
 
 fn deliver(carried: Str) {
-  gift = unpack(carried) else return refuse(
+  gift = read_link(carried) else return refuse(
     "That link is cut short or garbled, so nothing was delivered. Ask for it again."
   )
   house = gift.house() else return refuse(

@@ -193,7 +193,7 @@ test "Undo doesn't carry one house's work to another, when a house goes or comes
   facade = Facade(6, 4, :gable)
     .with_opening(Opening { is_door: false, top: 2, left: 2, bottom: 3, right: 3 })
     .with_opening(Opening { is_door: true, top: 2, left: 5, bottom: 4, right: 6 })
-  copy_of_shed = link_to(Gift { words: zoes_words, facade, slips: shed.slips })
+  copy_of_shed = link_to(Gift { words: zoes_words, front: :drawn(facade), slips: shed.slips })
   (tab, other) = (open_tab("/"), open_tab("/"))
   take_hint(tab)
   tab.visit(copy_of_shed)

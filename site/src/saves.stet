@@ -1,7 +1,8 @@
 // What the browser keeps from one visit to the next.
 import json { Json, RawJson }
 import ./design/facade { Facade }
-import ./mail/gifts { Gift, Words, friend_prefix, seal_size }
+import ./mail/formats { seal_size }
+import ./mail/gifts { Gift, Words, friend_prefix }
 import ./wall/puzzle { Plan, Puzzle }
 import ./wall/rules { is_rebuilt }
 import ./wall/sheet { Sheet }
@@ -31,7 +32,7 @@ pub Saved is Json {
 // later visit. The sheet fits no house, and the others can't be built.
 pub const lost_sheet = Sheet(Puzzle { plan: Plan { rows: [] }, slips: [] })
 pub const lost_order = Order { model: "", slips: [] }
-const lost_gift = Gift { words: Words {}, facade: Facade(4, 3, :gable), slips: [] }
+const lost_gift = Gift { words: Words {}, front: :drawn(Facade(4, 3, :gable)), slips: [] }
 
 // A save whose walls, order and gifts have yet to be read.
 data Parts {

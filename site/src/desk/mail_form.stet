@@ -3,7 +3,7 @@ import browser
 import widgets/dialog
 import widgets/toasts
 import ../mail/gifts { Gift, Words, is_message, is_name, longest_message, longest_name }
-import ../mail/links { pack }
+import ../mail/formats { write_link }
 
 // `wrapped` is the house with these words, or none if they won't do. A link is only shown for as
 // long as it matches that.
@@ -15,7 +15,7 @@ pub view MailForm(edit words: Words, wrapped: Gift?, on.close) {
   fn make_link() {
     (@is_submitted, @mailed) = (true, wrapped)
     gift = wrapped else return
-    @link = "{window.origin}/#{pack(gift)}"
+    @link = "{window.origin}/#{write_link(gift)}"
   }
 
   action copy_link() {

@@ -1,8 +1,4 @@
 // A house as it goes from one player to another. It has the slips, but not the answer.
-import bytes { Bytes }
-import codec
-import json { Json }
-import sha256
 import ../design/draft { Draft }
 import ../design/facade { Facade }
 import ../design/verdict { judge }
@@ -11,10 +7,10 @@ import ../hints/soundness { is_the_only_answer }
 import ../wall/puzzle { Plan, Puzzle, Slip }
 import ../works/catalog { House, Roof, houses }
 import ../works/orders { is_well_packed, order_id }
+import ./formats { FlatGift, flattened, read_link, link_reads_back, seal, write_link }
 
 pub const longest_name = 40
 pub const longest_message = 200
-pub const seal_size = 32
 pub const friend_prefix = "friend-"
 
 pub data Words { name: Text = "", sender: Text = "", message: Text = "" }
@@ -33,45 +29,36 @@ pub fn Words.can_be_mailed(self) -> Bool {
 }
 
 // A facade is always a rectangle, but the catalog has towers and wings. So a house that wasn't
-// drawn on the board has a `model` instead, which is the id of the house whose plan and roof it
-// has.
-pub data Gift { words: Words, facade: Facade? = none, model: Text? = none, slips: List<Slip> }
-  where (facade is none) != (model is none)
+// drawn on the board is modeled on one of the catalog's, by its id, and has that one's plan and
+// roof.
+pub type Front = drawn(Facade) | modeled(Text)
 
-pub Gift is Json, Bytes
+pub data Gift { words: Words, front: Front, slips: List<Slip> }
 
-// A gift with a facade is written as this, as it was before there were models.
-pub data DrawnGift { words: Words, facade: Facade, slips: List<Slip> }
-pub DrawnGift is Bytes
-
-// Links and ids are made from these bytes, so any change to either type would spoil the old ones.
-pub fn Gift.encoded(self) -> List<u8> {
-  facade = @facade else return bytes.encode(self)
-  bytes.encode(DrawnGift { words: @words, facade, slips: @slips })
+pub Gift is StandIn {
+  fn stand_in(self) -> FlatGift { flattened(self) }
+  fn from_stand_in(take flat: FlatGift) -> Gift? { flat.gift() }
 }
 
 // This is none if the catalog has no such model.
 pub fn Gift.plan_and_roof(self) -> (Plan, Roof)? {
-  if @facade is some(facade) { return (facade.plan(), facade.roof) }
-  model = try houses.first_where(house => house.id == @model)
-  (model.puzzle.plan, model.roof)
+  match @front {
+    :drawn(facade) => (facade.plan(), facade.roof)
+    :modeled(id) => {
+      model = try houses.first_where(house => house.id == id)
+      (model.puzzle.plan, model.roof)
+    }
+  }
 }
 
 pub fn wrap(draft: Draft, words: Words) -> Gift? {
   claim (result is not none) == (judge(draft) == :ready and words.can_be_mailed())
 
   if judge(draft) != :ready or not words.can_be_mailed() { return none }
-  Gift { words, facade: draft.facade, slips: draft.puzzle().slips }
+  Gift { words, front: :drawn(draft.facade), slips: draft.puzzle().slips }
 }
 
-// This differs for gifts that differ in anything, short of a clash in SHA-256.
-pub fn Gift.seal(self) -> Text {
-  claim result.size == seal_size
-
-  codec.hex(sha256.sha256(@encoded())[..seal_size / 2])
-}
-
-pub fn Gift.id(self) -> Text { friend_prefix + @seal() }
+pub fn Gift.id(self) -> Text { friend_prefix + seal(self) }
 
 // So nothing that's saved for a friend's house can be mistaken for another house's.
 pub proof fn gift_has_an_id_of_its_own(gift: Gift) {
@@ -96,8 +83,26 @@ pub fn Gift.house(self) -> House? {
 
   // The board sorts each slip, but a special order is accepted with its lengths in any order.
   is_in_order =
-    @facade is none or @slips.all(slip => slip.others == slip.others.sorted().reversed())
+    @front is :modeled(_) or @slips.all(slip => slip.others == slip.others.sorted().reversed())
   is_sound = @words.can_be_mailed() and is_well_packed(puzzle) and is_in_order
   if not is_sound or reasoned_wall(puzzle) is none { return none }
   House { id: @id(), name: @words.name, roof, owner: @words.sender, thanks: @words.message, puzzle }
+}
+
+// A link that opens gives the house that was mailed, word for word. Its one answer is the
+// designer's wall, and hints can reach it.
+pub proof fn link_gives_what_was_mailed(draft: Draft, words: Words) {
+  claim if wrap(draft, words) is some(sent)
+      and read_link(write_link(sent)) is some(received)
+      and received.house() is some(house) {
+    house.name == words.name
+      and house.owner == words.sender
+      and house.thanks == words.message
+      and house.roof == draft.facade.roof
+      and house.puzzle == draft.puzzle()
+      and is_the_only_answer(draft.wall(), house.puzzle)
+      and reasoned_wall(house.puzzle) is not none
+  }
+
+  if wrap(draft, words) is some(sent) { link_reads_back(sent) }
 }

@@ -1,4 +1,3 @@
-import json
 import random { Rng }
 import ../design/drafts {
   kiosk, kiosk_beyond_hints, kiosk_facade, kiosk_with_two_answers, odd_draft, random_draft,
@@ -63,15 +62,8 @@ test "a gift makes no house if the board wouldn't have written its slips" {
 test "a gift has its model's plan and roof, and makes no house if its slips don't suit them" {
   house = anns_chapel.house() else panic("it's sound")
   expect house.puzzle == houses[7].puzzle and house.roof == :spire and house.id != "chapel"
-  expect Gift { ..anns_chapel, model: each("fire", "shed", "demolished", order_id, "") }.house()
-    is none
-}
-
-test "a gift can't be read with both a facade and a model, or with neither" {
-  text = json.encode(zoes_kiosk)
-  expect json.try_decode<Gift>(text) == zoes_kiosk
-  changed = each(`"model":"shed","facade":`, `"facet":`)
-  expect json.try_decode<Gift>(text.replace(`"facade":`, changed)) is none
+  model = each("fire", "shed", "demolished", order_id, "")
+  expect Gift { ..anns_chapel, front: :modeled(model) }.house() is none
 }
 
 test "whatever is ready makes a house, whose one answer a plain search finds to be the draft" (
@@ -123,7 +115,7 @@ test "reasoning about any slips comes to an end, on a wall of any size" (seed: u
   var rng = random.new(seed)
   facade = Facade(4 + rng.below(9), 3 + rng.below(7), :gable)
   slips = random_slips(Draft(facade).bare_squares(), edit rng)
-  house = Gift { words: zoes_words, facade, slips }.house()
+  house = Gift { words: zoes_words, front: :drawn(facade), slips }.house()
   expect house is none or slips.sum(slip => slip.lengths().sum()) == facade.width * facade.height
 }
 
@@ -132,7 +124,7 @@ test "reasoning about any slips comes to an end, on any of the catalog's plans" 
   model = houses[rng.below(houses.size)]
   squares = Sheet(model.puzzle).runs(model.puzzle.plan).flat_map(run => run.squares())
   slips = random_slips(squares, edit rng)
-  house = Gift { words: zoes_words, model: model.id, slips }.house()
+  house = Gift { words: zoes_words, front: :modeled(model.id), slips }.house()
   expect house is none or slips.sum(slip => slip.lengths().sum()) == squares.size
 }
 
@@ -141,5 +133,6 @@ test "slips that lead reasoning to lay more bricks than they list are refused pr
     Slip { stamp: square(4, 3), stamped: 1, others: [3, 2, 2, 1] },
     Slip { stamp: square(1, 9), stamped: 4, others: [3] },
   ]
-  expect Gift { words: zoes_words, facade: Facade(11, 9, :gable), slips }.house() is none
+  facade = Facade(11, 9, :gable)
+  expect Gift { words: zoes_words, front: :drawn(facade), slips }.house() is none
 }

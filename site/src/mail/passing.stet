@@ -3,7 +3,7 @@ import ../saves { Saved }
 import ../works/catalog { House, houses }
 import ../works/orders { order_id }
 import ./gifts { Gift, Words }
-import ./links { link_reads_back, pack, unpack }
+import ./formats { link_reads_back, write_link, read_link }
 
 pub fn pass_on(saved: Saved, house: House, words: Words) -> Gift? {
   claim (result is not none) == words.can_be_mailed()
@@ -21,7 +21,7 @@ pub fn pass_on(saved: Saved, house: House, words: Words) -> Gift? {
   }
 
   model = if house.id == order_id and saved.order is some(order) { order.model } else { house.id }
-  Gift { words, model, slips: house.puzzle.slips }
+  Gift { words, front: :modeled(model), slips: house.puzzle.slips }
 }
 
 spec fn is_the_order(saved: Saved, house: House) -> Bool {
@@ -40,7 +40,7 @@ spec fn is_at_hand(saved: Saved, house: House) -> Bool {
 pub proof fn link_gives_what_was_passed_on(saved: Saved, house: House, words: Words) {
   require is_at_hand(saved, house)
   claim if pass_on(saved, house, words) is some(sent)
-      and unpack(pack(sent)) is some(received)
+      and read_link(write_link(sent)) is some(received)
       and received.house() is some(arrived) {
     arrived.name == words.name
       and arrived.owner == words.sender

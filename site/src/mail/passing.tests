@@ -1,16 +1,17 @@
 import ../works/orders { Order }
 import ../works/packed { each_packed_model }
+import ./formats { bytes_of }
 import ./presents { anns_chapel, zoes_kiosk }
 
 const bens_words = Words { name: "Try this", sender: "Ben", message: "Your turn" }
 
 fn expect_to_arrive(saved: Saved, house: House) {
   sent = pass_on(saved, house, bens_words) else panic("the words can be mailed")
-  arrived = unpack(pack(sent))?.house() else panic("the link opens")
+  arrived = read_link(write_link(sent))?.house() else panic("the link opens")
   expect arrived.puzzle == house.puzzle and arrived.roof == house.roof and arrived.id != house.id
   expect [arrived.name, arrived.owner, arrived.thanks] == ["Try this", "Ben", "Your turn"]
   expect [house.owner, house.thanks, house.id].all(it => {
-    it == sent.model or not sent.encoded().contains(it)
+    sent.front == :modeled(it) or not bytes_of(sent).contains(it)
   })
 }
 

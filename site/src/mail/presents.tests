@@ -3,7 +3,7 @@ import ../design/draft { Draft }
 import ../design/drafts { kiosk }
 import ../works/catalog { houses }
 import ./gifts { Gift, Words }
-import ./links { pack }
+import ./formats { write_link }
 
 pub const zoes_words = Words {
   name: "Zoë's Kiosk",
@@ -13,7 +13,7 @@ pub const zoes_words = Words {
 
 // Unlike the board, this wraps anything.
 pub fn gift_of(draft: Draft, words: Words) -> Gift {
-  Gift { words, facade: draft.facade, slips: draft.puzzle().slips }
+  Gift { words, front: :drawn(draft.facade), slips: draft.puzzle().slips }
 }
 
 pub const zoes_kiosk = gift_of(kiosk, zoes_words)
@@ -21,7 +21,7 @@ pub const zoes_kiosk = gift_of(kiosk, zoes_words)
 // The Chapel has a tower and a wing, so no facade could stand for it.
 pub const anns_chapel = Gift {
   words: Words { name: "The Chapel", sender: "Ann", message: "Mind the bell" },
-  model: "chapel",
+  front: :modeled("chapel"),
   slips: houses[7].puzzle.slips,
 }
 
@@ -29,4 +29,4 @@ pub fn numbered_kiosk(number: Int) -> Gift {
   gift_of(kiosk, Words { name: "Kiosk {number}", sender: "Ann", message: "Enjoy" })
 }
 
-pub fn link_to(gift: Gift) -> Text { "/#{pack(gift)}" }
+pub fn link_to(gift: Gift) -> Text { "/#{write_link(gift)}" }
