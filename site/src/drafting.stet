@@ -6,7 +6,7 @@ import ./design/draft { Draft }
 import ./design/facade { Facade }
 import ./design/restamping { Restamping }
 import ./design/verdict { judge }
-import ./saves { read_exactly }
+import ./saving/strict { read_exactly }
 
 // This leaves time for a last slow try, or a hidden tab's late timer, within ten seconds.
 const longest_search = 8s

@@ -2,7 +2,7 @@ import json
 import random
 import test_tabs { BrowserTab, css }
 import ./hints/deductions { reason_out }
-import ./saves { Saved }
+import ./saving/entries { Entry }
 import ./testing/visitor { earlier_key, key_of, open_page }
 import ./wall/samples { sheet_with, span, square }
 import ./wall/sheet { Sheet }
@@ -11,14 +11,14 @@ import ./works/catalog { houses }
 with test_tabs
 
 fn save_with(id: Text, sheet: Sheet) -> Text {
-  json.encode(Saved { last_opened: id, sheets: Map.of([id], _ => (id, sheet)) })
+  json.encode(Entry { last_opened: id, sheets: Map.of([id], _ => (id, sheet)) })
 }
 
 // A house has no share until its wall has changed.
 fn sheet_in(tab: BrowserTab, id: Str) -> Sheet {
   text =
     tab.stored(:local, key_of(id)) else tab.stored(:local, earlier_key) else panic("it's saved")
-  json.decode<Saved>(text).sheets[id]
+  json.decode<Entry>(text).sheets[id]
 }
 
 fn walk_to(tab: BrowserTab, row: Int, column: Int) {

@@ -6,7 +6,8 @@ import ./mail/passing { pass_on }
 import ./play/faults { find_faults }
 import ./play/moves { tied_off }
 import ./play/tally { tally }
-import ./saves { Saved, friends_houses, lost_sheet }
+import ./saving/entries { lost_sheet }
+import ./saving/saves { friends_houses }
 import ./wall/rules { is_delivered, spans_of }
 import ./wall/sheet { Sheet }
 import ./works/catalog { House, houses }

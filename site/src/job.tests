@@ -1,6 +1,7 @@
 import json
 import test_tabs { css, open_tab }
-import ./shares { share_of }
+import ./saving/entries { Entry }
+import ./saving/shares { share_of }
 import ./testing/mason { caption, clear_wall, finish_wall, slip_in_hand, take_hint }
 import ./testing/shopper { choose }
 import ./testing/visitor { earlier_key, key_of, open_page, opened_key, stored_share }
@@ -76,13 +77,13 @@ test "declining to start over changes nothing, whichever keys were pressed meanw
 
 test "consent to start one house over doesn't clear another that has taken its place" {
   (shed, tollhouse) = (houses[0].puzzle, houses[1].puzzle)
-  var saved = Saved { last_opened: order_id, order: Order { model: "shed", slips: shed.slips } }
-  saved.sheets[order_id] = sheet_with(shed, "\nBbb")
-  tab = open_page(earlier: json.encode(saved))
+  var entry = Entry { last_opened: order_id, order: Order { model: "shed", slips: shed.slips } }
+  entry.sheets[order_id] = sheet_with(shed, "\nBbb")
+  tab = open_page(earlier: json.encode(entry))
   tab.click("Start over")
-  saved.order = Order { model: "tollhouse", slips: tollhouse.slips }
-  saved.sheets[order_id] = sheet_with(tollhouse, "Aa")
-  tab.store(:local, earlier_key, json.encode(saved))
+  entry.order = Order { model: "tollhouse", slips: tollhouse.slips }
+  entry.sheets[order_id] = sheet_with(tollhouse, "Aa")
+  tab.store(:local, earlier_key, json.encode(entry))
   tab.click("Clear the wall")
   expect caption(tab) == "Special Order: 2 of 12 bricks laid"
 }
@@ -102,17 +103,17 @@ test "another tab's save ends undo and redo just when it changes the wall that's
   take_hint(tab)
   take_hint(tab)
   tab.click("Undo")
-  var saved = json.decode<Saved>(stored_share(tab, "shed"))
+  var entry = json.decode<Entry>(stored_share(tab, "shed"))
   (shed, changes_this_wall) = (houses[0].puzzle, each(false, true))
-  if changes_this_wall { saved.sheets["shed"] = sheet_with(shed, each("", "Bb\nBbb")) }
+  if changes_this_wall { entry.sheets["shed"] = sheet_with(shed, each("", "Bb\nBbb")) }
   if each(false, true) {
-    saved.sheets["tollhouse"] = sheet_with(houses[1].puzzle, "Aa")
+    entry.sheets["tollhouse"] = sheet_with(houses[1].puzzle, "Aa")
   }
 
   if each(false, true) { tab.store(:local, opened_key, `"tollhouse"`) }
-  if each(false, true) { saved.order = Order { model: "shed", slips: shed.slips } }
+  if each(false, true) { entry.order = Order { model: "shed", slips: shed.slips } }
   for id in ["shed", "tollhouse", order_id] {
-    tab.store(:local, key_of(id), json.encode(share_of(saved, id)))
+    tab.store(:local, key_of(id), json.encode(share_of(entry.saved(), id).entry(id)))
   }
 
   for button in ["Undo", "Redo"] { expect tab.is_disabled(button) == changes_this_wall }

@@ -6,15 +6,17 @@ import json { Json }
 import sha256
 import storage
 import widgets/toasts
-import ./saves { Saved, is_house_id, read_exactly, read_save }
-import ./shares { assemble, read_share, share_of }
+import ./saving/entries { Entry, read_entry }
+import ./saving/saves { Saved, is_house_id }
+import ./saving/shares { ReadShare, Share, assemble, read_share, share_of }
+import ./saving/strict { read_exactly }
 import ./works/catalog { houses }
 
 const share_prefix = "wall-by-mail/"
 
 // `text` is what the key held when it was last read or written. If a write has failed since,
 // `share` is newer.
-data Held { text: Text?, share: Saved, is_unsaved: Bool = false }
+data Held { text: Text?, share: Share, is_torn: Bool = false, is_unsaved: Bool = false }
 
 // Every tab writes these, so they hold nothing that a race could cost the player.
 // - `arrivals` has the friends' houses in the order that they came.
@@ -30,8 +32,8 @@ pub helper keeper(on.outside_change) {
   // This is only ever read.
   live earlier = storage.slot(
     "wall-by-mail",
-    Saved {},
-    from_text: read_save,
+    Entry {},
+    from_text: read_entry,
     on.outside_change: on.outside_change(),
   )
 
@@ -50,7 +52,7 @@ pub helper keeper(on.outside_change) {
   live other_tabs = storage.watch(share_prefix, on.outside_change: hear_other_tab())
 
   live labeled = Saved {
-    ..@earlier.value,
+    ..@earlier.value.saved(),
     built: Set.of(@earlier.value.built.keys() + @notes.value.built),
   }
 
@@ -70,7 +72,9 @@ pub helper keeper(on.outside_change) {
 
   live earlier_labels = labels_in(@labeled).filter(id => not @earlier.value.built.has(id))
 
-  live damage = @held.filter((_, it) => it.share.is_torn).map((id, it) => fingerprint(id, it.share))
+  live damage = @held
+      .filter((_, it) => it.is_torn)
+      .map((id, it) => fingerprint(id, it.share.entry(id)))
     + @earlier_damage
     + (if @opened.is_unreadable or @notes.is_unreadable { ["notes"] } else { [] })
 
@@ -143,8 +147,8 @@ pub helper keeper(on.outside_change) {
   // A house that's thrown out only needs a key if the earlier save would bring it back.
   fn write_share(id: Str) {
     share = copy @held[id].share
-    is_needed = share != Saved {} or share_of(@labeled, id) != Saved {}
-    text: Text? = if is_needed { json.encode(share) } else { none }
+    is_needed = share != Share {} or share_of(@labeled, id) != Share {}
+    text: Text? = if is_needed { json.encode(share.entry(id)) } else { none }
     if Storage.set(:local, share_prefix + id, text) { @held[id] = Held { text, share } }
   }
 
@@ -170,7 +174,8 @@ fn read_shares(known: Map<Text, Held>) -> Map<Text, Held> {
     if known.get(id) is some(held) and held.text == text {
       found[id] = held
     } else if text is some(changed) {
-      found[id] = Held { text, share: read_share(id, changed) }
+      ReadShare { share, is_torn } = read_share(id, changed)
+      found[id] = Held { text, share, is_torn }
     }
   }
 
@@ -192,6 +197,6 @@ fn labels_in(saved: Saved) -> List<Text> {
   (houses + ordered).filter(house => saved.is_built(house)).map(house => house.id)
 }
 
-fn fingerprint(id: Str, salvaged: Saved) -> Text {
+fn fingerprint(id: Str, salvaged: Entry) -> Text {
   codec.hex(sha256.sha256(id + json.encode(salvaged))[..8])
 }

@@ -4,7 +4,7 @@ import json
 import test_tabs { BrowserTab, css, open_tab }
 import ./design/drafts { kiosk }
 import ./mail/presents { link_to, numbered_kiosk, zoes_kiosk, zoes_words }
-import ./saves { Saved }
+import ./saving/entries { Entry }
 import ./testing/damage {
   all_lost, garbled_names, gift_lost, notices, order_lost, order_lost_in_catalog, part_lost,
   wall_lost,
@@ -25,7 +25,7 @@ import ./works/orders { Order, order_id }
 with test_tabs
 
 test "a saved sheet for some other wall is passed over" {
-  var saved = Saved { last_opened: "demolished" }
+  var saved = Entry { last_opened: "demolished" }
   saved.sheets["shed"] = Sheet(houses[3].puzzle)
   tab = open_page(earlier: json.encode(saved))
   take_hint(tab)
@@ -87,7 +87,7 @@ test "a house whose share can't be read at all starts afresh, and the player is 
 test "a saved order that can't be built is passed over, and the other walls are kept" {
   shed = houses[0].puzzle
   slips: List<Slip> = each([], shed.slips + [shed.slips[0]])
-  var saved = Saved { last_opened: order_id, order: Order { model: "shed", slips } }
+  var saved = Entry { last_opened: order_id, order: Order { model: "shed", slips } }
   saved.sheets["shed"] = sheet_with(shed, "\nBbb")
   tab = open_page(earlier: json.encode(saved))
   expect caption(tab) == "The Potting Shed: 1 of 8 bricks laid"
@@ -96,7 +96,7 @@ test "a saved order that can't be built is passed over, and the other walls are 
 }
 
 test "a player whose saved order is passed over is told so" {
-  saved = Saved { last_opened: order_id, order: Order { model: "demolished", slips: [] } }
+  saved = Entry { last_opened: order_id, order: Order { model: "demolished", slips: [] } }
   tab = open_page(earlier: json.encode(saved))
   expect notices(tab) == [order_lost]
   choose(tab, "The Tollhouse")
@@ -113,7 +113,7 @@ test "a player is told of a lost order, and of the lost wall that opens in its p
 test "however a save is damaged, its open wall comes back or the player is told" {
   shed = houses[0].puzzle
   id = each("shed", order_id)
-  var saved = Saved { last_opened: id, order: Order { model: "shed", slips: shed.slips } }
+  var saved = Entry { last_opened: id, order: Order { model: "shed", slips: shed.slips } }
   saved.sheets[id] = sheet_with(shed, "\nBbb")
   (part, damaged) = each(
     ("rows", "rows"),
@@ -309,7 +309,8 @@ test "whichever name is garbled, under whichever key, the player is told" {
 
   var untold = List<Text>()
   for key, text in stored {
-    // The tests of saves.stet try each place that a name comes in, and this tries the last.
+    // The tests of saving/entries.stet try each place that a name comes in, and this tries the
+    // last.
     for name, garbled in Map.of(garbled_names(text), it => it) {
       var damaged = copy stored
       damaged[key] = garbled

@@ -4,7 +4,7 @@ import widgets/toasts
 import ./drafting
 import ./job
 import ./mail/formats { read_link }
-import ./saves { most_gifts }
+import ./saving/saves { most_gifts }
 
 pub var deliveries = 0
 

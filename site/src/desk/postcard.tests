@@ -3,7 +3,7 @@ import test_tabs { BrowserTab, css, open_tab }
 import ../design/drafts { kiosk }
 import ../hints/deductions { reason_out }
 import ../mail/presents { gift_of, link_to, zoes_kiosk, zoes_words }
-import ../saves { Saved }
+import ../saving/entries { Entry }
 import ../testing/designer {
   address, go_to_board, link_shown, open_draft, saved_draft, slips_shown,
 }
@@ -147,7 +147,7 @@ test "the form starts afresh each time, has the usual limits, and leaves the dra
 
 fn open_with_all_built() -> BrowserTab {
   sheets = Map.of(houses, house => (house.id, reason_out(house.puzzle)))
-  open_page(earlier: json.encode(Saved { sheets }))
+  open_page(earlier: json.encode(Entry { sheets }))
 }
 
 test "Pass it on is there without Next, and its form goes when another tab starts the wall over" {

@@ -1,5 +1,5 @@
 // Passing on a house that's in the player's catalog, with new words on its postcard.
-import ../saves { Saved }
+import ../saving/saves { Saved }
 import ../works/catalog { House, houses }
 import ../works/orders { order_id }
 import ./gifts { Gift, Words }

@@ -3,7 +3,7 @@ import json
 import test_tabs { BrowserTab, open_blank_tab }
 import ../design/draft { Draft }
 import ../mail/presents { link_to, numbered_kiosk }
-import ../saves { Saved }
+import ../saving/entries { Entry }
 
 // These are spelled out, and not imported, so that a test fails if the page changes one.
 pub const earlier_key = "wall-by-mail"
@@ -49,7 +49,7 @@ pub fn stored_share(tab: BrowserTab, id: Str) -> Text {
 }
 
 pub fn open_with_20_gifts() -> BrowserTab {
-  var saved = Saved {}
+  var saved = Entry {}
   for gift in List.filled_by(19, numbered_kiosk) { saved.gifts[gift.id()] = gift }
 
   tab = open_page(earlier: json.encode(saved))

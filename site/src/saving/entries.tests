@@ -1,10 +1,11 @@
-import ./mail/presents { anns_chapel, numbered_kiosk, zoes_kiosk }
-import ./testing/damage { garbled_names }
-import ./testing/old_saves { first_save }
+import ../mail/presents { anns_chapel, numbered_kiosk, zoes_kiosk }
+import ../testing/damage { garbled_names }
+import ../testing/old_saves { first_save }
+import ./saves { friends_houses }
 
-fn whole_save() -> Saved {
-  saved = json.try_decode<Saved>(first_save) else panic("it's sound")
-  Saved { ..saved, built: Set.of(["shed", "cottage", order_id]) }
+fn whole_save() -> Entry {
+  saved = json.try_decode<Entry>(first_save) else panic("it's sound")
+  Entry { ..saved, built: Set.of(["shed", "cottage", order_id]) }
 }
 
 type Part = shed | tollhouse | special | order
@@ -37,7 +38,7 @@ test "whatever is done to the text of one wall or the order, all else is read as
 
   start = Int(at) % sound.size
   damaged = sound[..start] + scraps.map(text_of).join("") + sound[min(start + cut, sound.size)..]
-  found = read_save(json.encode(whole).replace(sound, damaged)) else panic("the rest can be read")
+  found = read_entry(json.encode(whole).replace(sound, damaged)) else panic("the rest can be read")
   expect found.last_opened == whole.last_opened and found.built == whole.built
   expect if part == :order {
     found.order is not none or damaged == "null"
@@ -54,7 +55,7 @@ test "a save that's cut short anywhere is known to be damaged, and has only wall
   whole = whole_save()
   text = json.encode(whole)
   for end in 0..text.size {
-    found = read_save(text[..end]) else continue
+    found = read_entry(text[..end]) else continue
     expect found.is_torn
     for id, sheet in whole.sheets {
       is_there = text[..end].contains(json.encode(sheet))
@@ -68,14 +69,14 @@ test "a bad label, or a bad name for the open house, costs no wall and no other 
   text = json.encode(whole)
     .replace(`"cottage","special"`, `7,"special"`)
     .replace(`:"shed",`, each(`:"shed",`, ":7,"))
-  found = read_save(text) else panic("the rest can be read")
+  found = read_entry(text) else panic("the rest can be read")
   expect found.sheets == whole.sheets and found.order == whole.order and found.is_torn
   expect found.built == Set.of(["shed", order_id])
 }
 
 test "an order that's garbled into a null is known to be lost" {
   text = json.encode(whole_save()).replace(`"order":`, `"order":null]}`)
-  expect read_save(text)?.order == some(lost_order)
+  expect read_entry(text)?.order == some(lost_order)
 }
 
 // Its words are all that a search for names and brackets could trip over.
@@ -90,14 +91,16 @@ const awkward_gift = Gift {
 
 const four_gifts = [numbered_kiosk(1), awkward_gift, anns_chapel, zoes_kiosk]
 
-fn save_with_gifts() -> Saved {
-  var saved = whole_save()
-  for gift in four_gifts {
+// The last of the gifts is built.
+fn save_with_gifts(gifts: [Gift] = four_gifts) -> Entry {
+  whole = whole_save()
+  var saved = whole.saved()
+  for gift in gifts {
     saved.take_in(gift, gift.house() else panic("it's sound")) catch _ { panic("there's room") }
   }
 
-  saved.built.add(zoes_kiosk.id())
-  saved
+  saved.built.add(gifts[gifts.size - 1].id())
+  Entry { ..whole, sheets: saved.sheets, built: saved.built, gifts: saved.gifts }
 }
 
 type GiftNumber = Int where 0 <= it < 4
@@ -113,9 +116,9 @@ test "whatever is done to the text of one gift, it's whole or known to be lost, 
   (before, after) =
     (sound.first_bytes(Int(at) % sound.size), sound.first_bytes(Int(at) % sound.size + cut))
   damaged = before + scraps.map(text_of).join("") + sound[after.size..]
-  found = read_save(json.encode(whole).replace(sound, damaged)) else panic("the rest can be read")
+  found = read_entry(json.encode(whole).replace(sound, damaged)) else panic("the rest can be read")
   expect found.sheets == whole.sheets and found.order == whole.order and found.built == whole.built
-  expect found.friends_ids().sorted() == four_gifts.map(gift => gift.id()).sorted()
+  expect found.saved().friends_ids().sorted() == four_gifts.map(gift => gift.id()).sorted()
   is_whole = found.gifts.get(hit.id()) == hit
   expect friends_houses(found.gifts)
     == four_gifts.filter(gift => gift != hit or is_whole).filter_map(gift => gift.house())
@@ -124,7 +127,7 @@ test "whatever is done to the text of one gift, it's whole or known to be lost, 
 test "damage that joins a friend's words to a name makes up no wall" {
   whole = save_with_gifts()
   text = json.encode(whole).replace(`\"folly\"`, `\"folly":`)
-  expect read_save(text) is some(found) and found.is_torn and found.sheets == whole.sheets
+  expect read_entry(text) is some(found) and found.is_torn and found.sheets == whole.sheets
 }
 
 test "damage to a wall, the order or the labels costs no gift, and makes none built" {
@@ -137,7 +140,7 @@ test "damage to a wall, the order or the labels costs no gift, and makes none bu
     (`"built":[`, `"built":["`),
   )
   expect json.encode(whole).contains(part)
-  found = read_save(json.encode(whole).replace(part, damaged)) else panic("the rest can be read")
+  found = read_entry(json.encode(whole).replace(part, damaged)) else panic("the rest can be read")
   expect found.gifts == whole.gifts and found.built == whole.built
 }
 
@@ -145,21 +148,16 @@ test "a gift whose name is garbled is known to be lost" {
   whole = save_with_gifts()
   text =
     json.encode(whole).replace("{zoes_kiosk.id()}\":\{\"words", each("\":\{\"words", "\{\"words"))
-  found = read_save(text) else panic("the rest can be read")
-  expect found.friends_ids().has(zoes_kiosk.id()) and found.sheets == whole.sheets
+  found = read_entry(text) else panic("the rest can be read")
+  expect found.saved().friends_ids().has(zoes_kiosk.id()) and found.sheets == whole.sheets
   expect friends_houses(found.gifts).map(house => house.name) == ["Kiosk 1", "shed", "The Chapel"]
 }
 
 test "whichever name is garbled, the damage is known, and it costs one house or the labels at most" {
   set_time_limit(120s)
-  var whole = whole_save()
-  for gift in [numbered_kiosk(1), anns_chapel] {
-    whole.take_in(gift, gift.house() else panic("it's sound"))
-  }
-
-  whole.built.add(anns_chapel.id())
+  whole = save_with_gifts(gifts: [numbered_kiosk(1), anns_chapel])
   for (name, garbled) in garbled_names(json.encode(whole)) {
-    found = read_save(garbled) else panic("the rest can be read")
+    found = read_entry(garbled) else panic("the rest can be read")
     is_known = found.is_torn
       or found.sheets.values().has(lost_sheet)
       or (found.order is some(order) and order != whole.order and order.house() is none)
@@ -179,5 +177,5 @@ test "whichever name is garbled, the damage is known, and it costs one house or 
 test "a label is known to be garbled if it names a friend's house that has left no other trace" {
   text =
     json.encode(save_with_gifts()).replace("{zoes_kiosk.id()}\"]", "{numbered_kiosk(2).id()}\"]")
-  expect read_save(text) is some(found) and found.is_torn
+  expect read_entry(text) is some(found) and found.is_torn
 }
