@@ -19,7 +19,7 @@ hgroup { display: flex; flex-wrap: wrap; align-items: baseline; gap: 0 8px }
   .site { position: sticky; top: 12px }
 }
 
-/* The notes share the wall's column, so that an apology can stay in sight over both. */
+/* The notes share the wall's column, so that a notice can stay in sight over both. */
 @media (max-width: 1000px) {
   main { display: flex; flex-direction: column; align-items: stretch; gap: 10px }
   aside { display: contents }

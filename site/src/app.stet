@@ -4,7 +4,6 @@ import widgets/toasts
 import widgets/tooltips
 import ./advice
 import ./commands
-import ./desk/apologies { Apologies }
 import ./desk/board { Board }
 import ./desk/catalog_pages { CatalogPages }
 import ./desk/draft_notes { DraftSlips, Standing }
@@ -13,6 +12,7 @@ import ./desk/drawing_board { DrawingBoard }
 import ./desk/easel
 import ./desk/help { Help }
 import ./desk/hint_note { HintNote }
+import ./desk/notices { Notices }
 import ./desk/postcard { Postcard }
 import ./desk/rules_note { RulesNote }
 import ./desk/slips { Slips }
@@ -21,6 +21,7 @@ import ./desk/toolbar { Toolbar }
 import ./draft_commands
 import ./drafting
 import ./job
+import ./lost_work
 import ./mailbox
 import ./scene/landscape { Textures }
 
@@ -56,7 +57,7 @@ view Building() {
       <Toolbar/>
     </section>
     <aside>
-      <Apologies others={job.apologies}/>
+      <Notices others={lost_work.at_wall}/>
       if job.is_finished { <Postcard/> }
       <Slips/>
       if advice.shown is some(hint) {
@@ -79,7 +80,7 @@ view Designing() {
       <DraftToolbar/>
     </section>
     <aside>
-      <Apologies others={[job.apology_for_gifts, drafting.apology].filter_map(it => it)}/>
+      <Notices others={lost_work.at_board}/>
       <Measurements/>
       <Standing/>
       <DraftSlips/>

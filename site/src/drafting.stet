@@ -6,6 +6,7 @@ import ./design/draft { Draft }
 import ./design/facade { Facade }
 import ./design/restamping { Restamping }
 import ./design/verdict { judge }
+import ./saving/losses { Loss }
 import ./saving/strict { read_exactly }
 
 // This leaves time for a last slow try, or a hidden tab's late timer, within ten seconds.
@@ -32,13 +33,11 @@ pub live is_open = @place.value
 pub live current = @store.value
 pub live is_blank = @current == blank
 pub live standing = judge(@current)
-pub live is_lost = @store.is_unreadable
-pub live is_partly_lost = @exact.is_unreadable and not @is_lost
 
-pub live apology: Text? = if @is_lost {
-  "Your saved draft couldn't be read, so the board starts afresh."
-} else if @is_partly_lost {
-  "Part of your saved draft couldn't be read. The rest has been kept."
+pub live loss: Loss? = if @store.is_unreadable {
+  :whole_draft
+} else if @exact.is_unreadable {
+  :part_of_draft
 } else {
   none
 }

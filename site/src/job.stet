@@ -6,33 +6,28 @@ import ./mail/passing { pass_on }
 import ./play/faults { find_faults }
 import ./play/moves { tied_off }
 import ./play/tally { tally }
-import ./saving/entries { lost_sheet }
 import ./saving/saves { friends_houses }
 import ./wall/rules { is_delivered, spans_of }
 import ./wall/sheet { Sheet }
 import ./works/catalog { House, houses }
 import ./works/orders { Order, order_id }
 
-live store = keeper(on.outside_change: drop_stale_history())
+pub live store = keeper(on.outside_change: drop_stale_history())
 
 // Each tab has its own house open.
-var open_id = @store.last_opened
+pub var open_id = @store.last_opened
 pub var history = History<Sheet>.new()
 var last_saved: (Text, Sheet)? = none
 
 // The order is a value of its own, so that it isn't reasoned out again whenever a move is saved.
 live saved_order = @store.value.order
-live ordered: House? = if @saved_order is some(order) { order.house() } else { none }
-pub live has_refused_order = @saved_order is not none and @ordered is none
+pub live ordered: House? = if @saved_order is some(order) { order.house() } else { none }
 pub live on_offer = if @ordered is some(special) { [special] + houses } else { houses }
 
 // The same goes for the houses from friends.
 live saved_gifts = @store.value.gifts
 live gifted = friends_houses(@saved_gifts)
 pub live from_friends = @gifted.sorted_by(it => @store.place_of(it.id))
-
-pub live lost_gifts =
-  @store.value.friends_ids().filter(id => not @from_friends.any(it => it.id == id))
 
 // The work that a new order would do away with.
 pub live order_underway: Sheet? = if @ordered is some(special) { work_on(special) } else { none }
@@ -55,35 +50,6 @@ pub live is_blank = @sheet == Sheet(@puzzle)
 pub live faults = find_faults(@puzzle, @sheet)
 pub live is_finished = stands_finished(@house)
 
-// These say why the player isn't looking at the work that they left.
-pub live apologies =
-  [@apology_for_gifts, @apology_for_order, @apology_for_wall].filter_map(it => it)
-
-pub live apology_for_save: Text? = match @store.loss {
-  some(:part) => "Part of your saved work couldn't be read. The rest has been kept."
-  some(:whole) => "Your saved walls couldn't be read, so every house starts afresh."
-  none => none
-}
-
-pub live apology_for_gifts: Text? = match @lost_gifts.size {
-  0 => none
-  1 => "A friend's house couldn't be read. Open its link again, or throw it out in the catalog."
-  else => "Some friends' houses couldn't be read. Open their links again, or throw them out in the catalog."
-}
-
-live apology_for_order: Text? = if @has_refused_order and @open_id == order_id {
-  "Your special order can't be built, so it's no longer in the catalog."
-} else {
-  none
-}
-
-live apology_for_wall: Text? = match @store.value.sheets.get(@house.id) {
-  some(saved) if saved == lost_sheet =>
-    "Your saved wall couldn't be read, so this house starts afresh."
-  some(saved) if saved != @sheet => "Your saved wall doesn't fit this house, so it starts afresh."
-  else => none
-}
-
 pub fn sheet_of(wanted: House) -> Sheet { @store.value.sheet_of(wanted) }
 
 pub fn stands_finished(wanted: House) -> Bool { @store.value.is_finished(wanted) }
@@ -102,8 +68,6 @@ pub fn next_house() -> House? {
   after = houses.find_where(it => it.id == @house.id).map(index => index + 1) else 0
   (houses[after..] + houses[..after]).first_where(it => not is_built(it))
 }
-
-pub fn dismiss_apology() { @store.dismiss_loss() }
 
 pub fn open(id: Str) {
   if id != @house.id { @history.clear() }

@@ -7,6 +7,7 @@ import sha256
 import storage
 import widgets/toasts
 import ./saving/entries { Entry, read_entry }
+import ./saving/losses { Loss, has_work }
 import ./saving/saves { Saved, is_house_id }
 import ./saving/shares { ReadShare, Share, assemble, read_share, share_of }
 import ./saving/strict { read_exactly }
@@ -16,7 +17,7 @@ const share_prefix = "wall-by-mail/"
 
 // `text` is what the key held when it was last read or written. If a write has failed since,
 // `share` is newer.
-data Held { text: Text?, share: Share, is_torn: Bool = false, is_unsaved: Bool = false }
+data Held { text: Text?, share: Share, is_damaged: Bool = false, is_unsaved: Bool = false }
 
 // Every tab writes these, so they hold nothing that a race could cost the player.
 // - `arrivals` has the friends' houses in the order that they came.
@@ -24,9 +25,6 @@ data Held { text: Text?, share: Share, is_torn: Bool = false, is_unsaved: Bool =
 // - `told` has a fingerprint of each damaged text that the player has been told of.
 data Notes { arrivals: List<Text>, built: List<Text>, told: List<Text> }
 Notes is Json
-
-// How much of the save couldn't be read.
-pub type Loss = part | whole
 
 pub helper keeper(on.outside_change) {
   // This is only ever read.
@@ -64,21 +62,21 @@ pub helper keeper(on.outside_change) {
 
   live untold_loss: Loss? = if @damage.all(it => @notes.value.told.has(it)) {
     none
-  } else if @value.has_work() {
-    :part
+  } else if has_work(@value) {
+    :part_of_save
   } else {
-    :whole
+    :whole_save
   }
 
   live earlier_labels = labels_in(@labeled).filter(id => not @earlier.value.built.has(id))
 
   live damage = @held
-      .filter((_, it) => it.is_torn)
+      .filter((_, it) => it.is_damaged)
       .map((id, it) => fingerprint(id, it.share.entry(id)))
     + @earlier_damage
     + (if @opened.is_unreadable or @notes.is_unreadable { ["notes"] } else { [] })
 
-  live earlier_damage: List<Text> = if @earlier.is_unreadable or @earlier.value.is_torn {
+  live earlier_damage: List<Text> = if @earlier.is_unreadable or @earlier.value.is_damaged {
     [fingerprint("", @earlier.value)]
   } else {
     []
@@ -91,7 +89,7 @@ pub helper keeper(on.outside_change) {
   }
 
   fn hold_loss() {
-    if @loss is none or @untold_loss == :whole { @loss = @untold_loss }
+    if @loss is none or @untold_loss == :whole_save { @loss = @untold_loss }
   }
 
   pub fn dismiss_loss() {
@@ -174,8 +172,8 @@ fn read_shares(known: Map<Text, Held>) -> Map<Text, Held> {
     if known.get(id) is some(held) and held.text == text {
       found[id] = held
     } else if text is some(changed) {
-      ReadShare { share, is_torn } = read_share(id, changed)
-      found[id] = Held { text, share, is_torn }
+      ReadShare { share, is_damaged } = read_share(id, changed)
+      found[id] = Held { text, share, is_damaged }
     }
   }
 

@@ -20,7 +20,7 @@ import ./wall/puzzle { Slip }
 import ./wall/samples { sheet_with }
 import ./wall/sheet { Sheet }
 import ./works/catalog { houses }
-import ./works/orders { Order, order_id }
+import ./works/orders { Order }
 
 with test_tabs
 
@@ -28,6 +28,7 @@ test "a saved sheet for some other wall is passed over" {
   var saved = Entry { last_opened: "demolished" }
   saved.sheets["shed"] = Sheet(houses[3].puzzle)
   tab = open_page(earlier: json.encode(saved))
+  expect notices(tab) == [part_lost, "Your saved wall doesn't fit this house, so it starts afresh."]
   take_hint(tab)
   expect caption(tab) == "The Potting Shed: 1 of 8 bricks laid"
 }
@@ -225,6 +226,20 @@ test "a damaged house comes back with its wall by its link, or can be thrown out
   tab.reload()
   expect notices(tab) == [] and friends(tab).size == if is_wanted { 2 } else { 1 }
   expect caption(tab).starts_with("Kiosk 1") == is_wanted and not tab.is_disabled("Start over")
+}
+
+test "several lost houses share one notice, and each has its place in the catalog" {
+  tab = open_with_damaged_gift("four")
+  tab.store(
+    :local,
+    key_of(zoes_kiosk.id()),
+    stored_share(tab, zoes_kiosk.id()).replace("Tea", "Te"),
+  )
+  expect notices(tab).last()
+    == "Some friends' houses couldn't be read. Open their links again, or throw them out in the catalog."
+  tab.click("Catalog")
+  listing = "This house couldn't be read. Its link will bring it back."
+  expect tab.texts(css(".gift p")) == [listing, listing]
 }
 
 test "a damaged house takes up no room" {

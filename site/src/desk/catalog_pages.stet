@@ -3,11 +3,15 @@ import icons { Icon }
 import widgets/dialog
 import ../drafting
 import ../job
+import ../lost_work
+import ../saving/losses { catalog_notice_of }
 import ../scene/scene { Scene }
 import ../works/catalog { House }
 import ../works/orders { order_id }
 import ./offer { Offer }
 import ./order_form { OrderForm }
+
+const invitation = "Draw a wall, and mail it to a friend."
 
 pub view CatalogPages(on.close) {
   fn choose(id: Str) {
@@ -27,7 +31,7 @@ pub view CatalogPages(on.close) {
       </button>
     </header>
     <OrderForm on.arrive={choose(order_id)}/>
-    <Offer title="Your own design" status={invitation(drafting.is_lost, drafting.is_partly_lost)}>
+    <Offer title="Your own design" status={drafting.loss.map(catalog_notice_of) else invitation}>
       <button
         on.click={
           drafting.open()
@@ -37,7 +41,7 @@ pub view CatalogPages(on.close) {
         "Drawing board"
       </button>
     </Offer>
-    if not job.from_friends.is_empty() or not job.lost_gifts.is_empty() {
+    if not job.from_friends.is_empty() or not lost_work.gift_ids.is_empty() {
       <FromFriends on.choose={choose(value)}/>
       <h3>"From the Brickworks"</h3>
     }
@@ -45,12 +49,6 @@ pub view CatalogPages(on.close) {
       for house in job.on_offer { <Listing house={house} on.choose={choose(house.id)}/> }
     </div>
   </dialog.Dialog>
-}
-
-table invitation(is_draft_lost: Bool, is_partly_lost: Bool) -> Str {
-  false | false => "Draw a wall, and mail it to a friend."
-  false | true  => "Part of your saved draft couldn't be read."
-  true  | _     => "Your saved draft couldn't be read. Draw another."
 }
 
 view FromFriends(on.choose: Text) {
@@ -63,9 +61,9 @@ view FromFriends(on.choose: Text) {
           <ThrowOut id={house.id} name={house.name}/>
         </div>
       }
-      for id in job.lost_gifts {
+      for id in lost_work.gift_ids {
         <div class="gift">
-          <p class="empty">"This house couldn't be read. Its link will bring it back."</p>
+          <p class="empty">{catalog_notice_of(:one_gift)}</p>
           <ThrowOut id={id} name="the damaged house"/>
         </div>
       }

@@ -1,5 +1,7 @@
 import widgets/dialog
 import ../job
+import ../lost_work
+import ../saving/losses { catalog_notice_of }
 import ../works/catalog { houses }
 import ../works/orders { Order, OrderSize, models_per_size }
 import ../works/workshop { Workshop }
@@ -36,10 +38,8 @@ pub view OrderForm(on.arrive) {
 
   live status = if @wanted is not none {
     "Packing your parcels…"
-  } else if job.has_refused_order {
-    "Your last order can't be built. Send for another."
   } else {
-    "Send for a newly packed wall."
+    lost_work.of_order.map(catalog_notice_of) else "Send for a newly packed wall."
   }
 
   <Offer title="Special order" status={@status}>

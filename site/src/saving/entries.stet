@@ -1,11 +1,10 @@
 // Reads the text that's stored under one key, and salvages what it can if that's damaged.
 import json { Json, RawJson }
-import ../design/facade { Facade }
-import ../mail/gifts { Gift, Words, friend_prefix }
-import ../wall/puzzle { Plan, Puzzle }
+import ../mail/gifts { Gift, friend_prefix }
 import ../wall/sheet { Sheet }
 import ../works/catalog { houses }
 import ../works/orders { Order, order_id }
+import ./losses { has_work, lost_gift, lost_order, lost_sheet }
 import ./saves { Saved, is_friends_id, is_house_id }
 import ./scanner { value_named, values_named }
 import ./strict { read_exactly }
@@ -19,24 +18,19 @@ pub data Entry {
   built: Set<Text> = Set(),
   gifts: Map<Text, Gift> = Map(),
 
-  // This isn't stored. It says that the text may have held more than could be read.
-  is_torn: Bool = false,
+  // This isn't stored. It says that there's damage which can't be pinned on one part, so the text
+  // may have held more than could be read.
+  is_damaged: Bool = false,
 }
 
 pub Entry is Json {
   is_saved = true
-  skip is_torn
+  skip is_damaged
 }
 
 pub fn Entry.saved(self) -> Saved {
   Saved { sheets: @sheets, order: @order, built: @built, gifts: @gifts }
 }
-
-// These are saved in place of what couldn't be read, so that the player can still be told on a
-// later visit. The sheet fits no house, and the others can't be built.
-pub const lost_sheet = Sheet(Puzzle { plan: Plan { rows: [] }, slips: [] })
-pub const lost_order = Order { model: "", slips: [] }
-const lost_gift = Gift { words: Words {}, front: :drawn(Facade(4, 3, :gable)), slips: [] }
 
 // Each reader is only needed if those before it have failed.
 // - `read_exactly` reads a text that's just as the page would write it.
@@ -64,10 +58,10 @@ fn read_by_parts(text: Str) -> Entry? {
   parts = try read_exactly<Parts>(text)
 
   // A part with a stray name is still read, but without what that name stood for.
-  is_torn = parts.sheets.any((_, sheet) => has_stray_name<Sheet>(sheet.text()))
+  is_damaged = parts.sheets.any((_, sheet) => has_stray_name<Sheet>(sheet.text()))
     or (parts.order is some(order) and has_stray_name<Order>(order.text()))
     or parts.gifts.any((_, gift) => has_stray_name<Gift>(gift.text()))
-  var entry = Entry { last_opened: parts.last_opened, built: parts.built, is_torn }
+  var entry = Entry { last_opened: parts.last_opened, built: parts.built, is_damaged }
   for id, sheet in parts.sheets { entry.sheets[id] = read_sheet(sheet.text()) }
   if parts.order is some(order) { entry.order = read_order(order.text()) }
   for id, gift in parts.gifts {
@@ -84,7 +78,7 @@ fn has_stray_name<T: Json + Owned>(text: Str) -> Bool {
 fn piece_together(text: Str) -> Entry? {
   // The gifts come last. Once damaged, a friend's words could look like any other part.
   (own, _) = text.cut_text(`"gifts":`)
-  var entry = Entry { is_torn: true }
+  var entry = Entry { is_damaged: true }
   if value_named(own, "last_opened") is some(id) {
     entry.last_opened = json.unquote(id.trim()) else ""
   }
@@ -104,7 +98,7 @@ fn piece_together(text: Str) -> Entry? {
     }
   }
 
-  if entry.saved().has_work() { entry } else { none }
+  if has_work(entry.saved()) { entry } else { none }
 }
 
 fn friends_named(text: Str) -> List<Text> {
@@ -129,5 +123,5 @@ fn without_strays(entry: Entry) -> Entry {
   friends = kept.saved().friends_ids()
   kept.built.retain(id => if is_friends_id(id) { friends.has(id) } else { is_house_id(id) })
   if not is_house_id(kept.last_opened) { kept.last_opened = "" }
-  Entry { ..kept, is_torn: entry.is_torn or kept != entry }
+  Entry { ..kept, is_damaged: entry.is_damaged or kept != entry }
 }

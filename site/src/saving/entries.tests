@@ -1,3 +1,4 @@
+import ../mail/gifts { Words }
 import ../mail/presents { anns_chapel, numbered_kiosk, zoes_kiosk }
 import ../testing/damage { garbled_names }
 import ../testing/old_saves { first_save }
@@ -56,7 +57,7 @@ test "a save that's cut short anywhere is known to be damaged, and has only wall
   text = json.encode(whole)
   for end in 0..text.size {
     found = read_entry(text[..end]) else continue
-    expect found.is_torn
+    expect found.is_damaged
     for id, sheet in whole.sheets {
       is_there = text[..end].contains(json.encode(sheet))
       expect (found.sheets.get(id) else lost_sheet) == if is_there { sheet } else { lost_sheet }
@@ -70,7 +71,7 @@ test "a bad label, or a bad name for the open house, costs no wall and no other 
     .replace(`"cottage","special"`, `7,"special"`)
     .replace(`:"shed",`, each(`:"shed",`, ":7,"))
   found = read_entry(text) else panic("the rest can be read")
-  expect found.sheets == whole.sheets and found.order == whole.order and found.is_torn
+  expect found.sheets == whole.sheets and found.order == whole.order and found.is_damaged
   expect found.built == Set.of(["shed", order_id])
 }
 
@@ -127,7 +128,7 @@ test "whatever is done to the text of one gift, it's whole or known to be lost, 
 test "damage that joins a friend's words to a name makes up no wall" {
   whole = save_with_gifts()
   text = json.encode(whole).replace(`\"folly\"`, `\"folly":`)
-  expect read_entry(text) is some(found) and found.is_torn and found.sheets == whole.sheets
+  expect read_entry(text) is some(found) and found.is_damaged and found.sheets == whole.sheets
 }
 
 test "damage to a wall, the order or the labels costs no gift, and makes none built" {
@@ -158,7 +159,7 @@ test "whichever name is garbled, the damage is known, and it costs one house or 
   whole = save_with_gifts(gifts: [numbered_kiosk(1), anns_chapel])
   for (name, garbled) in garbled_names(json.encode(whole)) {
     found = read_entry(garbled) else panic("the rest can be read")
-    is_known = found.is_torn
+    is_known = found.is_damaged
       or found.sheets.values().has(lost_sheet)
       or (found.order is some(order) and order != whole.order and order.house() is none)
       or found.gifts.any((id, gift) => gift.id() != id)
@@ -177,5 +178,5 @@ test "whichever name is garbled, the damage is known, and it costs one house or 
 test "a label is known to be garbled if it names a friend's house that has left no other trace" {
   text =
     json.encode(save_with_gifts()).replace("{zoes_kiosk.id()}\"]", "{numbered_kiosk(2).id()}\"]")
-  expect read_entry(text) is some(found) and found.is_torn
+  expect read_entry(text) is some(found) and found.is_damaged
 }

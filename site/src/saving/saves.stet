@@ -6,7 +6,6 @@ import ../wall/rules { is_rebuilt }
 import ../wall/sheet { Sheet }
 import ../works/catalog { House, houses }
 import ../works/orders { Order, order_id }
-import ./entries { lost_order, lost_sheet }
 
 pub const most_gifts = 20
 
@@ -27,13 +26,6 @@ pub fn is_friends_id(id: Str) -> Bool {
 
 pub fn is_house_id(id: Str) -> Bool {
   id == order_id or houses.any(house => house.id == id) or is_friends_id(id)
-}
-
-pub fn Saved.has_work(self) -> Bool {
-  @sheets.any((_, sheet) => sheet != lost_sheet)
-    or (@order is some(order) and order != lost_order)
-    or not @gifts.is_empty()
-    or not @built.is_empty()
 }
 
 // A saved sheet is passed over if it was made for some other wall.

@@ -3,7 +3,8 @@
 import ../mail/gifts { Gift }
 import ../wall/sheet { Sheet }
 import ../works/orders { Order, order_id }
-import ./entries { Entry, lost_order, lost_sheet, read_entry }
+import ./entries { Entry, read_entry }
+import ./losses { lost_order, lost_sheet }
 import ./saves { Saved, is_house_id, is_untouched }
 
 pub data Share {
@@ -75,16 +76,17 @@ pub fn Share.entry(self, id: Str) -> Entry {
   entry
 }
 
-// A share is also torn if it's under a key that's no house's, or holds anything of another house.
-pub data ReadShare { share: Share, is_torn: Bool }
+// A share is also damaged if it's under a key that's no house's, or holds anything of another
+// house.
+pub data ReadShare { share: Share, is_damaged: Bool }
 
 pub fn read_share(id: Str, text: Str) -> ReadShare {
-  if not is_house_id(id) { return ReadShare { share: Share {}, is_torn: true } }
+  if not is_house_id(id) { return ReadShare { share: Share {}, is_damaged: true } }
   if read_entry(text) is some(found) {
     share = share_of(found.saved(), id)
-    return ReadShare { share, is_torn: found.is_torn or share.entry(id) != found }
+    return ReadShare { share, is_damaged: found.is_damaged or share.entry(id) != found }
   }
 
   lost = Share { sheet: lost_sheet, order: if id == order_id { lost_order } else { none } }
-  ReadShare { share: lost, is_torn: true }
+  ReadShare { share: lost, is_damaged: true }
 }
