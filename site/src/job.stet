@@ -1,6 +1,6 @@
 // The house that's being rebuilt, and the marks on every wall, which are saved in the browser.
 import extra/undo { History }
-import ./keeper { keeper }
+import ./keeping/keeper { keeper }
 import ./mail/gifts { Gift, Words }
 import ./mail/passing { pass_on }
 import ./play/faults { find_faults }
@@ -20,12 +20,12 @@ pub var history = History<Sheet>.new()
 var last_saved: (Text, Sheet)? = none
 
 // The order is a value of its own, so that it isn't reasoned out again whenever a move is saved.
-live saved_order = @store.value.order
+live saved_order = @store.saved.order
 pub live ordered: House? = if @saved_order is some(order) { order.house() } else { none }
 pub live on_offer = if @ordered is some(special) { [special] + houses } else { houses }
 
 // The same goes for the houses from friends.
-live saved_gifts = @store.value.gifts
+live saved_gifts = @store.saved.gifts
 live gifted = friends_houses(@saved_gifts)
 pub live from_friends = @gifted.sorted_by(it => @store.place_of(it.id))
 
@@ -50,12 +50,12 @@ pub live is_blank = @sheet == Sheet(@puzzle)
 pub live faults = find_faults(@puzzle, @sheet)
 pub live is_finished = stands_finished(@house)
 
-pub fn sheet_of(wanted: House) -> Sheet { @store.value.sheet_of(wanted) }
+pub fn sheet_of(wanted: House) -> Sheet { @store.saved.sheet_of(wanted) }
 
-pub fn stands_finished(wanted: House) -> Bool { @store.value.is_finished(wanted) }
+pub fn stands_finished(wanted: House) -> Bool { @store.saved.is_finished(wanted) }
 
 // A house stays built even if it's played again.
-pub fn is_built(wanted: House) -> Bool { @store.value.is_built(wanted) }
+pub fn is_built(wanted: House) -> Bool { @store.saved.is_built(wanted) }
 
 // A house's sheet, if it's been begun but not finished.
 fn work_on(wanted: House) -> Sheet? {
@@ -90,7 +90,7 @@ pub fn take_in(gift: Gift, arrived: House) {
 }
 
 // The open house, as a gift with these words.
-pub fn passed_on(words: Words) -> Gift? { pass_on(@store.value, @house, words) }
+pub fn passed_on(words: Words) -> Gift? { pass_on(@store.saved, @house, words) }
 
 pub fn throw_out(id: Str) {
   if id == @open_id { open(houses[0].id) }

@@ -9,13 +9,13 @@ pub live of_save = job.store.loss
 
 pub fn dismiss() { job.store.dismiss_loss() }
 
-live of_wall: Loss? = match job.store.value.sheets.get(job.house.id) {
+live of_wall: Loss? = match job.store.saved.sheets.get(job.house.id) {
   some(saved) if saved == lost_sheet => :unreadable_wall
   some(saved) if saved != job.sheet => :misfit_wall
   else => none
 }
 
-pub live of_order: Loss? = if job.store.value.order is not none and job.ordered is none {
+pub live of_order: Loss? = if job.store.saved.order is not none and job.ordered is none {
   :order
 } else {
   none
@@ -25,7 +25,7 @@ live of_open_order = if job.open_id == order_id { @of_order } else { none }
 
 // The friends' houses that have left a trace in the save, but can't be opened.
 pub live gift_ids =
-  job.store.value.friends_ids().filter(id => not job.from_friends.any(it => it.id == id))
+  job.store.saved.friends_ids().filter(id => not job.from_friends.any(it => it.id == id))
 
 live of_gifts: Loss? = match @gift_ids.size {
   0 => none

@@ -2,8 +2,8 @@
 import ../design/draft { Draft }
 import ../design/drafts { kiosk }
 import ../works/catalog { houses }
-import ./gifts { Gift, Words }
 import ./formats { write_link }
+import ./gifts { Gift, Words }
 
 pub const zoes_words = Words {
   name: "Zoë's Kiosk",

@@ -1,13 +1,13 @@
 // A browser has no lock on its storage. So a tab may act before it has heard of another's writes,
 // and whichever write to a key lands last is the one that stays.
 import test_tabs { BrowserTab }
-import ./mail/presents { link_to, numbered_kiosk }
-import ./testing/damage { notices }
-import ./testing/designer { go_to_board }
-import ./testing/mason { clear_wall, finish_wall, take_hint }
-import ./testing/old_saves { first_save }
-import ./testing/shopper { catalog_shown, choose, order, throw_out }
-import ./testing/visitor { all_stored, draft_key, open_page }
+import ../mail/presents { link_to, numbered_kiosk }
+import ../testing/damage { notices }
+import ../testing/designer { go_to_board }
+import ../testing/mason { clear_wall, finish_wall, take_hint }
+import ../testing/old_saves { first_save }
+import ../testing/shopper { catalog_shown, choose, order, throw_out }
+import ../testing/visitor { all_stored, draft_key, open_page }
 
 with test_tabs
 
