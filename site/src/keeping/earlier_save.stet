@@ -1,8 +1,7 @@
 // The one save in which earlier versions of the page kept everything. It's only ever read.
 import storage
 import ../saving/entries { Entry, read_entry }
-import ../saving/saves { Saved }
-import ../works/catalog { houses }
+import ../saving/labels { missing_labels, with_labels }
 import ./notebook { notebook }
 
 pub helper earlier_save(notes: notebook, on.outside_change) {
@@ -15,15 +14,8 @@ pub helper earlier_save(notes: notebook, on.outside_change) {
 
   pub live entry = @slot.value
   pub live is_damaged = @slot.is_unreadable or @entry.is_damaged
-
-  // It may be from before there were labels, so those that it lacks are kept in the notes.
-  pub live saved = Saved { ..@entry.saved(), built: Set.of(@entry.built.keys() + notes.labels) }
-  pub live missing_labels = labels_in(@saved).filter(id => not @entry.built.has(id))
+  pub live saved = with_labels(@entry.saved(), notes.labels)
+  pub live labels_to_note = missing_labels(@entry.saved(), notes.labels)
 
   pub fn read_again() { @slot.read_again() }
-}
-
-fn labels_in(saved: Saved) -> List<Text> {
-  ordered = [saved.order?.house()].filter_map(it => it)
-  (houses + ordered).filter(house => saved.is_built(house)).map(house => house.id)
 }

@@ -4,7 +4,7 @@ import ../testing/damage { notices }
 import ../testing/mason { caption, clear_wall }
 import ../testing/old_saves { first_save, gifted_save }
 import ../testing/shopper { choose, friends, label_of, throw_out }
-import ../testing/visitor { open_page }
+import ../testing/visitor { notes_key, open_page }
 
 with test_tabs
 
@@ -35,4 +35,10 @@ test "a house from an earlier save stays thrown out, and its link brings it back
   expect friends(tab) == ["Kiosk 1 from Ann"] and notices(tab) == []
   tab.visit(link_to(zoes_kiosk))
   expect tab.is_disabled("Start over") and label_of(tab, zoes_kiosk.id()) == "8 bricks in 3 parcels"
+}
+
+test "of the walls in a save from before the labels, just the finished one has its label noted" {
+  tab = open_page(earlier: first_save)
+  choose(tab, "The Tollhouse")
+  expect tab.stored(:local, notes_key) == `{"arrivals":[],"built":["shed"],"told":[]}`
 }

@@ -50,7 +50,7 @@ pub helper keeper(on.outside_change) {
 
   fn write_out() {
     @shares.write_out(@earlier.saved)
-    @notes.write_out(@saved.gifts.keys(), @earlier.missing_labels, @damage.fingerprints)
+    @notes.write_out(@saved.gifts.keys(), @earlier.labels_to_note, @damage.fingerprints)
   }
 
   task tell_of_failure {
