@@ -30,7 +30,7 @@ claim before job.start_over() { dialog.confirm returned true }
 claim before drafting.start_over() { dialog.confirm returned true }
 
 // So does throwing out a friend's house.
-claim before job.throw_out(_) { dialog.confirm returned true }
+claim before mailbox.throw_out(_) { dialog.confirm returned true }
 
 view Page() {
   <div

@@ -1,8 +1,6 @@
-// The house that's being rebuilt, and the marks on every wall, which are saved in the browser.
+// The houses that can be opened, and the wall of the one that is, with its Undo.
 import extra/undo { History }
 import ./keeping/keeper { keeper }
-import ./mail/gifts { Gift, Words }
-import ./mail/passing { pass_on }
 import ./play/faults { find_faults }
 import ./play/moves { tied_off }
 import ./play/tally { tally }
@@ -69,8 +67,11 @@ pub fn next_house() -> House? {
   (houses[after..] + houses[..after]).first_where(it => not is_built(it))
 }
 
-pub fn open(id: Str) {
-  if id != @house.id { @history.clear() }
+pub fn open(id: Str) { open_in_place_of(copy @house.id, id) }
+
+// `shown_id` is the house that the player has been looking at, whose Undo stays behind.
+pub fn open_in_place_of(shown_id: Str, id: Str) {
+  if id != shown_id { @history.clear() }
   @open_id = id
   @store.note_opened(id)
 }
@@ -78,23 +79,6 @@ pub fn open(id: Str) {
 pub fn receive(order: Order) {
   @history.clear()
   @store.change(order_id, saved => saved.replace_order(order))
-}
-
-// Opens a friend's house, which is added to the catalog if it's new. This fails if there's no room.
-pub fn take_in(gift: Gift, arrived: House) {
-  was_open = copy @house.id
-  @store.change(arrived.id, saved => saved.take_in(gift, arrived))
-  @store.note_opened(arrived.id)
-  if arrived.id != was_open { @history.clear() }
-  @open_id = arrived.id
-}
-
-// The open house, as a gift with these words.
-pub fn passed_on(words: Words) -> Gift? { pass_on(@store.saved, @house, words) }
-
-pub fn throw_out(id: Str) {
-  if id == @open_id { open(houses[0].id) }
-  @store.change(id, saved => saved.throw_out(id))
 }
 
 fn save(marked: Sheet) {

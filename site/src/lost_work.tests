@@ -12,7 +12,7 @@ import ./testing/damage {
 import ./testing/designer { go_to_board, saved_draft, slips_shown }
 import ./testing/mason { caption, clear_wall, finish_wall, take_hint }
 import ./testing/old_saves { first_save, labeled_save }
-import ./testing/shopper { catalog_shown, choose, friends, label_of, throw_out }
+import ./testing/shopper { catalog_shown, choose, friends, label_of, throw_house_out }
 import ./testing/visitor {
   all_stored, draft_key, earlier_key, key_of, open_page, open_with_20_gifts, stored_share,
 }
@@ -220,7 +220,7 @@ test "a damaged house comes back with its wall by its link, or can be thrown out
   if is_wanted {
     tab.visit(link_to(numbered_kiosk(1)))
   } else {
-    throw_out(tab, "the damaged house")
+    throw_house_out(tab, "the damaged house")
   }
 
   tab.reload()

@@ -9,7 +9,7 @@ import ./testing/designer {
 }
 import ./testing/mason { caption, drag, drawn_wall, finish_wall, sender_shown, take_hint }
 import ./testing/old_saves { first_save, gifted_save }
-import ./testing/shopper { choose, friends, label_of, throw_out }
+import ./testing/shopper { choose, friends, label_of, throw_house_out }
 import ./testing/visitor { all_stored, key_of, open_page, open_with_20_gifts, stored_share }
 import ./wall/samples { square }
 import ./works/catalog { houses }
@@ -128,7 +128,7 @@ test "if competing links have made 21 houses, each still opens by its link, and 
 test "friends' houses are listed in the order that they came" {
   tab = open_page(earlier: gifted_save)
   for number in [5, 2, 4, 3] { tab.visit(link_to(numbered_kiosk(number))) }
-  throw_out(tab, "Kiosk 1")
+  throw_house_out(tab, "Kiosk 1")
   for number in [1, 2] { tab.visit(link_to(numbered_kiosk(number))) }
   tab.reload()
   expect friends(tab)[1..] == [5, 2, 4, 3, 1].map(number => "Kiosk {number} from Ann")
@@ -175,7 +175,7 @@ test "a house is only thrown out after a yes, and its namesake stays" {
 test "a house's wall and label are thrown out with it" {
   tab = open_tab(link_to(zoes_kiosk))
   finish_wall(tab)
-  throw_out(tab, "Zoë's Kiosk")
+  throw_house_out(tab, "Zoë's Kiosk")
   expect not all_stored(tab).any((key, text) => (key + text).contains(zoes_kiosk.id()))
   tab.visit(link_to(zoes_kiosk))
   expect tab.is_disabled("Start over") and label_of(tab, zoes_kiosk.id()) == "8 bricks in 3 parcels"
@@ -183,7 +183,7 @@ test "a house's wall and label are thrown out with it" {
 
 test "throwing out one of 20 friends' houses makes room for another" {
   tab = open_with_20_gifts()
-  throw_out(tab, "Kiosk 7")
+  throw_house_out(tab, "Kiosk 7")
   tab.visit(link_to(zoes_kiosk))
   expect caption(tab).starts_with("Zoë's Kiosk") and friends(tab).size == 20
 }
@@ -198,7 +198,7 @@ test "Undo doesn't carry one house's work to another, when a house goes or comes
   take_hint(tab)
   tab.visit(copy_of_shed)
   take_hint(tab)
-  throw_out(if each(false, true) { tab } else { other }, "Zoë's Kiosk")
+  throw_house_out(if each(false, true) { tab } else { other }, "Zoë's Kiosk")
   expect caption(tab) == "The Potting Shed: 1 of 8 bricks laid" and tab.is_disabled("Undo")
   take_hint(tab)
   tab.visit(copy_of_shed)
@@ -215,7 +215,7 @@ test "a yes about a house that another tab has thrown out does nothing to the on
 
   (question, yes) = each(("Check", "Rub them out"), ("Start over", "Clear the wall"))
   tab.click(question)
-  throw_out(other, "Zoë's Kiosk")
+  throw_house_out(other, "Zoë's Kiosk")
   before = all_stored(tab)
   tab.click(yes)
   expect all_stored(tab) == before and caption(tab).starts_with("The Potting Shed")

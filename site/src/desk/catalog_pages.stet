@@ -4,6 +4,7 @@ import widgets/dialog
 import ../drafting
 import ../job
 import ../lost_work
+import ../mailbox
 import ../saving/losses { catalog_notice_of }
 import ../scene/scene { Scene }
 import ../works/catalog { House }
@@ -81,7 +82,7 @@ action ask_to_throw_out(id: Text, name: Text) {
     decline: "Keep it",
     is_destructive: true,
   )
-  if agrees { job.throw_out(id) }
+  if agrees { mailbox.throw_out(id) }
 }
 
 view ThrowOut(id: Str, name: Str) {

@@ -5,7 +5,7 @@ import ../testing/damage { all_lost, notices, part_lost, wall_lost }
 import ../testing/designer { go_to_board }
 import ../testing/mason { caption, drag, take_hint }
 import ../testing/old_saves { first_save, labeled_save }
-import ../testing/shopper { choose, order, throw_out }
+import ../testing/shopper { choose, order, throw_house_out }
 import ../testing/visitor {
   Device, draft_key, earlier_key, key_of, notes_key, open_page, opened_key,
 }
@@ -89,7 +89,7 @@ test "whatever is done, a notice about the whole save stays, and once dismissed 
         :open => choose(tab, "The Tollhouse")
         :board => go_to_board(tab)
         :link => tab.visit(link_to(zoes_kiosk))
-        :throw_out => throw_out(tab, zoes_kiosk.words.name)
+        :throw_out => throw_house_out(tab, zoes_kiosk.words.name)
         :order => order(tab, "Small")
         :other_tab => take_hint(open_tab("/"))
       }

@@ -32,6 +32,10 @@ view PassItOn() {
     "Pass it on"
   </button>
   if @shows_form {
-    <MailForm words={edit @words} wrapped={job.passed_on(@words)} on.close={@shows_form = false}/>
+    <MailForm
+      words={edit @words}
+      wrapped={mailbox.passed_on(@words)}
+      on.close={@shows_form = false}
+    />
   }
 }

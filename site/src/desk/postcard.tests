@@ -9,7 +9,7 @@ import ../testing/designer {
 }
 import ../testing/mason { caption, clear_wall, drawn_wall, finish_wall, sender_shown }
 import ../testing/old_saves { first_save }
-import ../testing/shopper { choose, friends, label_of, order, throw_out }
+import ../testing/shopper { choose, friends, label_of, order, throw_house_out }
 import ../testing/visitor { all_stored, key_of, open_page }
 import ../works/catalog { houses }
 
@@ -104,7 +104,7 @@ test "a friend's house goes on without the postcard that it came with, and can g
   finish_wall(ben)
   link = pass_it_on(ben, Words { name: "Zoë's Kiosk", sender: "Ben", message: "Your turn" })
   expect postcard(ben)[..2] == ["Tea at 4", "— 美咲"]
-  throw_out(ben, "Zoë's Kiosk")
+  throw_house_out(ben, "Zoë's Kiosk")
 
   tab = open_tab(link)
   expect caption(tab).starts_with("Zoë's Kiosk:") and sender_shown(tab) == "from Ben"
@@ -168,7 +168,12 @@ test "the form isn't left open over another finished house, or one that a link b
   finish_wall(tab)
   tab.click("Pass it on")
   expect fields(tab) == ["Zoë's Kiosk", "", ""]
-  if each(false, true) { tab.visit(link_to(zoes_kiosk)) } else { throw_out(other, "Zoë's Kiosk") }
+  if each(false, true) {
+    tab.visit(link_to(zoes_kiosk))
+  } else {
+    throw_house_out(other, "Zoë's Kiosk")
+  }
+
   expect not shows_form(tab) and tab.is_visible("Pass it on")
 }
 

@@ -3,7 +3,7 @@ import ../mail/presents { link_to, zoes_kiosk, zoes_words }
 import ../testing/damage { notices }
 import ../testing/mason { caption, clear_wall }
 import ../testing/old_saves { first_save, gifted_save }
-import ../testing/shopper { choose, friends, label_of, throw_out }
+import ../testing/shopper { choose, friends, label_of, throw_house_out }
 import ../testing/visitor { notes_key, open_page }
 
 with test_tabs
@@ -30,7 +30,7 @@ test "friends' houses from an earlier save open whole, and their links still lea
 
 test "a house from an earlier save stays thrown out, and its link brings it back bare" {
   tab = open_page(earlier: gifted_save)
-  throw_out(tab, "Zoë's Kiosk")
+  throw_house_out(tab, "Zoë's Kiosk")
   tab.reload()
   expect friends(tab) == ["Kiosk 1 from Ann"] and notices(tab) == []
   tab.visit(link_to(zoes_kiosk))

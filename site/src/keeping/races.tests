@@ -6,7 +6,7 @@ import ../testing/damage { notices }
 import ../testing/designer { go_to_board }
 import ../testing/mason { clear_wall, finish_wall, take_hint }
 import ../testing/old_saves { first_save }
-import ../testing/shopper { catalog_shown, choose, order, throw_out }
+import ../testing/shopper { catalog_shown, choose, order, throw_house_out }
 import ../testing/visitor { all_stored, draft_key, open_page }
 
 with test_tabs
@@ -35,7 +35,7 @@ fn carry_out(tab: BrowserTab, job: Job) {
     }
     :take_in => tab.visit(link_to(numbered_kiosk(3)))
     :take_in_another => tab.visit(link_to(numbered_kiosk(4)))
-    :throw_out => throw_out(tab, "Kiosk 2")
+    :throw_out => throw_house_out(tab, "Kiosk 2")
     :design => {
       go_to_board(tab)
       tab.type("Width", "8")

@@ -35,7 +35,7 @@ pub fn friends(tab: BrowserTab) -> List<Text> {
   List.filled_by(names.size, i => "{names[i]} {senders[i]}")
 }
 
-pub fn throw_out(tab: BrowserTab, name: Str) {
+pub fn throw_house_out(tab: BrowserTab, name: Str) {
   for button in ["Catalog", "Throw out {name}", "Throw it out", "Close"] { tab.click(button) }
 }
 
