@@ -3,7 +3,7 @@ import widgets/dialog
 import widgets/toasts
 import widgets/tooltips
 import ./advice
-import ./commands
+import ./wall_commands
 import ./desk/board { Board }
 import ./desk/catalog_pages { CatalogPages }
 import ./desk/draft_notes { DraftSlips, Standing }
@@ -36,7 +36,9 @@ view Page() {
   <div
     class="page light"
     on.pointerup={easel.note_release(event)}
-    on.keydown={if drafting.is_open { draft_commands.press(event) } else { commands.press(event) }}
+    on.keydown={
+      if drafting.is_open { draft_commands.press(event) } else { wall_commands.press(event) }
+    }
   >
     <Textures/>
     // A delivery closes the catalog and the help, which would hide it.

@@ -1,11 +1,10 @@
 // Designing from the keyboard.
 import widgets/shortcuts { Command }
-import ./commands { after_arrow, unlisted, within_plan }
 import ./design/gestures { Pen }
 import ./drafting
+import ./keyboard { arrow_cursor, length_keys, parcel_keys }
 import ./pencil
-import ./wall/puzzle { letter }
-import ./wall/shapes { Square, longest_brick }
+import ./wall/shapes { Square }
 import ./works/packing { most_parcels }
 
 pub type Action = lay(length: Int) | color(parcel: Int) | next_pen | put_down | undo | redo
@@ -18,16 +17,11 @@ pub const general: List<Command<Action>> = [
 ]
 
 const available = general
-  + List.filled_by(longest_brick, i => unlisted(Action.lay(i + 1), "{i + 1}"))
-  + List.filled_by(most_parcels, it => unlisted(Action.color(it), letter(it).lower_ascii()))
+  + length_keys(length => Action.lay(length))
+  + parcel_keys(most_parcels, parcel => Action.color(parcel))
 
 var listener = shortcuts.Listener()
-var last_square: Square? = none
-
-// The square that the keys act on. There's none until an arrow key is pressed.
-pub live cursor = @last_square.map(square => within_plan(drafting.current.facade.plan(), square))
-
-pub fn hide_cursor() { @last_square = none }
+pub live cursor = arrow_cursor(() => drafting.current.facade.plan())
 
 pub fn press(event: KeyEvent) {
   chosen = @listener.press(event, available) else return
@@ -46,8 +40,8 @@ pub fn press_on_draft(event: KeyEvent) {
   if event.key is " " | "Enter" {
     if not event.repeat { use_pen() }
   } else {
-    @last_square = after_arrow(@cursor, event.key) else return
-    if @cursor is some(square) { pencil.extend_gesture(square) }
+    if not @cursor.move_by(event.key) { return }
+    if @cursor.square is some(square) { pencil.extend_gesture(square) }
   }
 
   event.prevent_default()
@@ -55,7 +49,7 @@ pub fn press_on_draft(event: KeyEvent) {
 
 // A window or a door takes two presses, at opposite corners.
 fn use_pen() {
-  square = @cursor else return
+  square = @cursor.square else return
   if pencil.gesture is none {
     pencil.begin_gesture(square, pencil.pen)
     if pencil.pen is :window | :door { return }
@@ -65,7 +59,7 @@ fn use_pen() {
 }
 
 fn lay_brick(length: Int) {
-  square = @cursor else return
+  square = @cursor.square else return
   pencil.begin_gesture(square, :lay)
   pencil.extend_gesture(Square { ..square, column: square.column + length - 1 })
   pencil.end_gesture()

@@ -1,6 +1,6 @@
 // The picture of the house, and the pointer's work on it.
 import ../advice
-import ../commands
+import ../wall_commands
 import ../hand
 import ../job
 import ../play/strokes { Spot }
@@ -15,15 +15,15 @@ import ./hint_chalk { HintChalk }
 pub view Board() {
   <Easel
     aria-label="The wall"
-    spoken={commands.cursor.map(square => spoken(square)) else ""}
-    on.keydown={commands.press_on_wall(event)}
-    on.pointerdown={commands.hide_cursor()}
+    spoken={wall_commands.cursor.square.map(square => spoken(square)) else ""}
+    on.keydown={wall_commands.press_on_wall(event)}
+    on.pointerdown={wall_commands.cursor.hide()}
   >
     <Scene house={job.house} sheet={hand.preview} is_finished={job.is_finished}>
       if hand.stroke is none { <Faults/> }
       if advice.shown is some(hint) { <HintChalk hint={hint}/> }
-      if commands.cursor is some(square) {
-        <Aim spot={commands.spot_on(square)}/>
+      if wall_commands.cursor.square is some(square) {
+        <Aim spot={wall_commands.spot_on(square)}/>
         <Cursor square={square}/>
       }
       <Pad

@@ -16,15 +16,15 @@ pub view DrawingBoard() {
 
   <Easel
     aria-label="The draft"
-    spoken={draft_commands.cursor.map(square => spoken(pencil.preview, square)) else ""}
+    spoken={draft_commands.cursor.square.map(square => spoken(pencil.preview, square)) else ""}
     on.keydown={draft_commands.press_on_draft(event)}
-    on.pointerdown={draft_commands.hide_cursor()}
+    on.pointerdown={draft_commands.cursor.hide()}
   >
     <Plot plan={plan} roof={pencil.preview.facade.roof} is_finished={false}>
       <DraftMasonry draft={pencil.preview}/>
       <Openings plan={plan}/>
       if pencil.gesture is none { <Marks/> }
-      if draft_commands.cursor is some(square) {
+      if draft_commands.cursor.square is some(square) {
         <Aim square={square}/>
         <Cursor square={square}/>
       }

@@ -1,6 +1,6 @@
 import widgets/dialog
 import widgets/shortcuts
-import ../commands
+import ../wall_commands
 import ../draft_commands
 import ../drafting
 
@@ -29,7 +29,7 @@ view MasonsTools() {
     "With the focus on the wall, the arrows move about it, Space uses the tool, and 1 to 4 "
     "lay a brick. A letter picks up its slip."
   </p>
-  <shortcuts.Sheet commands={commands.general}/>
+  <shortcuts.Sheet commands={wall_commands.general}/>
 }
 
 view DesignersTools() {
