@@ -26,7 +26,7 @@ body {
     var(--desk);
 }
 
-:where(main, header, .order-form) :is(h1, h2, h3, p) { margin: 0 }
+:where(main, header, .offer) :is(h1, h2, h3, p) { margin: 0 }
 
 /* Each parcel's color is light enough for its letter to be read in ink. */
 [data-parcel="A"] { --parcel: #dd7054 }

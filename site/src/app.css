@@ -7,7 +7,7 @@ h1 { margin-right: auto; font: italic 700 28px / 1.2 var(--font-heading); color:
 main { display: grid; grid-template-columns: minmax(0, 1fr) 440px; gap: 20px; align-items: start }
 aside { display: flex; flex-direction: column; align-self: stretch; gap: 14px }
 
-.designing { --under-board: 46px }
+.designing { --under-easel: 46px }
 .site { padding: 10px 12px 12px; border-radius: 4px; background: var(--paper); box-shadow: var(--lifted) }
 .caption { display: flex; align-items: baseline; justify-content: space-between; gap: 8px; margin: 0 2px 8px }
 h2 { overflow-wrap: anywhere; font: 700 20px / 1.3 var(--font-heading) }

@@ -3,8 +3,6 @@ import widgets/dialog
 import widgets/toasts
 import widgets/tooltips
 import ./advice
-import ./wall_commands
-import ./desk/board { Board }
 import ./desk/catalog_pages { CatalogPages }
 import ./desk/draft_notes { DraftSlips, Standing }
 import ./desk/draft_toolbar { DraftToolbar, Measurements }
@@ -18,12 +16,14 @@ import ./desk/rules_note { RulesNote }
 import ./desk/slips { Slips }
 import ./desk/status { Status }
 import ./desk/toolbar { Toolbar }
+import ./desk/wall_picture { WallPicture }
 import ./draft_commands
 import ./drafting
 import ./job
 import ./lost_work
 import ./mailbox
 import ./scene/landscape { Textures }
+import ./wall_commands
 
 // Start over clears a wall or a draft only with the player's consent.
 claim before job.start_over() { dialog.confirm returned true }
@@ -54,7 +54,7 @@ view Building() {
   <main>
     <section class="site">
       <Caption/>
-      <Board/>
+      <WallPicture/>
       <Status/>
       <Toolbar/>
     </section>

@@ -42,7 +42,7 @@ test "the rules are on the desk, except while a hint is" {
 test "the rules say what the = beside a newcomer's first brick means" {
   tab = open_tab("/")
   take_hint(tab)
-  expect tab.count(css(".board .implied-tie")) > 0
+  expect tab.count(css(".easel .implied-tie")) > 0
   expect tab.is_visible("= means that no joint can go there.")
 }
 

@@ -8,7 +8,7 @@ with test_tabs
 const desktop = Device { width: 1280, height: 800, has_touch: false }
 const phone = Device { width: 390, height: 664, has_touch: true }
 
-const board = css(".board")
+const easel = css(".easel")
 
 // Presses a point of the window, which has to be on the target.
 fn press_at(tab: BrowserTab, device: Device, target: Str, point: (F64, F64)) {
@@ -42,12 +42,12 @@ test "a double click opens a house bare, and a double tap opens a blank draft" {
   (tab, point) = aim_at(device, ["Catalog"], button)
   press_at(tab, device, button, point)
   wait(120ms)
-  press_at(tab, device, board, point)
+  press_at(tab, device, easel, point)
   expect tab.is_disabled("Undo") and tab.is_disabled("Start over")
   if device == desktop {
     wait(1s)
     drag(tab, 0, 0, 1)
-    expect caption(tab).starts_with("Thimble Cottage") and tab.count(css(".board .brick")) == 1
+    expect caption(tab).starts_with("Thimble Cottage") and tab.count(css(".easel .brick")) == 1
   }
 }
 
@@ -73,7 +73,7 @@ test "whichever button uncovers a wall, a second press there leaves it unmarked"
   press_at(tab, device, button, point)
   before = all_stored(tab)
   wait(120ms)
-  press_at(tab, device, board, point)
+  press_at(tab, device, easel, point)
   expect all_stored(tab) == before
 }
 
@@ -85,7 +85,7 @@ test "a second press counts just when it's elsewhere, or over half a second late
   (tab, (x, y)) = aim_at(device, ["Catalog"], "Open Gannet Light")
   press_at(tab, device, "Open Gannet Light", (x, y))
   wait(delay)
-  press_at(tab, device, board, (x + drift, y))
+  press_at(tab, device, easel, (x + drift, y))
   expect tab.is_disabled("Undo") == not counts
 }
 
@@ -94,7 +94,7 @@ test "quick taps on the wall itself all count, even after one that just missed i
   tab.click("Joint")
   wall = tab.bounding_box(css(".pad"))
   x = wall.x + wall.width / 6.0
-  for y in [wall.y - 5.0, wall.y + 5.0, wall.y + 5.0] { press_at(tab, desktop, board, (x, y)) }
+  for y in [wall.y - 5.0, wall.y + 5.0, wall.y + 5.0] { press_at(tab, desktop, easel, (x, y)) }
   for _ in 0..2 { tab.click("Undo") }
   expect tab.is_disabled("Undo") and tab.is_disabled("Start over")
 }

@@ -17,7 +17,7 @@ test "the Kiosk can be drawn, and is still on the board after a reload" {
   tab.reload()
   expect saved_draft(tab) == kiosk
   expect drawn_wall(tab, columns: 7, rows: 3) == "BbbCccc/A.Bbb.C/AaaaB.C"
-  expect tab.texts(css(".board .stamp")) == ["A4", "B1", "C1"]
+  expect tab.texts(css(".easel .stamp")) == ["A4", "B1", "C1"]
   expect tab.attribute(css(".window"), "transform") == "translate(48 38)"
   expect tab.attribute(css(".door"), "transform") == "translate(240 38)"
 }
@@ -25,7 +25,7 @@ test "the Kiosk can be drawn, and is still on the board after a reload" {
 test "a finger draws too, unless it's interrupted" {
   tab = open_tab("/")
   go_to_board(tab)
-  scene = css(".board .scene")
+  scene = css(".easel .scene")
   tab.finger_down(scene, 20.0, 57.0)
   tab.finger_move(scene, 120.0, 57.0)
   is_interrupted = each(false, true)
@@ -73,7 +73,7 @@ test "designing leaves the walls alone, even when their keys are pressed" {
   walls = all_stored(tab)
   go_to_board(tab)
   tab.type("Width", "8")
-  for key in ["ctrl+z", "ctrl+z"] { tab.press_in(css(".board"), key) }
+  for key in ["ctrl+z", "ctrl+z"] { tab.press_in(css(".easel"), key) }
   expect all_stored(tab).filter((key, _) => key != draft_key) == walls
   if each(false, true) { tab.click("Back to building") } else { choose(tab, "The Potting Shed") }
   expect caption(tab) == "The Potting Shed: 1 of 8 bricks laid"

@@ -22,7 +22,7 @@ fn sheet_in(tab: BrowserTab, id: Str) -> Sheet {
 }
 
 fn walk_to(tab: BrowserTab, row: Int, column: Int) {
-  tab.focus(css(".board"))
+  tab.focus(css(".easel"))
   for _ in 0..=row { tab.press("down") }
   for _ in 0..column { tab.press("right") }
 }

@@ -209,7 +209,7 @@ test "a yes about a house that another tab has thrown out does nothing to the on
   (tab, other) = (open_tab("/"), open_tab("/"))
   for link in ["/", link_to(zoes_kiosk)] {
     tab.visit(link)
-    tab.press_in(css(".board"), "up")
+    tab.press_in(css(".easel"), "up")
     tab.press("1")
   }
 

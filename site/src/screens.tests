@@ -100,7 +100,7 @@ test "the longest words fit a phone" {
   tab.resize(320, 640)
   expect caption(tab).starts_with(longest_words.name)
     and sender_shown(tab) == "from {longest_words.sender}"
-  wall = tab.bounding_box(css(".board"))
+  wall = tab.bounding_box(css(".easel"))
   for box in tab.bounding_boxes(css(".caption :is(h2, .sender, .count)")) {
     expect box.x >= 0.0 and box.x + box.width <= 320.0 and box.y + box.height <= wall.y
   }

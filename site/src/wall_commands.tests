@@ -5,7 +5,7 @@ with test_tabs
 
 test "the keys lay, color, draw joints and undo" {
   tab = open_tab("/")
-  tab.focus(css(".board"))
+  tab.focus(css(".easel"))
   for key in ["down", "up", "b", "2", "down", "right", "right", "t", "space"] { tab.press(key) }
 
   expect drawn_wall(tab) == "Bb..../Bbb.../....../......"
@@ -16,7 +16,7 @@ test "the keys lay, color, draw joints and undo" {
 
 test "the key 1 lays a 1 in place of a longer brick" {
   tab = open_tab("/")
-  tab.focus(css(".board"))
+  tab.focus(css(".easel"))
   for key in ["down", "down", "down", "down", "c", "3", "1"] { tab.press(key) }
 
   expect drawn_wall(tab) == "....../....../....../C....."

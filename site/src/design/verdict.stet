@@ -10,7 +10,7 @@ import ../works/packing { fullest_parcel }
 import ./draft { Draft }
 
 // The places and the parcels that are plainly at fault.
-pub data Faults {
+pub data PlainFaults {
   has_no_wall: Bool = false,
   bare: List<Span> = [],
   uncolored: List<Span> = [],
@@ -21,13 +21,13 @@ pub data Faults {
 }
 
 // `unclear` has the bricks that hints can't lay.
-pub type Verdict = faulty(Faults) | unclear(List<Span>) | ready
+pub type Verdict = faulty(PlainFaults) | unclear(List<Span>) | ready
 
 pub fn judge(draft: Draft) -> Verdict {
   claim if result == :ready { is_the_only_answer(draft.wall(), draft.puzzle()) }
 
   faults = plain_faults(draft)
-  if faults != Faults {} { return :faulty(faults) }
+  if faults != PlainFaults {} { return :faulty(faults) }
   (puzzle, wall) = (draft.puzzle(), draft.wall())
   if not is_rebuilt(puzzle, wall) { panic("a draft with no plain fault keeps the rules") }
   unlaid = beyond_hints(puzzle, wall)
@@ -52,9 +52,9 @@ fn beyond_hints(puzzle: Puzzle, wall: [Brick]) -> List<Brick> {
   unlaid
 }
 
-fn plain_faults(draft: Draft) -> Faults {
+fn plain_faults(draft: Draft) -> PlainFaults {
   (bare, parcels) = (draft.bare_squares(), draft.parcels())
-  Faults {
+  PlainFaults {
     has_no_wall: bare.is_empty() and draft.pieces.is_empty(),
     bare: bare.map(square => square.span()),
     uncolored: draft.spans_of(none),
@@ -75,7 +75,7 @@ fn stacked_joints(draft: Draft) -> List<Seam> {
 }
 
 // A sentence for each kind of fault.
-pub fn Faults.in_words(self) -> List<Text> {
+pub fn PlainFaults.in_words(self) -> List<Text> {
   var lines = List<Text>()
   if @has_no_wall { lines.push("There's no wall left to lay a brick on.") }
   if not @bare.is_empty() {

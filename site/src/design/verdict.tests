@@ -14,28 +14,28 @@ test "the Kiosk is ready" { expect judge(kiosk) == :ready }
 
 test "a wider Kiosk has three bare squares, and its bricks' ends aren't joints yet" {
   bare: List<Span> = [span(0, 7, 8), span(1, 7, 8), span(2, 7, 8)]
-  expect judge(kiosk.resized(8, 3)) == :faulty(Faults { bare })
+  expect judge(kiosk.resized(8, 3)) == :faulty(PlainFaults { bare })
 }
 
 test "both of two stacked joints are at fault" {
   expect judge(with_bricks(kiosk, "\n..BBb"))
-    == :faulty(Faults { stacked: [seam(0, 3), seam(1, 3)] })
+    == :faulty(PlainFaults { stacked: [seam(0, 3), seam(1, 3)] })
 }
 
 test "a parcel is at fault if it's split or unstamped, and a brick if it's uncolored" {
-  expect judge(with_bricks(kiosk, "\nC")) == :faulty(Faults { split: [2] })
-  expect judge(kiosk.without_stamp(square(2, 4))) == :faulty(Faults { unstamped: [1] })
-  expect judge(with_bricks(kiosk, "\nX")) == :faulty(Faults { uncolored: [span(1, 0, 1)] })
+  expect judge(with_bricks(kiosk, "\nC")) == :faulty(PlainFaults { split: [2] })
+  expect judge(kiosk.without_stamp(square(2, 4))) == :faulty(PlainFaults { unstamped: [1] })
+  expect judge(with_bricks(kiosk, "\nX")) == :faulty(PlainFaults { uncolored: [span(1, 0, 1)] })
 }
 
 test "a parcel may have five bricks, but not six" {
   expect judge(kiosk_with("AaaCccc\nA.Aaa.C\nAaaaA.C")) is not :faulty(_)
-  expect judge(kiosk_with("AaaAaaa\nA.Aaa.C\nAaaaA.C")) == :faulty(Faults { overfull: [0] })
+  expect judge(kiosk_with("AaaAaaa\nA.Aaa.C\nAaaaA.C")) == :faulty(PlainFaults { overfull: [0] })
 }
 
 test "a house that's all window has no parcel to mail" {
   glass = kiosk.with_opening(Opening { is_door: false, top: 0, left: 0, bottom: 3, right: 7 })
-  expect judge(glass) == :faulty(Faults { has_no_wall: true })
+  expect judge(glass) == :faulty(PlainFaults { has_no_wall: true })
 }
 
 test "each kind of fault gets a sentence" {

@@ -25,7 +25,7 @@ test "the Kiosk is ready, until it's widened" {
   tab.type("Width", "8")
   expect standing(tab) == ["Not ready yet", "3 squares are bare."]
   expect marks_just(tab, "bare", [(0, 7, 8), (1, 7, 8), (2, 7, 8)])
-  expect slips_shown(tab) == "A41 B133 C141" and tab.count(css(".board .stamp")) == 3
+  expect slips_shown(tab) == "A41 B133 C141" and tab.count(css(".easel .stamp")) == 3
   tab.click("Undo")
   expect standing(tab)[0] == "Ready to mail"
 }

@@ -25,7 +25,7 @@ fn is_second_half(press: PointerEvent) -> Bool {
 
 // Holds the picture and takes the focus. `spoken` describes the cursor's square to a screen reader.
 pub view Easel(spoken: Str, children: view(), ...div) {
-  <div class="board" role="application" tabindex="0" on.pointerup={event.stop_propagation()} ...>
+  <div class="easel" role="application" tabindex="0" on.pointerup={event.stop_propagation()} ...>
     children()
     <p class="sr-only" aria-live="polite">{spoken}</p>
   </div>

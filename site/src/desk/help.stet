@@ -1,8 +1,8 @@
 import widgets/dialog
 import widgets/shortcuts
-import ../wall_commands
 import ../draft_commands
 import ../drafting
+import ../wall_commands
 
 pub view Help(on.close) {
   <dialog.Dialog class="help" aria-label="Controls" on.close={on.close()}>

@@ -2,8 +2,8 @@
 import browser
 import widgets/dialog
 import widgets/toasts
-import ../mail/gifts { Gift, Words, is_message, is_name, longest_message, longest_name }
 import ../mail/formats { write_link }
+import ../mail/gifts { Gift, Words, is_message, is_name, longest_message, longest_name }
 
 // `wrapped` is the house with these words, or none if they won't do. A link is only shown for as
 // long as it matches that.

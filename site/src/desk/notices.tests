@@ -65,8 +65,8 @@ test "every notice of lost work appears on the screen, however far the page has 
   tab.reload()
   expect is_on_screen(tab, alerts, width, height)
   tab.click("Catalog")
-  expect tab.count(css(".order-form [role=status]"), showing: "Send for another") == 1
-  expect is_on_screen(tab, css(".order-form [role=status]"), width, height)
+  expect tab.count(css(".offer [role=status]"), showing: "Send for another") == 1
+  expect is_on_screen(tab, css(".offer [role=status]"), width, height)
 }
 
 type Step = other_tab | order | open | mark | undo | board | link | throw_out

@@ -1,4 +1,4 @@
-.order-form {
+.offer {
   display: flex;
   flex-wrap: wrap;
   align-items: baseline;
@@ -10,4 +10,4 @@
 h3 { font: 700 16px var(--font-heading) }
 p { flex: 1 1 15em; font: 14px var(--font-typed) }
 .buttons { display: flex; gap: 6px }
-.order-form :global(button) { background: var(--desk) }
+.offer :global(button) { background: var(--desk) }

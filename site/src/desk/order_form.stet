@@ -24,7 +24,7 @@ pub view OrderForm(on.arrive) {
 
     size = @wanted else return
     given_up = copy job.order_underway
-    order = await pack(size)
+    order = await pack_order(size)
 
     // Another tab may have worked on the old order meanwhile.
     if job.order_underway != given_up and not await may_replace_order() {
@@ -59,7 +59,7 @@ fn may_replace_order() -> Bool {
   )
 }
 
-fn pack(size: OrderSize) -> Order {
+fn pack_order(size: OrderSize) -> Order {
   model = houses[size.first_model + Random.below(models_per_size)]
   var workshop = Workshop(model.puzzle.plan, size.parcel_size, Random.below(1_000_000_000))
   loop {

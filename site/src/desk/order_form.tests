@@ -25,7 +25,7 @@ test "the three sizes stay on one line on a phone, even while one is being packe
     if is_packing { tab.click("Large") }
     tops = ["Small", "Medium", "Large"].map(size => tab.bounding_box(size).y)
     expect tops.all(top => top == tops[0])
-    expect not tab.overflows_horizontally(css(".order-form:has([aria-busy])"))
+    expect not tab.overflows_horizontally(css(".offer:has([aria-busy])"))
     expect tab.is_visible("Packing your parcels…") == is_packing
   }
 }

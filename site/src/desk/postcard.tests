@@ -28,7 +28,7 @@ fn postcard(tab: BrowserTab) -> List<Text> { tab.texts(css(".postcard :is(p, but
 // The slips, and the place of each one's stamp on the wall.
 fn puzzle_shown(tab: BrowserTab) -> List<Text> {
   [slips_shown(tab)] + tab.texts(css(".slip b")).map(name => {
-    tab.attribute(css(".board g:has(> .stamp[data-parcel={name}])"), "transform")
+    tab.attribute(css(".easel g:has(> .stamp[data-parcel={name}])"), "transform")
       else panic("a stamp has a place")
   })
 }
@@ -199,7 +199,7 @@ test "the largest house is passed on from a phone, and outlasts a reload when it
   tab = open_tab(pass_it_on(ann, words), browser: "friend")
   tab.reload()
   expect caption(tab).starts_with(words.name) and tab.is_disabled("Start over")
-  expect puzzle_shown(tab) == puzzle_shown(ann) and tab.count(css(".board .roof")) == 3
+  expect puzzle_shown(tab) == puzzle_shown(ann) and tab.count(css(".easel .roof")) == 3
 }
 
 test "the Shed is always passed on by the same link, and arrives under the same key" {

@@ -2,8 +2,8 @@
 import ../saving/saves { Saved }
 import ../works/catalog { House, houses }
 import ../works/orders { order_id }
-import ./gifts { Gift, Words }
 import ./formats { link_reads_back, write_link, read_link }
+import ./gifts { Gift, Words }
 
 pub fn pass_on(saved: Saved, house: House, words: Words) -> Gift? {
   claim (result is not none) == words.can_be_mailed()

@@ -2,7 +2,7 @@
 import test_tabs { BrowserTab, css }
 
 pub fn point(tab: BrowserTab, row: Int, column: Int) {
-  tab.point_at(css(".board .scene"), F64(column * 48 + 20), F64(row * 38 + 19))
+  tab.point_at(css(".easel .scene"), F64(column * 48 + 20), F64(row * 38 + 19))
 }
 
 pub fn drag(tab: BrowserTab, row: Int, from: Int, to: Int) {
@@ -23,7 +23,7 @@ pub fn drawn_wall(tab: BrowserTab, columns: Int = 6, rows: Int = 4) -> Text {
   var picture = List.filled(rows, List.filled(columns, u8('.')))
   for name in "ABCDEX".bytes {
     filter = if name == 'X' { ":not([data-parcel])" } else { "[data-parcel={Char(name)}]" }
-    bricks = css(".board .brick{filter} .mortar")
+    bricks = css(".easel .brick{filter} .mortar")
     if tab.count(bricks) == 0 { continue }
     for box in tab.bounding_boxes(bricks) {
       (row, start) = (nearest((box.y - wall.y) / height), nearest((box.x - wall.x) / width))
@@ -68,12 +68,12 @@ pub fn sender_shown(tab: BrowserTab) -> Text? { tab.texts(css(".caption .sender"
 
 // Presses each key in turn, with the focus on the wall or the draft.
 pub fn press_all(tab: BrowserTab, keys: Str) {
-  tab.focus(css(".board"))
+  tab.focus(css(".easel"))
   for key in keys.words() { tab.press(key) }
 }
 
 // What a screen reader is told of the cursor's square.
-pub fn spoken(tab: BrowserTab) -> Text { tab.texts(css(".board .sr-only")).join("") }
+pub fn spoken(tab: BrowserTab) -> Text { tab.texts(css(".easel .sr-only")).join("") }
 
 pub fn tool_in_hand(tab: BrowserTab) -> Text {
   tab.texts(css(".tools [aria-pressed=true]")).join("")

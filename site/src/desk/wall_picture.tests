@@ -21,7 +21,7 @@ test "drawing a joint and painting up to it lays a brick" {
   tab = open_tab("/")
   tab.click("Joint")
   tap(tab, 1, 3)
-  expect tab.attribute(css(".board .joints .joint"), "d") == "M144 41v32"
+  expect tab.attribute(css(".easel .joints .joint"), "d") == "M144 41v32"
   tab.click("Parcel A")
   drag(tab, 1, 3, 5)
   expect drawn_wall(tab) == "....../BbbAaa/....../......"
@@ -33,7 +33,7 @@ test "ruling out a joint leaves nothing of the brick that the first tap laid" {
   tap(tab, 0, 4)
   expect drawn_wall(tab) == "Aaaa../....../....../......"
   tap(tab, 0, 4)
-  expect tab.count(css(".board .tie")) == 1
+  expect tab.count(css(".easel .tie")) == 1
   tab.click("Check")
   expect tab.is_visible("Every mark so far is right.")
 }
@@ -41,7 +41,7 @@ test "ruling out a joint leaves nothing of the brick that the first tap laid" {
 test "the right button draws a joint with any tool" {
   tab = open_tab("/")
   point(tab, 1, 3)
-  tab.right_click(css(".board .scene"))
+  tab.right_click(css(".easel .scene"))
   expect drawn_wall(tab) == "....../Bbb.../....../......"
 }
 
@@ -61,7 +61,7 @@ test "a stroke is one step to undo, and so is starting over" {
 
 test "a touch that's interrupted, or joined by another finger, lays nothing" {
   tab = open_tab("/")
-  scene = css(".board .scene")
+  scene = css(".easel .scene")
   tab.finger_down(scene, 20.0, 57.0)
   tab.finger_move(scene, 120.0, 57.0)
   expect drawn_wall(tab) == "....../Bbb.../....../......"
@@ -116,16 +116,16 @@ test "loose paint, ties and the ties that a joint implies are drawn where they b
 
   tab.click("Parcel C")
   tap(tab, 2, 3)
-  expect tab.attribute(css(".board .implied-tie"), "d") == "M186 54h12m-12 6h12"
-  expect tab.attribute(css(".board .tie"), "d") == "M90 130h12m-12 6h12"
-  expect tab.attribute(css(".board .blank[x='144'][y='76']"), "data-parcel") == "C"
+  expect tab.attribute(css(".easel .implied-tie"), "d") == "M186 54h12m-12 6h12"
+  expect tab.attribute(css(".easel .tie"), "d") == "M90 130h12m-12 6h12"
+  expect tab.attribute(css(".easel .blank[x='144'][y='76']"), "data-parcel") == "C"
 }
 
 test "a joint goes on the nearer side of the square that's tapped" {
   tab = open_tab("/")
   tab.click("Joint")
-  tab.point_at(css(".board .scene"), 180.0, 19.0)
+  tab.point_at(css(".easel .scene"), 180.0, 19.0)
   tab.pointer_down()
   tab.pointer_up()
-  expect tab.attribute(css(".board .joints .joint"), "d") == "M192 3v32"
+  expect tab.attribute(css(".easel .joints .joint"), "d") == "M192 3v32"
 }

@@ -1,6 +1,5 @@
 // The picture of the house, and the pointer's work on it.
 import ../advice
-import ../wall_commands
 import ../hand
 import ../job
 import ../play/strokes { Spot }
@@ -9,10 +8,11 @@ import ../scene/masonry { Joint }
 import ../scene/scene { Scene }
 import ../wall/puzzle { letter }
 import ../wall/shapes { Square }
+import ../wall_commands
 import ./easel { Cursor, Easel, Pad }
 import ./hint_chalk { HintChalk }
 
-pub view Board() {
+pub view WallPicture() {
   <Easel
     aria-label="The wall"
     spoken={wall_commands.cursor.square.map(square => spoken(square)) else ""}
@@ -20,7 +20,7 @@ pub view Board() {
     on.pointerdown={wall_commands.cursor.hide()}
   >
     <Scene house={job.house} sheet={hand.preview} is_finished={job.is_finished}>
-      if hand.stroke is none { <Faults/> }
+      if hand.stroke is none { <FaultMarks/> }
       if advice.shown is some(hint) { <HintChalk hint={hint}/> }
       if wall_commands.cursor.square is some(square) {
         <Aim spot={wall_commands.spot_on(square)}/>
@@ -61,7 +61,7 @@ fn spoken(square: Square) -> Text {
   "Row {square.row + 1}, column {square.column + 1}: {what}{beside}"
 }
 
-view Faults() {
+view FaultMarks() {
   for i, fault in job.faults key i {
     <g class="fault">
       for j, span in fault.spans key j { <path d={frame_of(span).path()}/> }
