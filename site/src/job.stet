@@ -38,7 +38,7 @@ pub live is_from_friend = @from_friends.any(it => it.id == @house.id)
 pub live puzzle = @house.puzzle
 pub live sheet = sheet_of(@house)
 
-pub live laid = @sheet.laid_bricks(@puzzle.plan)
+live laid = @sheet.laid_bricks(@puzzle.plan)
 pub live tallies = @puzzle.parcels().map(it => tally(@puzzle.slips[it], spans_of(@laid, it)))
 
 pub live delivered = @puzzle.parcels()

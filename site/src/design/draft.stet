@@ -16,11 +16,11 @@ pub fn Piece.fits(self, facade: Facade) -> Bool {
     and (@parcel is none or (@parcel is some(parcel) and 0 <= parcel < most_parcels))
 }
 
-pub fn Piece.lowered(self, rows: Int) -> Piece {
+fn Piece.lowered(self, rows: Int) -> Piece {
   Piece { ..self, span: Span { ..@span, row: @span.row + rows } }
 }
 
-pub fn has_square(pieces: [Piece], parcel: Int, square: Square) -> Bool {
+fn has_square(pieces: [Piece], parcel: Int, square: Square) -> Bool {
   pieces.any(piece => piece.parcel == parcel and piece.span.covers(square))
 }
 

@@ -27,7 +27,7 @@ pub fn Opening.cuts(self, span: Span) -> Bool {
 }
 
 // Two openings may meet at a corner, but not overlap or share an edge.
-pub fn Opening.is_clear_of(self, other: Opening) -> Bool {
+fn Opening.is_clear_of(self, other: Opening) -> Bool {
   @right < other.left
     or other.right < @left
     or @bottom < other.top
@@ -36,7 +36,7 @@ pub fn Opening.is_clear_of(self, other: Opening) -> Bool {
       and (@bottom == other.top or other.bottom == @top))
 }
 
-pub spec fn Opening.covers(self, row: Int, column: Int) -> Bool {
+spec fn Opening.covers(self, row: Int, column: Int) -> Bool {
   @top <= row < @bottom and @left <= column < @right
 }
 
@@ -50,7 +50,7 @@ pub proof fn openings_share_no_edge(facade: Facade, i: Int, j: Int, row: Int, co
   }
 }
 
-pub fn Opening.lowered(self, rows: Int) -> Opening {
+fn Opening.lowered(self, rows: Int) -> Opening {
   Opening { ..self, top: @top + rows, bottom: @bottom + rows }
 }
 

@@ -26,7 +26,7 @@ pub fn implies(plan: Plan, brick: Brick, mark: Mark) -> Bool {
   }
 }
 
-pub fn agreed_marks(plan: Plan, answers: [Brick]) -> List<Mark> {
+fn agreed_marks(plan: Plan, answers: [Brick]) -> List<Mark> {
   claim every mark in result {
     every answer in answers { implies(plan, answer, mark) }
   }

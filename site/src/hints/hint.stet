@@ -11,7 +11,7 @@ import ./survey { Survey }
 pub data Hint { survey: Survey, deduction: Deduction, dismissals: List<Dismissal> }
 
 // It leaves no place unexplained, and each reason that it gives is true.
-pub spec fn Hint.is_well_argued(self) -> Bool {
+spec fn Hint.is_well_argued(self) -> Bool {
   asker = @deduction.question.asker()
   is_whole(@dismissals, @survey, @deduction) and every it in @dismissals {
     is_justified(it, @survey, asker) and is_out_of_reach(@survey, it.span, asker)
@@ -107,7 +107,7 @@ pub fn Hint.parcel(self) -> Int? {
 }
 
 // Roughly how hard a person would find the argument.
-pub fn effort(survey: Survey, deduction: Deduction) -> Int {
+fn effort(survey: Survey, deduction: Deduction) -> Int {
   proved require deduction.follows_from(survey)
 
   searching = if deduction.question is :where_goes(_, _) { 4 } else { 0 }

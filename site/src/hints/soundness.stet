@@ -78,7 +78,7 @@ proof fn brick_ends_at_a_joint(plan: Plan, wall: [Brick], brick: Brick, end: Sea
   }
 }
 
-pub proof fn true_brick_has_no_flaw(puzzle: Puzzle, sheet: Sheet, wall: [Brick], brick: Brick) {
+proof fn true_brick_has_no_flaw(puzzle: Puzzle, sheet: Sheet, wall: [Brick], brick: Brick) {
   require keeps_rules(puzzle, wall) and is_true_of(sheet, wall) and wall.has(brick)
   claim find_flaw(puzzle, sheet, brick.span) is none
   claim is_flawless(puzzle, sheet, brick.span)
@@ -89,7 +89,7 @@ pub proof fn true_brick_has_no_flaw(puzzle: Puzzle, sheet: Sheet, wall: [Brick],
   brick_ends_at_a_joint(puzzle.plan, wall, brick, brick.span.right())
 }
 
-pub proof fn true_brick_is_free(sheet: Sheet, wall: [Brick], brick: Brick) {
+proof fn true_brick_is_free(sheet: Sheet, wall: [Brick], brick: Brick) {
   require is_true_of(sheet, wall) and wall.has(brick)
   claim sheet.is_free_for(brick.span, brick.parcel)
 
@@ -99,21 +99,6 @@ pub proof fn true_brick_is_free(sheet: Sheet, wall: [Brick], brick: Brick) {
   } by {
     paint_is_its_parcels(sheet, wall, brick, Square { row, column })
   }
-}
-
-// `spans` is all of a parcel, in the order that it's laid, and `next` is the brick whose turn it
-// is.
-pub proof fn true_brick_is_left_over(slip: Slip, spans: [Span], next: Int) {
-  require every span in spans { 0 <= span.start < span.end }
-  require follows_slip(slip, spans) and 0 <= next < spans.size
-  require not spans[next].covers(slip.stamp)
-  claim count_left(slip, spans[..next], spans[next].length()) > 0
-
-  length = spans[next].length()
-  spec listed = ([slip.stamped] + slip.others).count(it => it == length)
-  prove spans.map(it => it.end - it.start).count(it => it == length) == listed
-  spec unstamped = spans.count(it => it.length() == length and not it.covers(slip.stamp))
-  prove unstamped <= slip.others.count(it => it == length)
 }
 
 // With the claim on `agreed_marks`, this makes a deduction right if any one of its answers is.
@@ -145,7 +130,7 @@ proof fn true_brick_fills_a_laid_one(
   only_itself_fits_a_laid_brick(puzzle, sheet, laid, brick)
 }
 
-pub proof fn laid_brick_is_true(puzzle: Puzzle, sheet: Sheet, wall: [Brick], laid: Brick) {
+proof fn laid_brick_is_true(puzzle: Puzzle, sheet: Sheet, wall: [Brick], laid: Brick) {
   require completes(wall, puzzle, sheet) and sheet.is_laid(puzzle.plan, laid)
   claim wall.has(laid)
 

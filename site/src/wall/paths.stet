@@ -25,7 +25,7 @@ pub spec fn Path.joins(self, first: Span, last: Span, spans: [Span]) -> Bool {
   @is_unbroken() and @stays_in(spans) and @links[0] == first and @end() == last
 }
 
-pub spec fn are_joined(first: Span, last: Span, spans: [Span]) -> Bool {
+spec fn are_joined(first: Span, last: Span, spans: [Span]) -> Bool {
   any path: Path { path.joins(first, last, spans) }
 }
 

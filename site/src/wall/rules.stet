@@ -25,7 +25,7 @@ pub spec fn never_overlaps(bricks: [Brick]) -> Bool {
   }
 }
 
-pub spec fn staggers_joints(bricks: [Brick]) -> Bool {
+spec fn staggers_joints(bricks: [Brick]) -> Bool {
   every upper: Seam {
     every lower: Seam {
       if upper.column == lower.column and upper.row + 1 == lower.row {

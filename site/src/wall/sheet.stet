@@ -81,7 +81,7 @@ pub fn Sheet.add(edit self, mark: Mark) {
 }
 
 // Two different marks for the same place.
-pub spec fn are_rivals(mark: Mark, other: Mark) -> Bool {
+spec fn are_rivals(mark: Mark, other: Mark) -> Bool {
   match mark {
     :joint(seam) => other == :tie(seam)
     :tie(seam) => other == :joint(seam)
@@ -184,7 +184,7 @@ pub fn Sheet.paints(self, span: Span) -> List<Int> {
   parcels
 }
 
-pub spec fn Sheet.is_painted(self, brick: Brick) -> Bool {
+spec fn Sheet.is_painted(self, brick: Brick) -> Bool {
   every column in brick.span.start..brick.span.end {
     @paint(Square { row: brick.span.row, column }) == brick.parcel
   }
@@ -214,12 +214,12 @@ pub spec fn Sheet.is_run(self, plan: Plan, span: Span) -> Bool {
   @is_stretch(plan, span) and @is_closed(plan, span.left()) and @is_closed(plan, span.right())
 }
 
-pub spec fn Sheet.is_closed(self, plan: Plan, seam: Seam) -> Bool {
+spec fn Sheet.is_closed(self, plan: Plan, seam: Seam) -> Bool {
   not plan.is_inner(seam) or @line(seam) == :joint
 }
 
 // They're all runs, and they cover the wall.
-pub spec fn Sheet.are_all_runs(self, plan: Plan, runs: [Span]) -> Bool {
+spec fn Sheet.are_all_runs(self, plan: Plan, runs: [Span]) -> Bool {
   (every run in runs { @is_run(plan, run) }) and every square: Square {
     if plan.is_wall(square.row, square.column) {
       any run in runs { run.covers(square) }
