@@ -1,7 +1,7 @@
 import test_tabs { css, open_tab }
 import ./design/drafts { kiosk_with_two_answers }
-import ./testing/designer { open_draft }
-import ./testing/mason { take_hint }
+import ./testing/designer { open_draft, slips_shown }
+import ./testing/mason { caption, drag, drawn_wall, slip_in_hand, take_hint, tap }
 
 with test_tabs
 
@@ -13,6 +13,32 @@ test "the first house has its stamps, its window and its door" {
   centers = ["120 19", "24 57", "216 133"]
   stamps = centers.flat_map(at => tab.texts(css(".scene [transform='translate({at})'] .stamp")))
   expect stamps == ["A4", "B3", "C4"]
+}
+
+test "the README's example goes from the Shed's slips to its postcard" {
+  tab = open_tab("/")
+  expect slips_shown(tab) == "A43 B32 C4221"
+  tab.click("Hint")
+  expect tab.is_visible("Where can B's stamped 3 lie?")
+  for button in ["Show me", "Mark it", "Parcel B"] { tab.click(button) }
+
+  // The README counts rows and columns from 1, and these steps count from 0.
+  drag(tab, 0, 0, 1)
+  expect tab.texts(css(".slip[data-parcel=B] .postmark")) == ["All laid"]
+  drag(tab, 0, 2, 5)
+  expect slip_in_hand(tab) == "A"
+  drag(tab, 1, 3, 5)
+  drag(tab, 3, 1, 4)
+  expect slip_in_hand(tab) == "C"
+  tap(tab, 3, 0)
+  drag(tab, 2, 0, 1)
+  drag(tab, 2, 3, 4)
+  expect caption(tab) == "The Potting Shed: 8 of 8 bricks laid"
+  expect drawn_wall(tab) == "BbAaaa/BbbAaa/Cc.Cc./CCccc."
+  expect tab.texts(css(".postcard p"))
+    == ["The seedlings are out of the wind at last, and so am I.", "— Mr. Pell"]
+  tab.click("Next: The Tollhouse")
+  expect caption(tab).starts_with("The Tollhouse")
 }
 
 test "each slip lists its parcel's lengths, with the stamped one first" {
