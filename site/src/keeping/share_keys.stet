@@ -24,7 +24,11 @@ pub helper share_keys(on.outside_change) {
     on.outside_change()
   }
 
-  pub fn read_again() { @held = read_shares(@held) }
+  // Leaving `held` alone when nothing is new saves assembling the whole save again.
+  pub fn read_again() {
+    found = read_shares(@held)
+    if found != @held { @held = found }
+  }
 
   // The share counts at once, but isn't stored until `write_out`.
   pub fn put(id: Str, share: Share) {
